@@ -1,6 +1,6 @@
 // Fills a shape in one squeeze: once round its edge, and then back and forth across it. To get from
 // one row to another the nozzle follows the edge, so it never leaves the shape.
-import ./geometry { Point }
+import ./geometry { Bounds, Point }
 import ./path { Path }
 
 // Where a row meets the edge. `at` is a position in the edge's points.
@@ -35,10 +35,9 @@ fn across(outline: [Point], spacing: Int) -> List<Point> {
 }
 
 fn rows_inside(edge: [Point], spacing: Int) -> List<Row> {
-  top = edge.map(point => point.y).min() else return []
-  bottom = edge.map(point => point.y).max() else return []
-  var rows = List<Row>(), y = top + spacing
-  while y < bottom {
+  bounds = Bounds.of(edge)
+  var rows = List<Row>(), y = bounds.top + spacing
+  while y < bounds.bottom {
     // Counting windings, and not crossings, fills a shape that was circled twice.
     var winding = 0
     found = crossings(edge, y)

@@ -31,11 +31,49 @@ pub fn Point.squared_distance(self, other: Point) -> Int {
 
 pub fn Point.distance(self, other: Point) -> F64 { F64(@squared_distance(other)).sqrt() }
 
+// The position of the nearest of the points.
+pub fn Point.nearest_in(self, points: [Point]) -> Int {
+  var found = 0, least = Int.max_value()
+  for i, point in points {
+    squared = @squared_distance(point)
+    if squared < least { (found, least) = (i, squared) }
+  }
+
+  found
+}
+
 // The length of the line that goes through the points in order.
 pub fn length_of(points: [Point]) -> F64 {
   var length = 0.0
   for i in 1..points.size { length += points[i - 1].distance(points[i]) }
   length
+}
+
+// The smallest upright rectangle round some points.
+pub data Bounds { left: Int, top: Int, right: Int, bottom: Int }
+
+pub fn Bounds.of(points: [Point]) -> Bounds {
+  require not points.is_empty()
+
+  var bounds = Bounds {
+    left: points[0].x,
+    top: points[0].y,
+    right: points[0].x,
+    bottom: points[0].y,
+  }
+
+  for point in points {
+    (bounds.left, bounds.right) = (min(bounds.left, point.x), max(bounds.right, point.x))
+    (bounds.top, bounds.bottom) = (min(bounds.top, point.y), max(bounds.bottom, point.y))
+  }
+
+  bounds
+}
+
+pub fn Bounds.distance_to(self, point: Point) -> F64 {
+  across = point.x - Int(point.x).clamp(@left, @right)
+  down = point.y - Int(point.y).clamp(@top, @bottom)
+  F64(across * across + down * down).sqrt()
 }
 
 expect Point.on_paper(30.4, -70.6) == Point { x: 30, y: -71 }
