@@ -1,0 +1,84 @@
+// When each pour happens, and when the pancake is flipped, in milliseconds from the start.
+import json { Json }
+import ./geometry { millimeter }
+import ./heat { second }
+import ./pour { Pour, hard_squeeze }
+
+// How fast the cook moves the bottle, in millimeters a second.
+pub table Pace | label: Str | speed: Int {
+  careful      | "Careful"  | 30
+  steady       | "Steady"   | 50
+  quick        | "Quick"    | 80
+}
+
+pub Pace is Json
+
+// The time to lift the bottle and find the start of the next line.
+pub const lift_time = 1500
+
+// Even a dot takes a moment to squeeze out.
+const shortest_squeeze = 400
+
+// A pour, and the least time that all of it has to cook.
+pub data Order { pour: Pour, cook_time: Int } where cook_time > 0
+
+pub data Step { pour: Pour, start: Int, end: Int } where start < end
+
+pub type Timeline { pub readonly steps: List<Step>, pub readonly flip_at: Int }
+  claim is_one_at_a_time(@steps)
+  claim every step in @steps { 0 <= step.start and step.end < @flip_at }
+
+// The cook has one bottle, and never has to pour in two places at once.
+spec fn is_one_at_a_time(steps: [Step]) -> Bool {
+  every later in 0..steps.size {
+    every earlier in 0..later { steps[earlier].end + lift_time <= steps[later].start }
+  }
+}
+
+pub fn Timeline.of(orders: [Order], pace: Pace) -> Timeline {
+  claim is_timed_for(result.steps, orders, result.flip_at)
+
+  from_flip = steps_before_flip(orders, pace)
+  flip_at = -(from_flip.first()?.start else 0)
+  steps = from_flip.map(step => Step {
+    pour: step.pour,
+    start: step.start + flip_at,
+    end: step.end + flip_at,
+  })
+
+  Timeline { steps, flip_at }
+}
+
+// The pours are in order, and each gets its cooking time. It only gets more if the next pour
+// follows straight on, so no wait is longer than it has to be.
+pub spec fn is_timed_for(steps: [Step], orders: [Order], flip_at: Int) -> Bool {
+  steps.size == orders.size and every i, step in steps {
+    cooked = flip_at - step.end
+    is_followed = i + 1 < steps.size and steps[i + 1].start == step.end + lift_time
+    step.pour == orders[i].pour
+      and cooked >= orders[i].cook_time
+      and (cooked == orders[i].cook_time or is_followed)
+  }
+}
+
+// Works backward from a flip at time zero, so every time is negative.
+fn steps_before_flip(orders: [Order], pace: Pace) -> List<Step> {
+  claim is_timed_for(result, orders, 0) and is_one_at_a_time(result)
+
+  var steps = List<Step>()
+  for done, order in reverse orders {
+    invariant is_timed_for(steps, orders[done..], 0) and is_one_at_a_time(steps)
+
+    next_start = steps.first()?.start else lift_time
+    end = min(-order.cook_time, next_start - lift_time)
+    steps.insert(0, Step { pour: order.pour, start: end - squeeze_time(order.pour, pace), end })
+  }
+
+  steps
+}
+
+// A hard squeeze needs no care, so it goes three times as fast.
+fn squeeze_time(pour: Pour, pace: Pace) -> Int {
+  speed = pace.speed * millimeter * (if pour.radius == hard_squeeze { 3 } else { 1 })
+  max(shortest_squeeze, (pour.path.length() * F64(second) / F64(speed)).round().to_int_clamped())
+}
