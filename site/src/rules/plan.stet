@@ -1,0 +1,80 @@
+// Turns a drawing into a pouring order. The claims here are the page's promises.
+import ./drawing { Drawing }
+import ./geometry { millimeter }
+import ./joining
+import ./piece { is_one_piece, order_is_ignored }
+import ./pour { LineWidth, Pour }
+import ./settings { Settings }
+import ./timeline { Order, Timeline }
+
+const bridge_radius = 4 * millimeter
+
+pub fn schedule(drawing: Drawing, settings: Settings) -> Timeline {
+  spec poured = result.steps.map(step => step.pour)
+
+  // Every darker pour is over before any lighter one starts.
+  claim every a in result.steps {
+    every b in result.steps {
+      if a.pour.shade.is_darker_than(b.pour.shade) { a.end < b.start }
+    }
+  }
+
+  claim is_poured_once(drawing, poured)
+    and has_only_pale_extras(drawing, settings.line_width, poured)
+  claim is_one_piece(poured)
+
+  // Nothing is flipped before it has had the time to reach its shade.
+  claim every step in result.steps {
+    result.flip_at - step.end >= settings.heat.cook_time(step.pour.shade)
+  }
+
+  pours = pouring_order(drawing, settings)
+  orders = pours.map(pour => Order { pour, cook_time: settings.heat.cook_time(pour.shade) })
+  timeline = Timeline.of(orders, settings.pace)
+  prove timeline.steps.map(step => step.pour) == pours
+  timeline
+}
+
+spec fn is_poured_once(drawing: Drawing, pours: [Pour]) -> Bool {
+  every position in 0..drawing.strokes.size {
+    pours.count(pour => pour.source == :stroke(position)) == 1
+  }
+}
+
+// Each pour is either one of the strokes, in its own shade, widened and mirrored, or else is pale.
+spec fn has_only_pale_extras(drawing: Drawing, width: LineWidth, pours: [Pour]) -> Bool {
+  every pour in pours {
+    if pour.source is :stroke(position) {
+      0 <= position < drawing.strokes.size and pour.is_true_to(drawing.strokes[position], width)
+    } else {
+      pour.shade == :pale
+    }
+  }
+}
+
+// The sort is stable, so strokes of one shade stay in the order that they were drawn.
+fn pouring_order(drawing: Drawing, settings: Settings) -> List<Pour> {
+  claim is_poured_once(drawing, result)
+    and has_only_pale_extras(drawing, settings.line_width, result)
+  claim is_one_piece(result)
+  claim every later in 0..result.size {
+    every earlier in 0..later {
+      not result[later].shade.is_darker_than(result[earlier].shade)
+    }
+  }
+
+  strokes = stroke_pours(drawing, settings.line_width)
+  joined = strokes + joining.bridges_for(strokes, bridge_radius)
+  spec unsorted = joined
+  ordered = joined.sorted_by(pour => -pour.shade.darkness)
+  proof order_is_ignored(unsorted, ordered)
+  ordered
+}
+
+fn stroke_pours(drawing: Drawing, width: LineWidth) -> List<Pour> {
+  claim is_poured_once(drawing, result) and has_only_pale_extras(drawing, width, result)
+
+  var pours = List<Pour>()
+  for position, stroke in drawing.strokes { pours.push(Pour.of_stroke(position, stroke, width)) }
+  pours
+}
