@@ -11,14 +11,7 @@ const bridge_radius = 4 * millimeter
 
 pub fn schedule(drawing: Drawing, settings: Settings) -> Timeline {
   spec poured = result.steps.map(step => step.pour)
-
-  // Every darker pour is over before any lighter one starts.
-  claim every a in result.steps {
-    every b in result.steps {
-      if a.pour.shade.is_darker_than(b.pour.shade) { a.end < b.start }
-    }
-  }
-
+  claim result.is_darkest_first()
   claim is_poured_once(drawing, poured)
     and has_only_pale_extras(drawing, settings.line_width, poured)
   claim is_one_piece(poured)

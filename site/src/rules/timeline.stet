@@ -35,6 +35,15 @@ spec fn is_one_at_a_time(steps: [Step]) -> Bool {
   }
 }
 
+// Every darker pour is over before any lighter one starts.
+pub spec fn Timeline.is_darkest_first(self) -> Bool {
+  every a in @steps {
+    every b in @steps {
+      if a.pour.shade.is_darker_than(b.pour.shade) { a.end < b.start }
+    }
+  }
+}
+
 pub fn Timeline.of(orders: [Order], pace: Pace) -> Timeline {
   claim is_timed_for(result.steps, orders, result.flip_at)
 
