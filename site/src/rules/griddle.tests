@@ -3,7 +3,9 @@ import ./helpers { at, line }
 import ./plan
 import ./settings { Settings }
 
-fn timeline_of(strokes: [Stroke]) -> Timeline { plan.schedule(Drawing { strokes }, Settings {}) }
+fn timeline_of(strokes: [Stroke]) -> Timeline {
+  plan.schedule(Drawing { strokes }, Settings { backing: :lace })
+}
 
 test "a pale line drawn over a dark one leaves it dark, and so does one drawn under it" (
   is_pale_first: Bool,

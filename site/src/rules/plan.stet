@@ -1,13 +1,10 @@
 // Turns a drawing into a pouring order. The claims here are the page's promises.
 import ./drawing { Drawing }
-import ./geometry { millimeter }
 import ./joining
 import ./piece { is_one_piece, order_is_ignored }
 import ./pour { LineWidth, Pour }
 import ./settings { Settings }
 import ./timeline { Order, Timeline }
-
-const bridge_radius = 4 * millimeter
 
 pub fn schedule(drawing: Drawing, settings: Settings) -> Timeline {
   spec poured = result.steps.map(step => step.pour)
@@ -57,7 +54,10 @@ fn pouring_order(drawing: Drawing, settings: Settings) -> List<Pour> {
   }
 
   strokes = stroke_pours(drawing, settings.line_width)
-  joined = strokes + joining.bridges_for(strokes, bridge_radius)
+  backed = strokes + settings.backing.pours_behind(strokes)
+  prove is_poured_once(drawing, backed)
+  joined = backed + joining.bridges_for(backed, settings.backing.bridge_radius)
+  prove is_poured_once(drawing, joined)
   spec unsorted = joined
   ordered = joined.sorted_by(pour => -pour.shade.darkness)
   proof order_is_ignored(unsorted, ordered)

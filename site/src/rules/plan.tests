@@ -8,7 +8,7 @@ test "strokes are poured darkest first, and a bridge comes last" {
     line(:golden, at(0, 0), at(-50, 0)),
     line(:dark, at(0, 100), at(50, 100)),
   ]
-  timeline = schedule(Drawing { strokes }, Settings {})
+  timeline = schedule(Drawing { strokes }, Settings { backing: :lace })
   expected: List<(Source, Int)> = [
     (:stroke(1), 0),
     (:stroke(3), 2500),
@@ -24,7 +24,8 @@ test "strokes are poured darkest first, and a bridge comes last" {
 
 test "the same stroke drawn twice is poured twice" {
   stroke = line(:brown, at(0, 0), at(10, 0))
-  expect schedule(Drawing { strokes: [stroke, stroke] }, Settings {}).steps.size == 2
+  expect schedule(Drawing { strokes: [stroke, stroke] }, Settings { backing: :lace }).steps.size
+    == 2
 }
 
 expect schedule(Drawing {}, Settings {}).steps.is_empty()

@@ -1,0 +1,70 @@
+import ./drawing { Drawing, Stroke }
+import ./grid { cell_count, side }
+import ./griddle { Griddle }
+import ./helpers { at, line, square }
+import ./plan
+import ./settings { Settings }
+import ./shade { Shade }
+
+// The shades that come out at some places, which are given as they were drawn.
+fn shades_at(strokes: [Stroke], backing: Backing, places: [Point]) -> List<Text> {
+  timeline = plan.schedule(Drawing { strokes }, Settings { backing })
+  griddle = Griddle.of(timeline)
+  places.map(place => griddle.shade_at(grid.cell_at(place.mirrored()), timeline)?.name else "bare")
+}
+
+test "each backing covers what its hint says" {
+  box = [Stroke { shade: :dark, points: square(40) }]
+  places = [at(0, 0), at(40, 0), at(45, 0), at(55, 0), at(70, 0)]
+  expect shades_at(box, :lace, places) == ["bare", "dark", "bare", "bare", "bare"]
+  expect shades_at(box, :cutout, places) == ["pale", "dark", "pale", "bare", "bare"]
+  expect shades_at(box, :round, places) == ["pale", "dark", "pale", "pale", "bare"]
+}
+
+test "a cut-out fills a loop that's nearly closed, but not one that's wide open" {
+  loop_with_gap = square(40)[..4] + [at(-40, -32)]
+  expect shades_at([Stroke { shade: :dark, points: loop_with_gap }], :cutout, [at(0, 0)])
+    == ["pale"]
+  expect shades_at([Stroke { shade: :dark, points: square(40)[..4] }], :cutout, [at(0, 0)])
+    == ["bare"]
+}
+
+test "a cut-out has a backing for each island, and a bridge between them" {
+  strokes = [line(:dark, at(-60, 0), at(-60, 20)), line(:dark, at(60, 0), at(60, 20))]
+  timeline = plan.schedule(Drawing { strokes }, Settings {})
+  expect timeline.steps[2..].map(step => step.pour.source) == [:backing, :backing, :bridge]
+}
+
+fn flood(griddle: Griddle, from: Int, edit seen: List<Bool>) {
+  var waiting: List<Int> = [from]
+  while waiting.pop() is some(cell) {
+    if seen[cell] or griddle.owner(cell) is none { continue }
+    seen[cell] = true
+    waiting.extend([cell - 1, cell + 1, cell - side, cell + side])
+  }
+}
+
+// This looks at the simulated pancake, and so shares nothing with the proof about dabs.
+test "any drawing comes out as one pancake, which is inside the pan" (
+  scribbles: [(Shade, Point, Point, Point, Bool)],
+  settings: Settings,
+) {
+  set_time_limit(120s)
+  strokes = scribbles.map(((shade, a, b, c, is_filled)) => {
+    points = [a, b, c].map(point => Point.on_paper(F64(point.x), F64(point.y)))
+    Stroke { shade, points, is_filled }
+  })
+
+  griddle = Griddle.of(plan.schedule(Drawing { strokes }, settings))
+  var seen = List.filled(cell_count, false), pieces = 0
+  for cell in 0..cell_count {
+    if griddle.owner(cell) is none { continue }
+    expect grid.squared_distance(cell % side, cell / side, at(0, 0)) < 1200 * 1200
+    if not seen[cell] {
+      pieces += 1
+      flood(griddle, cell, edit seen)
+    }
+  }
+
+  expect pieces == min(strokes.size, 1)
+}
