@@ -1,0 +1,72 @@
+// The things that a pancake sits on. Everything is drawn in the pan's own units.
+import browser
+import math { tau }
+import ../rules/geometry { millimeter, pan_radius }
+import ../rules/grid
+
+pub type Pen = CanvasRenderingContext2D
+
+// How far a picture of the pan or the plate reaches from its middle.
+pub const pan_reach = pan_radius + 10 * millimeter
+
+// Wipes a canvas, and scales it to show `reach` each way from its middle.
+pub fn fresh_pen(canvas: HTMLCanvasElement, reach: Int) -> Pen? {
+  pen = try canvas.get_context("2d")
+  pen.reset()
+  half = F64(canvas.width) / 2.0
+  pen.set_transform(half / F64(reach), 0, 0, half / F64(reach), half, half)
+  pen.line_cap = :round
+  pen.line_join = :round
+  pen
+}
+
+pub fn circle(pen: Pen, x: Int, y: Int, radius: Int) {
+  pen.begin_path()
+  pen.arc(x, y, radius, 0, tau)
+}
+
+// A canvas measures shadows in its own pixels, whatever its scale.
+pub fn cast_shadow(pen: Pen, height: F64, color: Str) {
+  pixels = height * F64(pen.canvas.width) / F64(2 * pan_reach)
+  pen.shadow_color = color
+  pen.shadow_blur = 1.4 * pixels
+  pen.shadow_offset_x = 0.4 * pixels
+  pen.shadow_offset_y = 0.8 * pixels
+}
+
+pub fn plate(pen: Pen) {
+  pen.save()
+  cast_shadow(pen, 30.0, "rgb(50 30 10 / 0.35)")
+  pen.fill_style = "#f7f5ef"
+  circle(pen, 0, 0, pan_radius + 30)
+  pen.fill()
+  pen.restore()
+
+  glaze = pen.create_radial_gradient(-200, -300, 100, 0, 0, pan_radius)
+  glaze.add_color_stop(0, "#6f9fb0")
+  glaze.add_color_stop(0.8, "#52859a")
+  glaze.add_color_stop(1, "#3c6a80")
+  pen.fill_style = glaze
+  circle(pen, 0, 0, pan_radius - 50)
+  pen.fill()
+  pen.stroke_style = "#52859a"
+  pen.line_width = 14
+  pen.set_line_dash([0, 43])
+  circle(pen, 0, 0, pan_radius - 10)
+  pen.stroke()
+  pen.set_line_dash([0; 0])
+}
+
+// Draws a picture that has a pixel for each of the griddle's cells.
+pub fn batter(pen: Pen, height: F64, paint: pure fn(edit [u8]) uses nothing) {
+  image = ImageData(grid.side, grid.side)
+  image.data.update(paint)
+  sheet = OffscreenCanvas(grid.side, grid.side)
+  (sheet.get_context("2d") else return).put_image_data(image, 0, 0)
+
+  width = F64(grid.side * grid.cell_size)
+  pen.save()
+  cast_shadow(pen, height, "rgb(20 12 6 / 0.55)")
+  pen.draw_image(sheet, -width / 2.0, -width / 2.0, width, width)
+  pen.restore()
+}
