@@ -30,6 +30,7 @@ pub fn Backing.pours_behind(self, strokes: [Pour]) -> List<Pour> {
     shade: :pale,
     path: filling.filled(outline, hard_squeeze),
     radius: hard_squeeze,
+    is_fill: true,
   })
 }
 

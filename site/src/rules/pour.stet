@@ -16,7 +16,7 @@ pub const hard_squeeze = 7 * millimeter
 // Why it's poured. A stroke is known by its position in the drawing.
 pub type Source = stroke(Int) | backing | bridge | test_bar
 
-pub data Pour { source: Source, shade: Shade, path: Path, radius: Radius }
+pub data Pour { source: Source, shade: Shade, path: Path, radius: Radius, is_fill: Bool = false }
 
 // Widens a stroke to the bottle's line, and mirrors it.
 pub fn Pour.of_stroke(position: Int, stroke: Stroke, width: LineWidth) -> Pour {
@@ -25,7 +25,7 @@ pub fn Pour.of_stroke(position: Int, stroke: Stroke, width: LineWidth) -> Pour {
   radius = width * millimeter / 2
   corners = stroke.points.map(point => point.mirrored())
   path = if stroke.is_filled { filling.filled(corners, radius) } else { Path.through(corners) }
-  Pour { source: :stroke(position), shade: stroke.shade, path, radius }
+  Pour { source: :stroke(position), shade: stroke.shade, path, radius, is_fill: stroke.is_filled }
 }
 
 pub spec fn Pour.is_true_to(self, stroke: Stroke, width: LineWidth) -> Bool {

@@ -9,4 +9,5 @@ test "a line is mirrored, and is as wide as the bottle's" {
 test "only a patch is filled in" (is_filled: Bool) {
   pour = Pour.of_stroke(0, Stroke { shade: :dark, points: square(20), is_filled }, 4)
   expect pour.path.points.any(point => point.distance(at(0, 0)) <= 20.0) == is_filled
+  expect pour.is_fill == is_filled
 }

@@ -2,7 +2,7 @@
 import json { Json }
 import ./geometry { millimeter }
 import ./heat { second }
-import ./pour { Pour, hard_squeeze }
+import ./pour { Pour }
 
 // How fast the cook moves the bottle, in millimeters a second.
 pub table Pace | label: Str | speed: Int {
@@ -86,8 +86,8 @@ fn steps_before_flip(orders: [Order], pace: Pace) -> List<Step> {
   steps
 }
 
-// A hard squeeze needs no care, so it goes three times as fast.
+// Filling in needs less care than drawing a line, so it goes twice as fast.
 fn squeeze_time(pour: Pour, pace: Pace) -> Int {
-  speed = pace.speed * millimeter * (if pour.radius == hard_squeeze { 3 } else { 1 })
+  speed = pace.speed * millimeter * (if pour.is_fill { 2 } else { 1 })
   max(shortest_squeeze, (pour.path.length() * F64(second) / F64(speed)).round().to_int_clamped())
 }

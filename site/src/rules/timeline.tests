@@ -21,8 +21,8 @@ test "a slow pour pushes the earlier ones back, and leaves no wait" {
   expect timeline.flip_at == 35_500
 }
 
-test "a dot takes a moment, and a hard squeeze is quick" {
-  flood = Order { pour: Pour { ..order(105, 1).pour, radius: hard_squeeze }, cook_time: second }
+test "a dot takes a moment, and filling in is quick" {
+  flood = Order { pour: Pour { ..order(70, 1).pour, is_fill: true }, cook_time: second }
   expect times(Timeline.of([order(0, 1), flood], :steady)) == [(0, 400), (1900, 2600)]
 }
 
