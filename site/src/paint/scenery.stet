@@ -1,7 +1,7 @@
 // The things that a pancake sits on. Everything is drawn in the pan's own units.
 import browser
 import math { tau }
-import ../rules/geometry { millimeter, pan_radius }
+import ../rules/geometry { Point, millimeter, pan_radius }
 import ../rules/grid
 
 pub type Pen = CanvasRenderingContext2D
@@ -23,6 +23,14 @@ pub fn fresh_pen(canvas: HTMLCanvasElement, reach: Int) -> Pen? {
 pub fn circle(pen: Pen, x: Int, y: Int, radius: Int) {
   pen.begin_path()
   pen.arc(x, y, radius, 0, tau)
+}
+
+// Begins a path through the points. A single point makes a dot when it's stroked.
+pub fn trace(pen: Pen, points: [Point]) {
+  pen.begin_path()
+  first = points.first() else return
+  pen.move_to(F64(first.x) + 0.1, first.y)
+  for point in points { pen.line_to(point.x, point.y) }
 }
 
 // A canvas measures shadows in its own pixels, whatever its scale.

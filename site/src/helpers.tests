@@ -1,0 +1,52 @@
+// Steps that the page's tests share. Places are in millimeters from the middle of a picture.
+import test_tabs { BrowserTab, open_tab, role, wait }
+
+pub const paper = role(:img, "Your drawing")
+pub const plate = role(:img, "The likely pancake")
+
+pub fn open_blank_page() -> BrowserTab {
+  tab = open_tab("/")
+  tab.click("Blank page")
+  tab
+}
+
+// The paper reaches 115 mm each way, and a pan or a plate reaches 140.
+pub fn pixel_at(tab: BrowserTab, picture: Str, x: Int, y: Int) -> (F64, F64) {
+  reach = if picture == paper { 115.0 } else { 140.0 }
+  half = tab.bounding_box(picture).width / 2.0
+  (half + half * F64(x) / reach, half + half * F64(y) / reach)
+}
+
+pub fn point_at(tab: BrowserTab, x: Int, y: Int) {
+  (across, down) = pixel_at(tab, paper, x, y)
+  tab.point_at(paper, across, down)
+}
+
+pub fn drag(tab: BrowserTab, places: [(Int, Int)]) {
+  for i, (x, y) in places {
+    point_at(tab, x, y)
+    if i == 0 { tab.pointer_down() }
+  }
+
+  tab.pointer_up()
+}
+
+pub fn draw(tab: BrowserTab, shade: Str, places: [(Int, Int)]) {
+  tab.click(shade)
+  drag(tab, places)
+}
+
+// What a person would call the color at a place. Anything that isn't batter is "bare".
+pub fn shade_at(tab: BrowserTab, picture: Str, x: Int, y: Int) -> Text {
+  wait(50ms)
+  (across, down) = pixel_at(tab, picture, x, y)
+  color = tab.color_at(picture, across, down)
+  if color.a < 200 or color.r < color.b + 15 { return "bare" }
+  match color.g {
+    0..=69 => "dark"
+    70..=129 => "brown"
+    130..=194 => "golden"
+    195..=235 => "pale"
+    else => "raw"
+  }
+}

@@ -1,0 +1,35 @@
+// The drawing, which is kept in the browser, and its history.
+import storage
+import extra/undo
+import ../rules/drawing { Drawing, Stroke }
+import ../rules/samples { Sample }
+
+var history = undo.History<Drawing>.new(max_steps: 200)
+
+// Undo is forgotten when another tab draws, or it would erase that tab's work.
+live saved = storage.slot("drawing", Sample.chef.drawing(), on.outside_change: @history.clear())
+
+pub live drawing = @saved.value
+pub live can_undo = @history.can_undo()
+pub live can_redo = @history.can_redo()
+
+// This is one step to undo, unless it changes nothing.
+pub fn replace_with(next: Drawing) {
+  if next == @drawing { return }
+  @history.record(@drawing)
+  @saved.set(next)
+}
+
+pub fn add(stroke: Stroke) {
+  replace_with(Drawing { strokes: @drawing.strokes + [stroke] })
+}
+
+pub fn undo() {
+  var shown = copy @drawing
+  if @history.undo(edit shown) { @saved.set(shown) }
+}
+
+pub fn redo() {
+  var shown = copy @drawing
+  if @history.redo(edit shown) { @saved.set(shown) }
+}

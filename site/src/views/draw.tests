@@ -1,0 +1,97 @@
+import test_tabs { open_blank_tab, open_tab }
+import ../helpers { drag, draw, open_blank_page, paper, pixel_at, plate, point_at, shade_at }
+
+with test_tabs
+
+test "the page opens on a portrait, and the pancake that it makes" {
+  tab = open_tab("/")
+  expect shade_at(tab, paper, -18, 2) == "dark" and shade_at(tab, plate, -18, 2) == "dark"
+  expect shade_at(tab, plate, 0, -15) == "pale" and shade_at(tab, plate, 90, 0) == "bare"
+}
+
+test "each shade comes out where it was drawn, and the right way round" {
+  tab = open_blank_page()
+  for i, shade in ["Pale", "Dark", "Golden", "Brown"] {
+    draw(tab, shade, [(20, i * 20), (60, i * 20)])
+  }
+
+  for picture in [paper, plate] {
+    expect [0, 20, 40, 60].map(y => shade_at(tab, picture, 40, y))
+      == ["pale", "dark", "golden", "brown"]
+    expect shade_at(tab, picture, -40, 20) == "bare"
+  }
+}
+
+test "where strokes cross, the darker one shows, though it was drawn first" {
+  tab = open_blank_page()
+  draw(tab, "Brown", [(0, -30), (0, 30)])
+  draw(tab, "Golden", [(-30, 0), (30, 0)])
+  expect shade_at(tab, paper, 0, 0) == "brown" and shade_at(tab, plate, 0, 0) == "brown"
+}
+
+test "a patch is filled in, and a tap is a dot" {
+  tab = open_blank_page()
+  drag(tab, [(-50, 0)])
+  tab.click("Patch")
+  draw(tab, "Golden", [(0, 0), (40, 0), (40, 40), (0, 40)])
+  for picture in [paper, plate] {
+    expect shade_at(tab, picture, 20, 20) == "golden" and shade_at(tab, picture, -50, 0) == "dark"
+  }
+}
+
+test "a line that's dragged off the paper stops at its edge" {
+  tab = open_blank_page()
+  drag(tab, [(60, 0), (130, 0)])
+  expect shade_at(tab, plate, 109, 0) == "dark" and shade_at(tab, plate, 121, 0) == "bare"
+}
+
+test "Undo brings back a drawing that was replaced, and Redo replaces it again" {
+  tab = open_blank_page()
+  drag(tab, [(80, 0), (100, 0)])
+  tab.click("Note")
+  tab.click("Note")
+  expect shade_at(tab, paper, 90, 0) == "bare"
+  tab.click("Undo")
+  expect shade_at(tab, paper, 90, 0) == "dark"
+  tab.click("Redo")
+  expect shade_at(tab, paper, 90, 0) == "bare" and tab.is_disabled("Redo")
+}
+
+test "the drawing outlasts a reload, and so does a blank page" {
+  tab = open_blank_page()
+  tab.reload()
+  expect tab.is_visible("Draw here, the right way round.")
+  drag(tab, [(80, 0), (100, 0)])
+  tab.reload()
+  expect shade_at(tab, paper, 90, 0) == "dark"
+}
+
+test "drawing still works when the browser's storage is full" {
+  tab = open_blank_page()
+  tab.set_storage_full(true)
+  drag(tab, [(0, 0), (20, 0)])
+  drag(tab, [(0, 20), (20, 20)])
+  expect shade_at(tab, paper, 10, 0) == "dark" and shade_at(tab, paper, 10, 20) == "dark"
+}
+
+test "Undo can't erase what another tab has drawn" {
+  first = open_blank_page()
+  drag(open_tab("/"), [(0, 0), (20, 0)])
+  expect shade_at(first, paper, 10, 0) == "dark" and first.is_disabled("Undo")
+}
+
+test "a second finger is ignored, and an interrupted touch draws nothing" {
+  tab = open_blank_tab()
+  tab.add_touch_screen()
+  tab.visit("/")
+  tab.click("Blank page")
+  (x, y) = pixel_at(tab, paper, 0, 0)
+  tab.finger_down(paper, x, y)
+  tab.finger_down(paper, x, y + 100.0, finger: 2)
+  tab.finger_move(paper, x, y + 50.0, finger: 2)
+  tab.finger_up(finger: 2)
+  tab.finger_move(paper, x + 100.0, y)
+  expect shade_at(tab, paper, 20, 0) == "dark" and shade_at(tab, paper, 0, 25) == "bare"
+  tab.cancel_touch()
+  expect tab.is_visible("Draw here, the right way round.")
+}

@@ -1,0 +1,19 @@
+.paper {
+  position: relative;
+  overflow: hidden;
+  border-radius: 50%;
+  background: #fffefb;
+  box-shadow: 0 0 0 1px rgb(90 50 10 / 0.1), 0 6px 22px rgb(90 50 10 / 0.16);
+}
+
+canvas { position: relative; cursor: crosshair; touch-action: none }
+
+p {
+  position: absolute;
+  inset: 0;
+  display: grid;
+  place-content: center;
+  margin: 0;
+  color: #85705a;
+  font: italic 1.3rem var(--font-heading);
+}

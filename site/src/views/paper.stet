@@ -1,0 +1,41 @@
+// The round sheet that the cook draws on.
+import browser
+import ../paint/scenery
+import ../paint/sketch
+import ../rules/geometry { Point }
+import ../state/kitchen
+import ../state/sketchbook
+import ../state/tools
+
+fn point_of(event: PointerEvent) -> Point {
+  scale = 2.0 * F64(sketch.reach) / event.width
+  Point.on_paper((event.x - event.width / 2.0) * scale, (event.y - event.height / 2.0) * scale)
+}
+
+pub view Paper() {
+  var canvas: HTMLCanvasElement? = none
+  live strokes = sketchbook.drawing.strokes
+    + if tools.unfinished is some(stroke) { [stroke] } else { [] }
+
+  task paint {
+    restart on @canvas, @strokes, kitchen.settings.line_width
+
+    pen = scenery.fresh_pen(@canvas else return, sketch.reach) else return
+    sketch.paint(pen, @strokes, kitchen.settings.line_width)
+  }
+
+  <div class="paper">
+    if @strokes.is_empty() { <p>"Draw here, the right way round."</p> }
+    <canvas
+      width="1150"
+      height="1150"
+      role="img"
+      aria-label="Your drawing"
+      on.mount={@canvas = element}
+      on.pointerdown={if event.button == 0 { tools.press(event.id, point_of(event)) }}
+      on.pointermove={tools.move(event.id, point_of(event))}
+      on.pointerup={tools.release(event.id)}
+      on.pointercancel={tools.cancel(event.id)}
+    ></canvas>
+  </div>
+}
