@@ -9,9 +9,10 @@
   --tile: light-dark(#fffaf0, #30261f);
 }
 
-body { background: var(--counter) }
+html, body { background: var(--counter) }
 canvas { display: block; width: 100%; height: auto }
-h2 { font-size: 1.3rem }
+h2 { font: 700 1.35rem var(--font-heading) }
+.segmented { background: light-dark(#eadcc3, #171210) }
 
 .page { max-width: 84rem; margin: 0 auto; padding: 0 1.5rem 1.5rem }
 

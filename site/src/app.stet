@@ -1,3 +1,4 @@
+import widgets/tooltips
 import ./views/draw { DrawScreen }
 
 view Page() {
@@ -9,5 +10,6 @@ view Page() {
       </hgroup>
     </header>
     <main><DrawScreen/></main>
+    <tooltips.Tooltips/>
   </div>
 }

@@ -2,9 +2,12 @@
 import storage
 import worker
 import ../paint/pancake { Pancake }
+import ../rules/advice
 import ../rules/griddle { Griddle }
+import ../rules/heat { Heat }
 import ../rules/plan
 import ../rules/settings { Settings }
+import ../rules/timeline { Timeline }
 import ./sketchbook
 
 live saved = storage.slot("settings", Settings {})
@@ -12,13 +15,21 @@ live saved = storage.slot("settings", Settings {})
 pub live settings = @saved.value
 pub live timeline = plan.schedule(sketchbook.drawing, @settings)
 
-// It trails the timeline by a moment, while a worker cooks it.
+// These two trail the timeline by a moment, while a worker runs the simulation.
 pub var pancake: Frozen<Pancake>? = none
+pub var hidden_count = 0
 
-task simulate {
+pub fn adjust(settings: Settings) { @saved.set(settings) }
+
+task keep_simulating {
   restart on @timeline, @settings.heat
 
-  (steps, heat) = (@timeline, @settings.heat)
-  cooked = await worker.run(() => Pancake.of(steps, Griddle.of(steps), heat))
-  @pancake = Frozen.of(cooked else Pancake.of(steps, Griddle.of(steps), heat))
+  (planned, heat) = (@timeline, @settings.heat)
+  (cooked, hidden) = await worker.run(() => simulate(planned, heat)) else simulate(planned, heat)
+  (@pancake, @hidden_count) = (Frozen.of(cooked), hidden)
+}
+
+fn simulate(timeline: Timeline, heat: Heat) -> (Pancake, Int) {
+  griddle = Griddle.of(timeline)
+  (Pancake.of(timeline, griddle, heat), advice.count_hidden(timeline, griddle))
 }

@@ -5,6 +5,7 @@ import ../rules/samples { Sample }
 import ../rules/shade { Shade }
 import ../state/sketchbook
 import ../state/tools { Tool }
+import ./forecast
 import ./paper { Paper }
 import ./plate { Plate }
 import ./swatch { Swatch }
@@ -19,6 +20,9 @@ pub view DrawScreen() {
     <section class="result">
       <h2>"How it should turn out"</h2>
       <Plate/>
+      <forecast.Figures/>
+      <forecast.Warnings/>
+      <forecast.Choices/>
     </section>
   </div>
 }

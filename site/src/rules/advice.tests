@@ -1,0 +1,31 @@
+import ./drawing { Drawing, Stroke }
+import ./helpers { at, line, square }
+import ./plan
+import ./samples { Sample }
+import ./settings { Settings }
+
+test "the samples need no advice" (sample: Sample) {
+  timeline = plan.schedule(sample.drawing(), Settings {})
+  expect overcooked(timeline, Heat {}) == [] and count_hidden(timeline, Griddle.of(timeline)) == 0
+}
+
+test "a shade is overcooked once pouring it takes as long as the gap to the next" {
+  // Each line takes 2 seconds and a lift takes 1.5, so 20 take 68.5 and 21 take 72. The gap is 70.
+  for count in [20, 21] {
+    strokes = List.filled(count, line(:golden, at(0, 0), at(100, 0)))
+    timeline = plan.schedule(Drawing { strokes }, Settings { backing: :lace })
+    expect overcooked(timeline, Heat {}) == if count == 21 { [Shade.golden] } else { [] }
+  }
+}
+
+test "a stroke is hidden inside a darker patch, but not if it sticks out or is the same shade" {
+  strokes = [
+    Stroke { shade: :brown, points: square(20), is_filled: true },
+    line(:golden, at(0, 0), at(10, 0)),
+    line(:golden, at(0, 0), at(30, 0)),
+    line(:brown, at(0, 5), at(10, 5)),
+    line(:dark, at(0, 10), at(10, 10)),
+  ]
+  timeline = plan.schedule(Drawing { strokes }, Settings {})
+  expect count_hidden(timeline, Griddle.of(timeline)) == 1
+}

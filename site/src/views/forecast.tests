@@ -1,0 +1,47 @@
+import test_tabs { BrowserTab, css, open_tab, wait }
+import ../helpers { drag, draw, open_blank_page, plate, shade_at }
+
+with test_tabs
+
+fn figures(tab: BrowserTab) -> List<Text> { tab.texts(css(".figures dd")) }
+
+test "the figures follow the drawing, the backing and the pace" {
+  tab = open_blank_page()
+  tab.click("Lace")
+  expect figures(tab) == ["0:00", "0", "0"]
+
+  // A dark line of 125 mm takes 2.5 seconds, and then cooks for 4:30.
+  drag(tab, [(-60, 0), (65, 0)])
+  expect figures(tab) == ["4:33", "1", "0"]
+  tab.click("Careful")
+  expect figures(tab) == ["4:35", "1", "0"]
+  draw(tab, "Golden", [(0, 40), (0, 60)])
+  expect figures(tab) == ["4:35", "3", "1"]
+  expect shade_at(tab, plate, 0, 20) == "pale" and shade_at(tab, plate, 20, 20) == "bare"
+  tab.click("Round")
+  expect figures(tab) == ["4:35", "3", "0"] and shade_at(tab, plate, 20, 20) == "pale"
+}
+
+test "a wider bottle makes a wider line, and is remembered" {
+  tab = open_blank_page()
+  drag(tab, [(-60, 0), (60, 0)])
+  expect shade_at(tab, plate, 0, 3) == "pale"
+  tab.type("The width of your bottle's line", "8")
+  tab.reload()
+  expect shade_at(tab, plate, 0, 3) == "dark" and tab.is_visible("Line: 8 mm")
+}
+
+test "the cook is warned of a stroke that won't show, and of batter that will overcook" {
+  tab = open_tab("/")
+  draw(tab, "Pale", [(-18, 2)])
+  wait(50ms)
+  expect tab.texts(css(".alert"))
+    == ["1 stroke will hardly show, since darker batter gets there first."]
+
+  tab.click("Blank page")
+  tab.click("Patch")
+  draw(tab, "Golden", [(-75, -75), (75, -75), (75, 75), (-75, 75)])
+  wait(50ms)
+  expect tab.count(css(".alert")) == 1
+    and tab.has_text(css(".alert"), "some golden batter will cook too far")
+}
