@@ -1,8 +1,9 @@
 import widgets/tooltips
+import ./state/keys
 import ./views/draw { DrawScreen }
 
 view Page() {
-  <div class="page">
+  <div class="page" on.keydown={keys.press(event)}>
     <header class="masthead">
       <hgroup>
         <h1>"Pancake Portrait Timer"</h1>

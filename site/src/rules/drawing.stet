@@ -8,6 +8,4 @@ pub type Points = List<Point> where not it.is_empty()
 // A stroke that `is_filled` is a patch, which covers all that its points go round.
 pub data Stroke is Json { shade: Shade, points: Points, is_filled: Bool = false }
 
-pub fn Stroke.end(self) -> Point { @points[@points.size - 1] }
-
 pub data Drawing is Json { strokes: List<Stroke> = [] }

@@ -1,7 +1,7 @@
 // The drawing, which is kept in the browser, and its history.
 import storage
 import extra/undo
-import ../rules/drawing { Drawing, Stroke }
+import ../rules/drawing { Drawing }
 import ../rules/samples { Sample }
 
 var history = undo.History<Drawing>.new(max_steps: 200)
@@ -18,10 +18,6 @@ pub fn replace_with(next: Drawing) {
   if next == @drawing { return }
   @history.record(@drawing)
   @saved.set(next)
-}
-
-pub fn add(stroke: Stroke) {
-  replace_with(Drawing { strokes: @drawing.strokes + [stroke] })
 }
 
 pub fn undo() {

@@ -1,7 +1,9 @@
-// The tool that's in the cook's hand, and the stroke that it's in the middle of.
-import ../rules/drawing { Stroke }
+// The tool that's in the cook's hand, and the gesture that it's in the middle of.
+import ../rules/drawing { Drawing, Stroke }
+import ../rules/eraser
 import ../rules/geometry { Point, millimeter }
 import ../rules/shade { Shade }
+import ./kitchen
 import ./sketchbook
 
 // Leaving out smaller moves takes the tremble out of a line.
@@ -10,39 +12,67 @@ const least_move = 2 * millimeter
 pub table Tool | label: Str | hint: Str {
   line         | "Line"     | "Drag to draw a line, or tap for a dot."
   patch        | "Patch"    | "Draw round an area to fill it in."
+  eraser       | "Eraser"   | "Touch a stroke to remove it."
 }
 
 // `pointer` tells this finger from any other that touches the paper meanwhile.
-data Gesture { pointer: Int, stroke: Stroke }
+data Gesture { pointer: Int, last: Point, change: Change }
+
+// The eraser keeps strokes and not their positions, since the drawing may change under it.
+type Change = add(Stroke) | remove(List<Stroke>)
 
 pub var shade = Shade.dark
 pub var tool = Tool.line
 var gesture: Gesture? = none
 
-pub live unfinished = @gesture?.stroke
+// The drawing as it will be if the gesture ends now.
+pub live strokes = match @gesture?.change {
+  some(:add(stroke)) => sketchbook.drawing.strokes + [stroke]
+  some(:remove(erased)) => sketchbook.drawing.strokes.filter(stroke => not erased.has(stroke))
+  none => sketchbook.drawing.strokes
+}
 
-pub fn choose_shade(chosen: Shade) { @shade = chosen }
 pub fn choose_tool(chosen: Tool) { @tool = chosen }
+
+pub fn choose_shade(chosen: Shade) {
+  @shade = chosen
+  if @tool == :eraser { @tool = :line }
+}
 
 pub fn press(pointer: Int, point: Point) {
   if @gesture is not none { return }
-  stroke = Stroke { shade: @shade, points: [point], is_filled: @tool == :patch }
-  @gesture = Gesture { pointer, stroke }
+  change: Change = match @tool {
+    :eraser => :remove(strokes_along(point, point))
+    :line | :patch => :add(Stroke { shade: @shade, points: [point], is_filled: @tool == :patch })
+  }
+
+  @gesture = Gesture { pointer, last: point, change }
 }
 
 pub fn move(pointer: Int, point: Point) {
-  if edit @gesture is some(gesture) and gesture.pointer == pointer {
-    if gesture.stroke.end().distance(point) >= F64(least_move) { gesture.stroke.points.push(point) }
+  edit held = @gesture else return
+  if held.pointer != pointer or held.last.distance(point) < F64(least_move) { return }
+  match edit held.change {
+    :add(stroke) => stroke.points.push(point)
+    :remove(erased) => erased += strokes_along(held.last, point).filter(it => not erased.has(it))
   }
+
+  held.last = point
 }
 
 pub fn release(pointer: Int) {
-  if @gesture is some(gesture) and gesture.pointer == pointer {
-    sketchbook.add(gesture.stroke)
-    @gesture = none
-  }
+  if @gesture?.pointer != pointer { return }
+  sketchbook.replace_with(Drawing { strokes: @strokes })
+  @gesture = none
 }
 
-pub fn cancel(pointer: Int) {
-  if @gesture?.pointer == pointer { @gesture = none }
+pub fn interrupt(pointer: Int) {
+  if @gesture?.pointer == pointer { cancel() }
+}
+
+pub fn cancel() { @gesture = none }
+
+fn strokes_along(from: Point, to: Point) -> List<Stroke> {
+  eraser.strokes_along(kitchen.timeline, from, to)
+    .map(position => sketchbook.drawing.strokes[position])
 }

@@ -3,6 +3,9 @@ import icons { Icon }
 import ../rules/drawing { Drawing }
 import ../rules/samples { Sample }
 import ../rules/shade { Shade }
+import ../rules/wording { clock }
+import ../state/keys
+import ../state/kitchen
 import ../state/sketchbook
 import ../state/tools { Tool }
 import ./forecast
@@ -31,17 +34,28 @@ view Toolbox() {
   <section class="toolbox">
     <div class="choices shades" role="group" aria-label="Shade">
       for shade in Shade.all {
-        <button aria-pressed={tools.shade == shade} on.click={tools.choose_shade(shade)}>
+        <button
+          data-tip="Cooks for {clock(kitchen.settings.heat.cook_time(shade))}"
+          data-tip-keys={keys.of_shade(shade)}
+          aria-pressed={tools.shade == shade}
+          on.click={tools.choose_shade(shade)}
+        >
           <Swatch shade={shade}/>{shade.label}
         </button>
       }
     </div>
     <div class="choices" role="group" aria-label="Tool">
       for tool in Tool.all {
-        <button aria-pressed={tools.tool == tool} on.click={tools.choose_tool(tool)}>
+        <button
+          data-tip={tool.hint}
+          data-tip-keys={keys.of_tool(tool).upper_ascii()}
+          aria-pressed={tools.tool == tool}
+          on.click={tools.choose_tool(tool)}
+        >
           match tool {
             :line => <Icon name={icons.pencil}/>
             :patch => <Icon name={icons.lasso}/>
+            :eraser => <Icon name={icons.eraser}/>
           }
           {tool.label}
         </button>

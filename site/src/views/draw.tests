@@ -95,3 +95,43 @@ test "a second finger is ignored, and an interrupted touch draws nothing" {
   tab.cancel_touch()
   expect tab.is_visible("Draw here, the right way round.")
 }
+
+test "the eraser takes the stroke that shows, and leaves the patch behind it" {
+  tab = open_blank_page()
+  drag(tab, [(30, 20), (50, 20)])
+  tab.click("Patch")
+  draw(tab, "Golden", [(20, 0), (60, 0), (60, 40), (20, 40)])
+  tab.click("Eraser")
+  drag(tab, [(40, 21)])
+  expect shade_at(tab, paper, 40, 20) == "golden"
+  drag(tab, [(40, 21)])
+  expect shade_at(tab, paper, 40, 20) == "bare"
+}
+
+test "one quick sweep erases each line that it crosses, and is one step to undo" {
+  tab = open_blank_page()
+  for x in [10, 30, 50] { drag(tab, [(x, -20), (x, 20)]) }
+  tab.click("Eraser")
+  drag(tab, [(0, 0), (40, 0)])
+  drag(tab, [(-80, 0)])
+  expect [10, 30, 50].map(x => shade_at(tab, paper, x, 10)) == ["bare", "bare", "dark"]
+  tab.click("Undo")
+  expect [10, 30, 50].map(x => shade_at(tab, paper, x, 10)) == ["dark", "dark", "dark"]
+}
+
+test "keys choose a shade and a tool, drop a stroke and undo one" {
+  tab = open_blank_page()
+  tab.press("e")
+  tab.press("2")
+  drag(tab, [(0, 0), (20, 0)])
+  expect shade_at(tab, paper, 10, 0) == "brown"
+
+  point_at(tab, 0, 30)
+  tab.pointer_down()
+  point_at(tab, 20, 30)
+  tab.press("escape")
+  tab.pointer_up()
+  expect shade_at(tab, paper, 10, 30) == "bare"
+  tab.press("ctrl+z")
+  expect shade_at(tab, paper, 10, 0) == "bare"
+}

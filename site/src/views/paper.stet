@@ -4,7 +4,6 @@ import ../paint/scenery
 import ../paint/sketch
 import ../rules/geometry { Point }
 import ../state/kitchen
-import ../state/sketchbook
 import ../state/tools
 
 fn point_of(event: PointerEvent) -> Point {
@@ -14,18 +13,16 @@ fn point_of(event: PointerEvent) -> Point {
 
 pub view Paper() {
   var canvas: HTMLCanvasElement? = none
-  live strokes = sketchbook.drawing.strokes
-    + if tools.unfinished is some(stroke) { [stroke] } else { [] }
 
   task paint {
-    restart on @canvas, @strokes, kitchen.settings.line_width
+    restart on @canvas, tools.strokes, kitchen.settings.line_width
 
     pen = scenery.fresh_pen(@canvas else return, sketch.reach) else return
-    sketch.paint(pen, @strokes, kitchen.settings.line_width)
+    sketch.paint(pen, tools.strokes, kitchen.settings.line_width)
   }
 
   <div class="paper">
-    if @strokes.is_empty() { <p>"Draw here, the right way round."</p> }
+    if tools.strokes.is_empty() { <p>"Draw here, the right way round."</p> }
     <canvas
       width="1150"
       height="1150"
@@ -35,7 +32,7 @@ pub view Paper() {
       on.pointerdown={if event.button == 0 { tools.press(event.id, point_of(event)) }}
       on.pointermove={tools.move(event.id, point_of(event))}
       on.pointerup={tools.release(event.id)}
-      on.pointercancel={tools.cancel(event.id)}
+      on.pointercancel={tools.interrupt(event.id)}
     ></canvas>
   </div>
 }
