@@ -28,6 +28,39 @@ h2 { font: 700 1.35rem var(--font-heading) }
   p { margin: 0 }
 }
 
+.masthead [role="tablist"] {
+  gap: 0.25rem;
+  padding: 0.3rem;
+  border: 0;
+  border-radius: 2rem;
+  background: var(--tile);
+  box-shadow: none;
+}
+
+.masthead [role="tab"] {
+  height: 2.4rem;
+  padding: 0 1.1rem;
+  border: 0;
+  border-radius: 2rem;
+  box-shadow: none;
+
+  &[aria-selected="true"] { background: var(--primary); color: var(--primary-foreground) }
+}
+
+/* A screen that has a large picture, and a column of words beside it. */
+.spread {
+  display: grid;
+  grid-template-columns: minmax(0, max(24rem, 100dvh - 11rem)) minmax(19rem, 27rem);
+  gap: 1rem 3.5rem;
+  align-items: center;
+  justify-content: center;
+
+  > section { display: grid; gap: 0.9rem; min-width: 0 }
+  :is(h2, p, ol) { margin: 0 }
+}
+
+button.large { height: 3rem; padding-inline: 1.5rem; font-size: 1.05rem }
+
 .swatch {
   flex: none;
   width: 1.5rem;
@@ -36,7 +69,13 @@ h2 { font: 700 1.35rem var(--font-heading) }
   box-shadow: inset 0 -2px 3px rgb(60 25 0 / 0.25), 0 0 0 1px light-dark(#0002, #fff4);
 }
 
+@media (max-width: 52rem) {
+  .spread { grid-template-columns: minmax(0, 32rem) }
+}
+
 @media (max-width: 40rem) {
+  .masthead [role="tablist"] { width: 100% }
+  .masthead [role="tab"] { flex: auto; padding-inline: 0.4rem }
   .page { padding-inline: 0.75rem }
   .masthead h1 { font-size: 1.4rem }
 }

@@ -1,16 +1,38 @@
+import widgets/tabs
 import widgets/tooltips
 import ./state/keys
+import ./state/screens { Screen }
+import ./state/sketchbook
 import ./views/draw { DrawScreen }
+import ./views/rehearse { RehearseScreen }
 
 view Page() {
-  <div class="page" on.keydown={keys.press(event)}>
+  <div class="page" on.keydown={if screens.shown == :draw { keys.press(event) }}>
     <header class="masthead">
       <hgroup>
         <h1>"Pancake Portrait Timer"</h1>
-        <p>"Batter that's poured first browns most."</p>
+        <p>"Draw in four shades, and cook it with one batter. What's poured first browns most."</p>
       </hgroup>
+      <tabs.Tabs id="screens" aria-label="Steps" items={Screen.all} selected={screens.shown} on.select={screens.show(value)}>
+        view label(screen) { {screen.label} }
+      </tabs.Tabs>
     </header>
-    <main><DrawScreen/></main>
+    <main>
+      <tabs.Panel id="screens">
+        match screens.shown {
+          :draw => <DrawScreen/>
+          _ if sketchbook.drawing.strokes.is_empty() => <NothingDrawn/>
+          :rehearse => <RehearseScreen/>
+        }
+      </tabs.Panel>
+    </main>
     <tooltips.Tooltips/>
+  </div>
+}
+
+view NothingDrawn() {
+  <div class="empty">
+    <h2>"There's nothing to pour yet"</h2>
+    <button class="primary" on.click={screens.show(:draw)}>"Draw something"</button>
   </div>
 }

@@ -50,3 +50,13 @@ pub fn shade_at(tab: BrowserTab, picture: Str, x: Int, y: Int) -> Text {
     else => "raw"
   }
 }
+
+// A dark line of 125 mm on the right, and a golden one of 25 mm that hangs from it. At a steady
+// pace the dark takes 2.5 seconds, the golden starts at 142 seconds, and the flip is at 272.5.
+pub fn open_two_lines() -> BrowserTab {
+  tab = open_blank_page()
+  tab.click("Lace")
+  draw(tab, "Dark", [(40, -62), (40, 63)])
+  draw(tab, "Golden", [(40, 0), (65, 0)])
+  tab
+}

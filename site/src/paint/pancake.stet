@@ -12,6 +12,8 @@ const color_interval = 500.0
 // Batter glistens for about this long, in milliseconds.
 const wet_time = 40_000.0
 
+const neighbors = [-side - 1, -side, -side + 1, -1, 1, side - 1, side, side + 1]
+
 // All that doesn't change as the pancake cooks. The lists of F32 have an item for each cell.
 pub type Pancake {
   pub readonly flip_at: Int,
@@ -22,7 +24,6 @@ pub type Pancake {
   // When each cell starts to brown. Heat spreads a little, so it's a blur of the arrivals.
   browning_starts: List<F32>,
   browning_rates: List<F32>,
-  opacities: List<F32>,
   // The batter's height on top, where each line is a ridge, and underneath, where it's flat.
   ridges: List<F32>,
   slab: List<F32>,
@@ -39,10 +40,9 @@ pub fn Pancake.of(timeline: Timeline, griddle: Griddle, heat: Heat) -> Pancake {
 
   coverage = blurred(presence, 1)
   slab = blurred(coverage, 3)
-  var starts = blurred(times, 1), rates = List.filled(cell_count, F32(0.0)), opacities = copy rates
+  var starts = blurred(times, 1), rates = List.filled(cell_count, F32(0.0))
   for cell in covered {
     starts[cell] /= coverage[cell]
-    opacities[cell] = F32(eased((F64(coverage[cell]) - 0.4) / 0.5))
 
     // The rim curls away from the pan, so it stays paler.
     rates[cell] = F32(texture.grain(cell) * mix(0.7, 1.0, eased((F64(slab[cell]) - 0.5) / 0.3)))
@@ -55,7 +55,6 @@ pub fn Pancake.of(timeline: Timeline, griddle: Griddle, heat: Heat) -> Pancake {
     arrivals: griddle.arrivals,
     browning_starts: starts,
     browning_rates: rates,
-    opacities,
     ridges: blurred(griddle.depths.map(depth => (min(depth, 16.0) / 16.0).sqrt()), 1),
     slab,
   }
@@ -73,23 +72,33 @@ pub fn Pancake.paint_top(self, time: F64, edit pixels: [u8]) {
     if age <= 0.0 { continue }
     wetness = max(0.0, 1.0 - age / wet_time)
     light = 1.0 + mix(0.25, 0.5, wetness) * slope(@ridges, cell, side + 1)
-    opacity = F64(@opacities[cell]) * min(1.0, age / 150.0)
-    put(edit pixels, cell, @color(cell, time), light, opacity)
+    put(edit pixels, cell, @color(cell, time), light, @opacity(cell, time))
   }
 }
 
 // The side that was on the pan, as it's seen once it has been turned over from left to right.
 pub fn Pancake.paint_flipped(self, edit pixels: [u8]) {
+  time = F64(@flip_at)
   for cell in @covered {
     light = 1.0 + 0.6 * slope(@slab, cell, side - 1) + 0.05 * slope(@ridges, cell, side - 1)
     mirrored = cell + side - 1 - 2 * (cell % side)
-    put(edit pixels, mirrored, @color(cell, F64(@flip_at)), light, F64(@opacities[cell]))
+    put(edit pixels, mirrored, @color(cell, time), light, @opacity(cell, time))
   }
 }
 
 fn Pancake.color(self, cell: Int, time: F64) -> read Color {
   cooked = (time - F64(@browning_starts[cell])) * F64(@browning_rates[cell])
   @palette[(cooked / color_interval).to_int_clamped(0, @palette.size - 1)]
+}
+
+// A cell with bare neighbors fades out, which smooths the batter's edge.
+fn Pancake.opacity(self, cell: Int, time: F64) -> F64 {
+  var wet_count = 0
+  for step in neighbors {
+    if F64(@arrivals[cell + step]) < time { wet_count += 1 }
+  }
+
+  eased(F64(wet_count - 2) / 6.0)
 }
 
 // It's positive where the surface rises away from the light, and so faces it.

@@ -65,6 +65,44 @@ pub fn plate(pen: Pen) {
   pen.set_line_dash([0; 0])
 }
 
+pub fn pan(pen: Pen) {
+  pen.save()
+  cast_shadow(pen, 30.0, "rgb(20 10 0 / 0.45)")
+  rim = pen.create_linear_gradient(-pan_radius, -pan_radius, pan_radius, pan_radius)
+  rim.add_color_stop(0, "#77716c")
+  rim.add_color_stop(1, "#272423")
+  pen.fill_style = rim
+  circle(pen, 0, 0, pan_radius + 30)
+  pen.fill()
+  pen.restore()
+
+  iron = pen.create_radial_gradient(250, 350, 0, 0, 0, pan_radius)
+  iron.add_color_stop(0, "#474240")
+  iron.add_color_stop(0.85, "#2f2c2b")
+  iron.add_color_stop(1, "#171515")
+  pen.fill_style = iron
+  circle(pen, 0, 0, pan_radius)
+  pen.fill()
+}
+
+// A squeeze bottle, leaning away with its nozzle on a point.
+pub fn bottle(pen: Pen, tip: Point) {
+  pen.save()
+  pen.translate(tip.x, tip.y)
+  pen.rotate(0.9)
+  cast_shadow(pen, 40.0, "rgb(0 0 0 / 0.4)")
+  pen.fill_style = "#f4efe4"
+  pen.begin_path()
+  pen.round_rect(-70, -430, 140, 280, 45)
+  pen.fill()
+  pen.fill_style = "#d8432c"
+  pen.begin_path()
+  pen.round_rect(-58, -170, 116, 55, 14)
+  for (x, y) in [(-28, -120), (28, -120), (8, 0), (-8, 0), (-28, -120)] { pen.line_to(x, y) }
+  pen.fill()
+  pen.restore()
+}
+
 // Draws a picture that has a pixel for each of the griddle's cells.
 pub fn batter(pen: Pen, height: F64, paint: pure fn(edit [u8]) uses nothing) {
   image = ImageData(grid.side, grid.side)

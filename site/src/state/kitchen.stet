@@ -7,6 +7,7 @@ import ../rules/griddle { Griddle }
 import ../rules/heat { Heat }
 import ../rules/plan
 import ../rules/settings { Settings }
+import ../rules/stages
 import ../rules/timeline { Timeline }
 import ./sketchbook
 
@@ -14,6 +15,7 @@ live saved = storage.slot("settings", Settings {})
 
 pub live settings = @saved.value
 pub live timeline = plan.schedule(sketchbook.drawing, @settings)
+pub live stages = stages.of(@timeline)
 
 // These two trail the timeline by a moment, while a worker runs the simulation.
 pub var pancake: Frozen<Pancake>? = none

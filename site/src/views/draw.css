@@ -6,7 +6,7 @@
 }
 
 .toolbox, .result { display: grid; gap: 0.9rem }
-.result h2 { text-align: center }
+.result h2 { margin: 0; text-align: center }
 
 .easel {
   justify-self: center;

@@ -19,12 +19,12 @@ pub view DrawScreen() {
     <section class="easel">
       <Paper/>
       <p class="muted">{tools.tool.hint}</p>
+      <forecast.Warnings/>
     </section>
     <section class="result">
       <h2>"How it should turn out"</h2>
       <Plate/>
       <forecast.Figures/>
-      <forecast.Warnings/>
       <forecast.Choices/>
     </section>
   </div>

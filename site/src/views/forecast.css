@@ -21,4 +21,4 @@
   button { flex: 1 }
 }
 
-.alert { margin: 0 }
+.alert { margin: 0.5rem 0 0; text-align: start }

@@ -1,0 +1,8 @@
+pub table Screen | label: Str {
+  draw | "Draw"
+  rehearse | "Rehearse"
+}
+
+pub var shown = Screen.draw
+
+pub fn show(screen: Screen) { @shown = screen }

@@ -1,0 +1,54 @@
+import test_tabs { becomes_true, css, role, wait }
+import ../helpers { open_blank_page, open_two_lines, shade_at }
+
+with test_tabs
+
+const pan = role(:img, "The simulated griddle")
+
+test "the order lists each batch and each wait" {
+  tab = open_two_lines()
+  tab.click("Rehearse")
+  expect tab.texts(css("li time")) == ["0:00", "0:03", "2:22", "2:23", "4:33"]
+  expect tab.texts(css("li strong"))
+    == ["Pour the dark strokes", "Wait", "Pour the golden strokes", "Wait", "Flip!"]
+  expect tab.texts(css("li small"))[..4] == ["1 pour", "2:20", "1 pour", "2:10"]
+}
+
+test "the batter is poured in mirror image, browns, and is flipped the right way round" {
+  tab = open_two_lines()
+  tab.click("Rehearse")
+  seen = [5, 135, 205, 272].map(seconds => {
+    tab.type("Time on the griddle", "{seconds}")
+    (shade_at(tab, pan, -40, 30), shade_at(tab, pan, -55, 0))
+  })
+
+  expect seen == [("raw", "bare"), ("golden", "bare"), ("brown", "pale"), ("dark", "golden")]
+
+  tab.click(css("li strong", text: "Flip!"))
+  expect shade_at(tab, pan, 40, 30) == "dark" and shade_at(tab, pan, 55, 0) == "golden"
+  expect shade_at(tab, pan, -40, 30) == "bare"
+}
+
+test "it plays by itself to the flip, and can be paused and replayed" {
+  tab = open_two_lines()
+  tab.set_frame_rate(4)
+  tab.click("Rehearse")
+  wait(2s)
+  tab.click("Pause")
+  paused_at = tab.texts(css("output"))
+  wait(2s)
+  expect tab.texts(css("output")) == paused_at and paused_at != ["0:00 of 4:33"]
+
+  tab.click("Play")
+  expect becomes_true(10s, () => tab.is_visible("Replay"))
+  expect tab.texts(css("output")) == ["4:33 of 4:33"] and shade_at(tab, pan, 40, 30) == "dark"
+  tab.click("Replay")
+  expect tab.texts(css("[aria-current=true] strong")) == ["Pour the dark strokes"]
+}
+
+test "a blank page has nothing to rehearse" {
+  tab = open_blank_page()
+  tab.click("Rehearse")
+  tab.click("Draw something")
+  expect tab.is_visible("Draw here, the right way round.")
+}
