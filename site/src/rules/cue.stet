@@ -1,0 +1,100 @@
+// What the guide at the stove says at each moment. Time is negative until the first pour.
+import ./heat { second }
+import ./pour { Source }
+import ./stages { Stage }
+import ./timeline { Timeline }
+import ./wording { clock }
+
+pub const lead_in = 5 * second
+const second_side = 45 * second
+
+// The guide sounds a signal whenever it changes, so each has the number that sets it apart.
+pub type Signal = silence | countdown(seconds: Int) | pour(step: Int) | flip | done
+
+pub data Cue {
+  headline: Text,
+  figure: Text,
+  hint: Text,
+  next: Text = "",
+  signal: Signal,
+  // How long it is until anything moves or changes.
+  lasts: Int,
+}
+
+const animation_interval = 25
+
+pub fn at(timeline: Timeline, all_stages: [Stage], time: Int) -> Cue {
+  position = stages.position_at(all_stages, time)
+    else return waiting("Get ready", "Hold the bottle over the ring.", all_stages[0], time)
+  stage = all_stages[position]
+  match stage.job {
+    :flip => flipped(time - stage.start)
+    :wait => waiting("Wait", "Leave it to brown.", all_stages[position + 1], time)
+    else => pouring(timeline, stage, all_stages[position + 1], time)
+  }
+}
+
+fn waiting(headline: Str, hint: Str, next: Stage, time: Int) -> Cue {
+  left = next.start - time
+  seconds = left.ceil_div(second)
+  Cue {
+    headline,
+    figure: clock(left),
+    hint: if next.job == :flip and seconds <= 15 {
+      "Loosen it all round with your spatula."
+    } else {
+      hint
+    },
+    next: announce(next),
+    signal: if seconds <= 3 { :countdown(seconds) } else { :silence },
+    lasts: until_tick(left),
+  }
+}
+
+fn pouring(timeline: Timeline, stage: Stage, next: Stage, time: Int) -> Cue {
+  position = min(stages.step_at(timeline, time), stage.first + stage.count - 1)
+  step = timeline.steps[position]
+  is_squeezing = step.start <= time < step.end
+  Cue {
+    headline: stage.job.title(),
+    figure: "{position - stage.first + 1} of {stage.count}",
+    hint: hint_for(step.pour.source, step.pour.is_fill),
+    next: announce(next),
+    signal: if is_squeezing { :pour(position) } else { :silence },
+    lasts: animation_interval,
+  }
+}
+
+table hint_for(source: Source, is_fill: Bool) -> Str {
+  :stroke(_) | false => "Follow the ring."
+  :stroke(_) | true  => "Go round the edge, and then fill it in."
+  :backing   | _     => "Squeeze hard, and go right over your lines."
+  :bridge    | _     => "Squeeze hard, and overlap both sides."
+  :test_bar  | _     => "Squeeze hard, and let the bars touch."
+}
+
+fn flipped(since: Int) -> Cue {
+  left = second_side - since
+  if left <= 0 {
+    return Cue {
+      headline: "Done",
+      figure: clock(0),
+      hint: "Slide it onto a plate.",
+      signal: :done,
+      lasts: second,
+    }
+  }
+
+  Cue {
+    headline: "Flip!",
+    figure: clock(left),
+    hint: "Turn it over in one go, and let the back cook.",
+    signal: :flip,
+    lasts: until_tick(left),
+  }
+}
+
+fn announce(stage: Stage) -> Text { "Next: {stage.job.title().lower_ascii()}" }
+
+// How long a countdown goes on showing the same second.
+fn until_tick(left: Int) -> Int { (left - 1) % second + 1 }
