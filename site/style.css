@@ -59,6 +59,49 @@ h2 { font: 700 1.35rem var(--font-heading) }
   :is(h2, p, ol) { margin: 0 }
 }
 
+/* The canvas is 28 cm across, and the floor of the pan is 26. */
+.pan {
+  position: relative;
+
+  > canvas { position: relative }
+
+  &::before {
+    content: "";
+    position: absolute;
+    inset: 2.5%;
+    border-radius: 50%;
+    background:
+      radial-gradient(closest-side, #433e3c, #2f2c2b 83%, #171515 97.5%, transparent 97.9%),
+      linear-gradient(135deg, #8a837d, #272423);
+    box-shadow: 4px 8px 16px rgb(20 10 0 / 0.35);
+  }
+}
+
+.steps {
+  display: grid;
+  gap: 0.7rem;
+  padding: 0;
+  font-size: 1.05rem;
+  list-style: none;
+  counter-reset: step;
+
+  > li { position: relative; margin: 0; padding-inline-start: 2.4rem; counter-increment: step }
+
+  > li::before {
+    content: counter(step);
+    position: absolute;
+    inset-inline-start: 0;
+    width: 1.6rem;
+    border-radius: 50%;
+    background: #e2a54c;
+    color: #3a1c08;
+    font-size: 0.9rem;
+    font-weight: 700;
+    line-height: 1.6rem;
+    text-align: center;
+  }
+}
+
 button.large { height: 3rem; padding-inline: 1.5rem; font-size: 1.05rem }
 
 .swatch {

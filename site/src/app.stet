@@ -1,13 +1,27 @@
+import widgets/dialog
 import widgets/tabs
 import widgets/tooltips
 import ./state/keys
 import ./state/screens { Screen }
 import ./state/sketchbook
+import ./state/stove
+import ./views/cook { CookScreen }
 import ./views/draw { DrawScreen }
+import ./views/guide { Guide }
 import ./views/rehearse { RehearseScreen }
 
 view Page() {
-  <div class="page" on.keydown={if screens.shown == :draw { keys.press(event) }}>
+  live is_cooking = stove.dish is not none
+
+  <div on.keydown={if screens.shown == :draw and not @is_cooking { keys.press(event) }}>
+    if @is_cooking { <Guide/> } else { <Workshop/> }
+    <dialog.ConfirmDialog/>
+    <tooltips.Tooltips/>
+  </div>
+}
+
+view Workshop() {
+  <div class="page">
     <header class="masthead">
       <hgroup>
         <h1>"Pancake Portrait Timer"</h1>
@@ -23,10 +37,10 @@ view Page() {
           :draw => <DrawScreen/>
           _ if sketchbook.drawing.strokes.is_empty() => <NothingDrawn/>
           :rehearse => <RehearseScreen/>
+          :cook => <CookScreen/>
         }
       </tabs.Panel>
     </main>
-    <tooltips.Tooltips/>
   </div>
 }
 

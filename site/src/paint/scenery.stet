@@ -1,4 +1,5 @@
-// The things that a pancake sits on. Everything is drawn in the pan's own units.
+// What the pictures share. Everything is drawn in the pan's own units. The pan itself is in
+// style.css, which saves painting it for every frame.
 import browser
 import math { tau }
 import ../rules/geometry { Point, millimeter, pan_radius }
@@ -63,26 +64,6 @@ pub fn plate(pen: Pen) {
   circle(pen, 0, 0, pan_radius - 10)
   pen.stroke()
   pen.set_line_dash([0; 0])
-}
-
-pub fn pan(pen: Pen) {
-  pen.save()
-  cast_shadow(pen, 30.0, "rgb(20 10 0 / 0.45)")
-  rim = pen.create_linear_gradient(-pan_radius, -pan_radius, pan_radius, pan_radius)
-  rim.add_color_stop(0, "#77716c")
-  rim.add_color_stop(1, "#272423")
-  pen.fill_style = rim
-  circle(pen, 0, 0, pan_radius + 30)
-  pen.fill()
-  pen.restore()
-
-  iron = pen.create_radial_gradient(250, 350, 0, 0, 0, pan_radius)
-  iron.add_color_stop(0, "#474240")
-  iron.add_color_stop(0.85, "#2f2c2b")
-  iron.add_color_stop(1, "#171515")
-  pen.fill_style = iron
-  circle(pen, 0, 0, pan_radius)
-  pen.fill()
 }
 
 // A squeeze bottle, leaning away with its nozzle on a point.

@@ -1,6 +1,7 @@
 pub table Screen | label: Str {
   draw | "Draw"
   rehearse | "Rehearse"
+  cook | "Cook"
 }
 
 pub var shown = Screen.draw

@@ -102,7 +102,6 @@ view Pan(time: Int, turn: F64) {
     restart on @canvas, kitchen.pancake, time, turn
 
     pen = scenery.fresh_pen(@canvas else return, scenery.pan_reach) else return
-    scenery.pan(pen)
     pancake = kitchen.pancake else return
     if turn > 0.0 {
       rehearsal.paint_flipping(pen, pancake, turn)
@@ -111,11 +110,13 @@ view Pan(time: Int, turn: F64) {
     }
   }
 
-  <canvas
-    width="960"
-    height="960"
-    role="img"
-    aria-label="The simulated griddle"
-    on.mount={@canvas = element}
-  ></canvas>
+  <div class="pan">
+    <canvas
+      width="960"
+      height="960"
+      role="img"
+      aria-label="The simulated griddle"
+      on.mount={@canvas = element}
+    ></canvas>
+  </div>
 }

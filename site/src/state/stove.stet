@@ -1,0 +1,54 @@
+// The timed guide's run. It's kept for this tab, so that a reload doesn't cost the cook a pancake.
+import json { Json }
+import storage
+import ../rules/cue
+import ../rules/drawing { Drawing }
+import ../rules/plan
+import ../rules/settings { Settings }
+import ../rules/stages
+import ../rules/stopwatch { Stopwatch }
+
+// A run has its own copy of the drawing, which another tab can't change under the cook.
+pub type Dish = portrait(drawing: Drawing, settings: Settings)
+Dish is Json
+
+data Stove is Json { dish: Dish? = none, watch: Stopwatch = :paused(0) }
+
+live saved = storage.slot("stove", Stove {}, area: :tab)
+var now = Clock.now().ms()
+
+pub live dish = @saved.value.dish
+pub live is_paused = @saved.value.watch is :paused(_)
+pub live time = @saved.value.watch.reading(@now)
+
+pub live timeline = match @dish {
+  some(:portrait(drawing, settings)) => plan.schedule(drawing, settings)
+  none => plan.schedule(Drawing {}, Settings {})
+}
+
+pub live stages = stages.of(@timeline)
+pub live cue = cue.at(@timeline, @stages, @time)
+pub live is_flipped = @time >= @timeline.flip_at
+pub live is_ticking = @dish is not none and not @is_paused and @cue.signal != :done
+
+pub fn start(dish: Dish) {
+  @now = Clock.now().ms()
+  @saved.set(Stove { dish, watch: :running(@now + cue.lead_in) })
+}
+
+pub fn pause_or_resume() {
+  @now = Clock.now().ms()
+  @saved.set(Stove { dish: @dish, watch: @saved.value.watch.toggled(@now) })
+}
+
+pub fn stop() { @saved.set(Stove {}) }
+
+// It uses a timer and not frames, which a hidden tab doesn't get.
+task tick {
+  run while @is_ticking
+
+  loop {
+    await sleep(Duration.from_ms(@cue.lasts))
+    @now = Clock.now().ms()
+  }
+}

@@ -1,0 +1,27 @@
+// What to have ready before the guide starts.
+import icons { Icon }
+import ../rules/cue
+import ../state/kitchen
+import ../state/sketchbook
+import ../state/stove
+import ./forecast
+import ./pattern { Pattern }
+
+pub view CookScreen() {
+  <div class="spread">
+    <section><Pattern timeline={kitchen.timeline} stages={kitchen.stages} time={-cue.lead_in}/></section>
+    <section>
+      <h2>"Ready at the stove?"</h2>
+      <ol class="steps">
+        <li>"Fill a squeeze bottle with smooth batter. Sieve it, since a lump will block the nozzle."</li>
+        <li>"Warm a dry nonstick pan that's 26 cm across, or a griddle. Leave the heat alone from then on."</li>
+        <li>"Prop this screen up away from the heat, and follow the ring. The pattern is mirrored already."</li>
+      </ol>
+      <forecast.Figures/>
+      <forecast.Warnings/>
+      <button class="primary large" on.click={stove.start(:portrait(sketchbook.drawing, kitchen.settings))}>
+        <Icon name={icons.timer}/>"Start the timer"
+      </button>
+    </section>
+  </div>
+}

@@ -1,0 +1,37 @@
+.guide {
+  display: grid;
+  grid-template-columns: minmax(0, 100dvh) minmax(17rem, 30rem);
+  gap: 0 2.5rem;
+  place-content: center;
+  align-items: center;
+  min-height: 100dvh;
+  padding: 0 1.5rem;
+  background: #1b1512;
+  color: #fbf3e4;
+  transition: background 0.3s;
+}
+
+.flipped { background: #7a3410 }
+section { display: grid; gap: 0.75rem }
+h1, p { margin: 0 }
+h1 { font-size: clamp(1.6rem, 5.5vmin, 2.7rem) }
+.flipped h1 { font-size: clamp(2.5rem, 11vmin, 5.5rem) }
+
+.figure {
+  color: #ffb45e;
+  font-size: clamp(3rem, 15vmin, 7.5rem);
+  font-weight: 700;
+  font-variant-numeric: tabular-nums;
+  line-height: 1;
+}
+
+.hint { min-height: 2lh; font-size: clamp(1rem, 3vmin, 1.4rem); line-height: 1.3 }
+progress { width: 100% }
+.outlook { display: flex; gap: 1rem; justify-content: space-between; min-height: 1lh; color: #d9c8b0 }
+.controls { display: flex; gap: 0.6rem; margin-top: 0.5rem }
+.controls .primary { flex: 1 }
+
+@media (orientation: portrait) {
+  .guide { grid-template-columns: minmax(0, min(100%, 58dvh)); padding: 0.5rem 0.75rem 1rem }
+  section { text-align: center }
+}

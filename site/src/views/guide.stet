@@ -1,0 +1,70 @@
+// The timed guide, which fills the window and can be read from across a stove.
+import icons { Icon }
+import widgets/dialog
+import ../rules/wording { clock }
+import ../state/stove
+import ./pattern { Pattern }
+
+pub view Guide() {
+  <main class="guide dark" class.flipped={stove.is_flipped}>
+    <Pattern timeline={stove.timeline} stages={stove.stages} time={stove.time}/>
+    <section>
+      <h1 aria-live="assertive">
+        if stove.is_paused { "Paused" } else { {stove.cue.headline} }
+      </h1>
+      <p class="figure" role="timer">{stove.cue.figure}</p>
+      <p class="hint">
+        if stove.is_paused {
+          "The pan isn't paused, so lift it off the heat if you'll be long."
+        } else {
+          {stove.cue.hint}
+        }
+      </p>
+      <Progress/>
+      <Controls/>
+    </section>
+  </main>
+}
+
+view Progress() {
+  live flip_at = stove.timeline.flip_at
+  live time = stove.time.clamp(0, @flip_at)
+
+  <progress aria-label="Time until the flip" max={@flip_at} value={@time}></progress>
+  <p class="outlook">
+    <span>{stove.cue.next}</span>
+    if not stove.is_flipped { <span>"Flip in {clock(@flip_at - @time)}"</span> }
+  </p>
+}
+
+view Controls() {
+  <div class="controls">
+    if stove.is_flipped {
+      <button class="primary large" autofocus on.click={stove.stop()}>"Finish"</button>
+    } else {
+      <button class="primary large" autofocus on.click={stove.pause_or_resume()}>
+        if stove.is_paused {
+          <Icon name={icons.play}/>"Resume"
+        } else {
+          <Icon name={icons.pause}/>"Pause"
+        }
+      </button>
+      <button class="large" on.click={ask_to_stop()}>"Stop"</button>
+    }
+  </div>
+}
+
+action ask_to_stop() {
+  skip if running
+
+  detail = "It can only be started again from the first pour."
+  if await dialog.confirm(
+    "Stop the timer?",
+    detail: detail,
+    accept: "Stop it",
+    decline: "Keep cooking",
+    is_destructive: true,
+  ) {
+    stove.stop()
+  }
+}

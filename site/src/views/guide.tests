@@ -1,0 +1,98 @@
+import test_tabs { BrowserTab, css, open_tab, role, wait }
+import ../helpers { open_two_lines, pixel_at }
+
+with test_tabs
+
+const pan = role(:img, "The pattern to pour")
+
+fn start_cooking() -> BrowserTab {
+  tab = open_two_lines()
+  tab.click("Cook")
+  tab.click("Start the timer")
+  tab
+}
+
+fn said(tab: BrowserTab) -> Text { tab.texts(css("h1, [role=timer]")).join(", ") }
+
+fn mark_at(tab: BrowserTab, x: Int, y: Int) -> Text {
+  (across, down) = pixel_at(tab, pan, x, y)
+  color = tab.color_at(pan, across, down)
+  if color.r > 240 {
+    "next"
+  } else if color.g > 150 {
+    "poured"
+  } else if color.r > 80 {
+    "later"
+  } else {
+    "bare"
+  }
+}
+
+test "the guide calls each pour, each wait and the flip on time" {
+  set_time_limit(120s)
+  tab = start_cooking()
+  expect said(tab) == "Get ready, 0:05"
+  wait(5200ms)
+  expect said(tab) == "Pour the dark strokes, 1 of 1"
+  wait(135s)
+  expect said(tab) == "Wait, 0:07"
+  expect tab.texts(css(".outlook span")) == ["Next: pour the golden strokes", "Flip in 2:18"]
+  wait(7s)
+  expect said(tab) == "Pour the golden strokes, 1 of 1"
+  wait(130s)
+  expect said(tab) == "Wait, 0:01" and tab.is_visible("Loosen it all round with your spatula.")
+  wait(500ms)
+  expect said(tab) == "Flip!, 0:45"
+  wait(45s)
+  expect said(tab) == "Done, 0:00"
+  tab.click("Finish")
+  expect tab.is_visible("Start the timer")
+}
+
+test "the pattern is a mirror image, and fills in behind the ring" {
+  tab = start_cooking()
+  wait(6250ms)
+  expect [(-40, -30), (-40, 30), (-58, 0), (40, 30)].map(((x, y)) => mark_at(tab, x, y))
+    == ["poured", "next", "later", "bare"]
+}
+
+test "a pause holds the time, even through a reload, and Resume carries on from it" {
+  tab = start_cooking()
+  wait(17_200ms)
+  tab.click("Pause")
+  wait(1m)
+  tab.reload()
+  expect said(tab) == "Paused, 2:10"
+  tab.click("Resume")
+  wait(10s)
+  expect said(tab) == "Wait, 2:00"
+}
+
+test "the timer keeps going while the tab is hidden or reloaded" {
+  tab = start_cooking()
+  tab.hide()
+  wait(17_200ms)
+  tab.show()
+  tab.reload()
+  wait(1s)
+  expect said(tab) == "Wait, 2:09"
+}
+
+test "a new drawing in another tab doesn't change what's cooking" {
+  tab = start_cooking()
+  open_tab("/").click("Cat")
+  wait(5200ms)
+  expect said(tab) == "Pour the dark strokes, 1 of 1"
+}
+
+test "Stop asks first, and the timer runs on meanwhile" {
+  tab = start_cooking()
+  tab.click("Stop")
+  wait(2100ms)
+  tab.click("Keep cooking")
+  expect said(tab) == "Get ready, 0:03"
+  tab.click("Stop")
+  tab.click("Stop it")
+  tab.click("Start the timer")
+  expect said(tab) == "Get ready, 0:05"
+}
