@@ -4,11 +4,14 @@ import widgets/tooltips
 import ./state/keys
 import ./state/screens { Screen }
 import ./state/sketchbook
+import ./state/speaker { Speaker, WebAudio }
 import ./state/stove
 import ./views/cook { CookScreen }
 import ./views/draw { DrawScreen }
 import ./views/guide { Guide }
 import ./views/rehearse { RehearseScreen }
+
+with Speaker = WebAudio {}
 
 view Page() {
   live is_cooking = stove.dish is not none

@@ -21,7 +21,7 @@ pub fn paint(pen: Pen, timeline: Timeline, all_stages: [Stage], time: Int) {
   }
 
   for step in timeline.steps[position..batch_end] { paint_dabs(pen, step, size_of(step), due) }
-  current = timeline.steps.get(position)
+  current: read Step? = timeline.steps.get(position)
   if current is some(step) {
     paint_route(pen, step)
     paint_dabs(pen, step, stages.dabs_landed(step, time), poured)

@@ -7,6 +7,7 @@ import ../rules/plan
 import ../rules/settings { Settings }
 import ../rules/stages
 import ../rules/stopwatch { Stopwatch }
+import ./speaker { Speaker }
 
 // A run has its own copy of the drawing, which another tab can't change under the cook.
 pub type Dish = portrait(drawing: Drawing, settings: Settings)
@@ -32,6 +33,7 @@ pub live is_flipped = @time >= @timeline.flip_at
 pub live is_ticking = @dish is not none and not @is_paused and @cue.signal != :done
 
 pub fn start(dish: Dish) {
+  Speaker.prepare()
   @now = Clock.now().ms()
   @saved.set(Stove { dish, watch: :running(@now + cue.lead_in) })
 }

@@ -2,6 +2,7 @@
 import icons { Icon }
 import widgets/dialog
 import ../rules/wording { clock }
+import ../state/attention
 import ../state/stove
 import ./pattern { Pattern }
 
@@ -51,6 +52,14 @@ view Controls() {
       </button>
       <button class="large" on.click={ask_to_stop()}>"Stop"</button>
     }
+    <button
+      class="large"
+      aria-label="Sound"
+      aria-pressed={not attention.is_muted}
+      on.click={attention.toggle_sound()}
+    >
+      if attention.is_muted { <Icon name={icons.volume_x}/> } else { <Icon name={icons.volume_2}/> }
+    </button>
   </div>
 }
 

@@ -1,5 +1,6 @@
 import test_tabs { BrowserTab, css, open_tab, role, wait }
 import ../helpers { open_two_lines, pixel_at }
+import ../state/speaker { Chime, Speaker }
 
 with test_tabs
 
@@ -95,4 +96,23 @@ test "Stop asks first, and the timer runs on meanwhile" {
   tab.click("Stop it")
   tab.click("Start the timer")
   expect said(tab) == "Get ready, 0:05"
+}
+
+data Silent {}
+
+Silent is Speaker {
+  fn prepare(self) {}
+  fn ring(self, _chime: Chime) {}
+}
+
+test "pips count in to a pour, each sounds once, and Sound turns them off"
+    with Speaker = Silent {} {
+  tab = start_cooking()
+  wait(10s)
+  tab.click("Stop")
+  tab.click("Stop it")
+  tab.click("Start the timer")
+  tab.click("Sound")
+  wait(10s)
+  expect Speaker.ring.calls.map(call => call.args.chime) == [:pip, :pip, :pip, :go]
 }

@@ -1,0 +1,37 @@
+// The cook's eyes are on the pan and both hands are busy, so the guide chimes and stays lit.
+import browser
+import ./speaker { Speaker }
+import ./stove
+
+pub var is_muted = false
+var wake_lock: WakeLockSentinel? = none
+
+live is_cooking = stove.dish is not none
+live signal = stove.cue.signal
+
+pub fn toggle_sound() { @is_muted = not @is_muted }
+
+task chime {
+  run while @is_cooking
+  restart on @signal
+
+  if @is_muted { return }
+  match @signal {
+    :silence => {}
+    :countdown(_) => Speaker.ring(:pip)
+    :pour(_) => Speaker.ring(:go)
+    :flip => Speaker.ring(:flip)
+    :done => Speaker.ring(:done)
+  }
+}
+
+// A browser drops the lock whenever the tab is hidden. If it refuses one, the timer still works.
+task keep_the_screen_on {
+  restart on stove.is_ticking
+
+  if @wake_lock is some(held) { await held.release() catch _ {} }
+  while stove.is_ticking and window.supports("WakeLock") {
+    if Window.is_visible() { @wake_lock = await navigator.wake_lock.request() catch _ { return } }
+    await Window.wait_for(["visibilitychange"])
+  }
+}
