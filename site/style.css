@@ -56,7 +56,7 @@ h2 { font: 700 1.35rem var(--font-heading) }
   justify-content: center;
 
   > section { display: grid; gap: 0.9rem; min-width: 0 }
-  :is(h2, p, ol) { margin: 0 }
+  :where(h2, p, ol) { margin: 0 }
 }
 
 /* The canvas is 28 cm across, and the floor of the pan is 26. */
@@ -75,6 +75,20 @@ h2 { font: 700 1.35rem var(--font-heading) }
       linear-gradient(135deg, #8a837d, #272423);
     box-shadow: 4px 8px 16px rgb(20 10 0 / 0.35);
   }
+}
+
+.figures {
+  display: grid;
+  grid-auto-columns: 1fr;
+  grid-auto-flow: column;
+  margin: 0;
+  padding: 0.6rem 0;
+  border-radius: 16px;
+  background: var(--tile);
+  text-align: center;
+
+  dt { color: var(--muted-foreground); font-size: 0.8rem }
+  dd { margin: 0; font: 700 1.5rem var(--font-heading); font-variant-numeric: lining-nums }
 }
 
 .steps {

@@ -10,6 +10,7 @@ import ./views/cook { CookScreen }
 import ./views/draw { DrawScreen }
 import ./views/guide { Guide }
 import ./views/rehearse { RehearseScreen }
+import ./views/strip { StripScreen }
 
 with Speaker = WebAudio {}
 
@@ -30,7 +31,13 @@ view Workshop() {
         <h1>"Pancake Portrait Timer"</h1>
         <p>"Draw in four shades, and cook it with one batter. What's poured first browns most."</p>
       </hgroup>
-      <tabs.Tabs id="screens" aria-label="Steps" items={Screen.all} selected={screens.shown} on.select={screens.show(value)}>
+      <tabs.Tabs
+        id="screens"
+        aria-label="Steps"
+        items={Screen.all}
+        selected={screens.shown}
+        on.select={screens.show(value)}
+      >
         view label(screen) { {screen.label} }
       </tabs.Tabs>
     </header>
@@ -38,6 +45,7 @@ view Workshop() {
       <tabs.Panel id="screens">
         match screens.shown {
           :draw => <DrawScreen/>
+          :strip => <StripScreen/>
           _ if sketchbook.drawing.strokes.is_empty() => <NothingDrawn/>
           :rehearse => <RehearseScreen/>
           :cook => <CookScreen/>

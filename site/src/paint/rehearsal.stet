@@ -18,6 +18,10 @@ pub fn paint_flipping(pen: Pen, pancake: Pancake, turn: F64) {
   size = 1.0 + 0.15 * height
   pen.scale(size * max((pi * turn).cos().abs(), 0.02), size)
   scenery.batter(pen, 16.0 + 150.0 * height, (edit pixels) => {
-    if turn < 0.5 { pancake.paint_top(F64(pancake.flip_at), edit pixels) } else { pancake.paint_flipped(edit pixels) }
+    if turn < 0.5 {
+      pancake.paint_top(F64(pancake.flip_at), edit pixels)
+    } else {
+      pancake.paint_flipped(edit pixels)
+    }
   })
 }

@@ -54,10 +54,16 @@ fn waiting(headline: Str, hint: Str, next: Stage, time: Int) -> Cue {
 fn pouring(timeline: Timeline, stage: Stage, next: Stage, time: Int) -> Cue {
   position = min(stages.step_at(timeline, time), stage.first + stage.count - 1)
   step = timeline.steps[position]
+  (first, count) = if stage.job == :test_bar {
+    (0, timeline.steps.size)
+  } else {
+    (stage.first, stage.count)
+  }
+
   is_squeezing = step.start <= time < step.end
   Cue {
     headline: stage.job.title(),
-    figure: "{position - stage.first + 1} of {stage.count}",
+    figure: "{position - first + 1} of {count}",
     hint: hint_for(step.pour.source, step.pour.is_fill),
     next: announce(next),
     signal: if is_squeezing { :pour(position) } else { :silence },

@@ -20,6 +20,19 @@ pub fn Heat.cook_time(self, shade: Shade) -> Int {
   @pale_bar * time_per_bar + (@dark_bar - @pale_bar) * (time_per_bar / 3) * shade.darkness
 }
 
+// Each of these moves the other bar out of the way if it has to.
+pub fn Heat.with_pale_bar(self, bar: Bar) -> Heat {
+  require bar < bar_count
+
+  Heat { pale_bar: bar, dark_bar: max(@dark_bar, bar + 1) }
+}
+
+pub fn Heat.with_dark_bar(self, bar: Bar) -> Heat {
+  require bar > 1
+
+  Heat { pale_bar: min(@pale_bar, bar - 1), dark_bar: bar }
+}
+
 pub proof fn darker_takes_longer(heat: Heat, a: Shade, b: Shade) {
   claim heat.cook_time(:pale) == heat.pale_bar * time_per_bar
   claim heat.cook_time(:dark) == heat.dark_bar * time_per_bar

@@ -29,9 +29,15 @@ task chime {
 task keep_the_screen_on {
   restart on stove.is_ticking
 
-  if @wake_lock is some(held) { await held.release() catch _ {} }
+  if @wake_lock is some(held) {
+    await held.release() catch _ {}
+  }
+
   while stove.is_ticking and window.supports("WakeLock") {
-    if Window.is_visible() { @wake_lock = await navigator.wake_lock.request() catch _ { return } }
+    if Window.is_visible() {
+      @wake_lock = await navigator.wake_lock.request() catch _ { return }
+    }
+
     await Window.wait_for(["visibilitychange"])
   }
 }

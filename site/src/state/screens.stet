@@ -1,7 +1,8 @@
 pub table Screen | label: Str {
-  draw | "Draw"
-  rehearse | "Rehearse"
-  cook | "Cook"
+  draw           | "Draw"
+  rehearse       | "Rehearse"
+  strip          | "Test strip"
+  cook           | "Cook"
 }
 
 pub var shown = Screen.draw

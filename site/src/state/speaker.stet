@@ -23,8 +23,8 @@ pub WebAudio is Speaker {
 }
 
 table pitches(chime: Chime) -> List<F64> {
-  :pip => [660.0]
-  :go => [990.0]
+  :pip  => [660.0]
+  :go   => [990.0]
   :flip => [784.0, 988.0, 1175.0, 1568.0, 1175.0, 1568.0]
   :done => [1175.0, 988.0, 784.0]
 }

@@ -7,10 +7,12 @@ import ../rules/plan
 import ../rules/settings { Settings }
 import ../rules/stages
 import ../rules/stopwatch { Stopwatch }
+import ../rules/strip
+import ./screens
 import ./speaker { Speaker }
 
 // A run has its own copy of the drawing, which another tab can't change under the cook.
-pub type Dish = portrait(drawing: Drawing, settings: Settings)
+pub type Dish = portrait(drawing: Drawing, settings: Settings) | test_strip
 Dish is Json
 
 data Stove is Json { dish: Dish? = none, watch: Stopwatch = :paused(0) }
@@ -24,6 +26,7 @@ pub live time = @saved.value.watch.reading(@now)
 
 pub live timeline = match @dish {
   some(:portrait(drawing, settings)) => plan.schedule(drawing, settings)
+  some(:test_strip) => strip.schedule()
   none => plan.schedule(Drawing {}, Settings {})
 }
 
@@ -43,7 +46,10 @@ pub fn pause_or_resume() {
   @saved.set(Stove { dish: @dish, watch: @saved.value.watch.toggled(@now) })
 }
 
-pub fn stop() { @saved.set(Stove {}) }
+pub fn stop() {
+  screens.show(if @dish == :test_strip { :strip } else { :cook })
+  @saved.set(Stove {})
+}
 
 // It uses a timer and not frames, which a hidden tab doesn't get.
 task tick {

@@ -23,7 +23,7 @@ pub view DrawScreen() {
     </section>
     <section class="result">
       <h2>"How it should turn out"</h2>
-      <Plate/>
+      <Plate label="The likely pancake" pancake={kitchen.pancake}/>
       <forecast.Figures/>
       <forecast.Choices/>
     </section>

@@ -15,6 +15,12 @@ pub view Pattern(timeline: Timeline, stages: List<Stage>, time: Int) {
   }
 
   <div class="pan">
-    <canvas width="1120" height="1120" role="img" aria-label="The pattern to pour" on.mount={@canvas = element}></canvas>
+    <canvas
+      width="1120"
+      height="1120"
+      role="img"
+      aria-label="The pattern to pour"
+      on.mount={@canvas = element}
+    ></canvas>
   </div>
 }

@@ -1,25 +1,25 @@
 // The finished pancake, flipped onto a plate.
 import browser
+import ../paint/pancake { Pancake }
 import ../paint/scenery
-import ../state/kitchen
 
-pub view Plate() {
+pub view Plate(label: Str, pancake: Frozen<Pancake>?) {
   var canvas: HTMLCanvasElement? = none
 
   task paint {
-    restart on @canvas, kitchen.pancake
+    restart on @canvas, pancake
 
     pen = scenery.fresh_pen(@canvas else return, scenery.pan_reach) else return
     scenery.plate(pen)
-    pancake = kitchen.pancake else return
-    scenery.batter(pen, 22.0, (edit pixels) => pancake.paint_flipped(edit pixels))
+    cooked = pancake else return
+    scenery.batter(pen, 22.0, (edit pixels) => cooked.paint_flipped(edit pixels))
   }
 
   <canvas
     width="840"
     height="840"
     role="img"
-    aria-label="The likely pancake"
+    aria-label={label}
     on.mount={@canvas = element}
   ></canvas>
 }
