@@ -1,13 +1,16 @@
 // The timed guide's run. It's kept for this tab, so that a reload doesn't cost the cook a pancake.
 import json { Json }
 import storage
+import ../paint/pancake { Pancake }
 import ../rules/cue
 import ../rules/drawing { Drawing }
+import ../rules/griddle { Griddle }
 import ../rules/plan
 import ../rules/settings { Settings }
 import ../rules/stages
 import ../rules/stopwatch { Stopwatch }
 import ../rules/strip
+import ./kitchen
 import ./screens
 import ./speaker { Speaker }
 
@@ -34,6 +37,10 @@ pub live stages = stages.of(@timeline)
 pub live cue = cue.at(@timeline, @stages, @time)
 pub live is_flipped = @time >= @timeline.flip_at
 pub live is_ticking = @dish is not none and not @is_paused and @cue.signal != :done
+
+// What the cook should find on the other side.
+pub live pancake = Frozen.of(Pancake.of(@timeline, Griddle.of(@timeline), @heat))
+live heat = if @dish is some(:portrait(_, settings)) { settings.heat } else { kitchen.settings.heat }
 
 pub fn start(dish: Dish) {
   Speaker.prepare()

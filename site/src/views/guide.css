@@ -29,7 +29,7 @@ h1 { font-size: clamp(1.6rem, 5.5vmin, 2.7rem) }
 progress { width: 100% }
 .outlook { display: flex; gap: 1rem; justify-content: space-between; min-height: 1lh; color: #d9c8b0 }
 .controls { display: flex; gap: 0.6rem; margin-top: 0.5rem }
-.controls .primary { flex: 1 }
+.controls .primary { flex: 1; background: #ffb45e; color: #2b1405 }
 
 @media (orientation: portrait) {
   .guide { grid-template-columns: minmax(0, min(100%, 58dvh)); padding: 0.5rem 0.75rem 1rem }

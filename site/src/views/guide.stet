@@ -5,10 +5,15 @@ import ../rules/wording { clock }
 import ../state/attention
 import ../state/stove
 import ./pattern { Pattern }
+import ./plate { Plate }
 
 pub view Guide() {
   <main class="guide dark" class.flipped={stove.is_flipped}>
-    <Pattern timeline={stove.timeline} stages={stove.stages} time={stove.time}/>
+    if stove.is_flipped {
+      <Plate label="The likely pancake" pancake={stove.pancake}/>
+    } else {
+      <Pattern timeline={stove.timeline} stages={stove.stages} time={stove.time}/>
+    }
     <section>
       <h1 aria-live="assertive">
         if stove.is_paused { "Paused" } else { {stove.cue.headline} }

@@ -1,5 +1,5 @@
 import test_tabs { BrowserTab, css, open_tab, role, wait }
-import ../helpers { open_two_lines, pixel_at }
+import ../helpers { open_two_lines, pixel_at, shade_at }
 import ../state/speaker { Chime, Speaker }
 
 with test_tabs
@@ -44,6 +44,8 @@ test "the guide calls each pour, each wait and the flip on time" {
   expect said(tab) == "Wait, 0:01" and tab.is_visible("Loosen it all round with your spatula.")
   wait(500ms)
   expect said(tab) == "Flip!, 0:45"
+  expect shade_at(tab, helpers.plate, 40, 30) == "dark"
+    and shade_at(tab, helpers.plate, 55, 0) == "golden"
   wait(45s)
   expect said(tab) == "Done, 0:00"
   tab.click("Finish")
