@@ -1,9 +1,10 @@
 @import "stet/look";
 
-@palette { color: #a3501a; gray: warm }
+@palette { color: #9c4a16; gray: warm }
 
 :root {
   --radius: 12px;
+  --secondary: light-dark(#eee1ca, #3d3128);
   --font-heading: "Iowan Old Style", "Palatino Linotype", Palatino, Georgia, serif;
   --counter: light-dark(#f6eddd, #211a15);
   --tile: light-dark(#fffaf0, #30261f);
@@ -12,7 +13,7 @@
 html, body { background: var(--counter) }
 canvas { display: block; width: 100%; height: auto }
 h2 { font: 700 1.35rem var(--font-heading) }
-.segmented { background: light-dark(#eadcc3, #171210) }
+.segmented { background: light-dark(#eee1ca, #171210) }
 
 .page { max-width: 84rem; margin: 0 auto; padding: 0 1.5rem 1.5rem }
 

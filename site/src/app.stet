@@ -1,5 +1,6 @@
 import widgets/dialog
 import widgets/tabs
+import widgets/toasts
 import widgets/tooltips
 import ./state/keys
 import ./state/screens { Screen }
@@ -20,6 +21,7 @@ view Page() {
   <div on.keydown={if screens.shown == :draw and not @is_cooking { keys.press(event) }}>
     if @is_cooking { <Guide/> } else { <Workshop/> }
     <dialog.ConfirmDialog/>
+    <toasts.ToastList/>
     <tooltips.Tooltips/>
   </div>
 }

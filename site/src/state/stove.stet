@@ -40,7 +40,12 @@ pub live is_ticking = @dish is not none and not @is_paused and @cue.signal != :d
 
 // What the cook should find on the other side.
 pub live pancake = Frozen.of(Pancake.of(@timeline, Griddle.of(@timeline), @heat))
-live heat = if @dish is some(:portrait(_, settings)) { settings.heat } else { kitchen.settings.heat }
+
+live heat = if @dish is some(:portrait(_, settings)) {
+  settings.heat
+} else {
+  kitchen.settings.heat
+}
 
 pub fn start(dish: Dish) {
   Speaker.prepare()

@@ -1,4 +1,5 @@
-import test_tabs { open_blank_tab, open_tab }
+import codec
+import test_tabs { becomes_true, open_blank_tab, open_tab, role }
 import ../helpers { drag, draw, open_blank_page, paper, pixel_at, plate, point_at, shade_at }
 
 with test_tabs
@@ -134,4 +135,28 @@ test "keys choose a shade and a tool, drop a stroke and undo one" {
   expect shade_at(tab, paper, 10, 30) == "bare"
   tab.press("ctrl+z")
   expect shade_at(tab, paper, 10, 0) == "bare"
+}
+
+test "a photo can be traced over and removed, and a file that isn't one is refused" {
+  tab = open_blank_page()
+  one_pixel = codec.from_base64("R0lGODlhAQABAIAAAAAAAP///yH5BAEAAAAALAAAAAABAAEAAAIBRAA7")
+    else panic("it's base64")
+  tab.add_file("face.gif", "image/gif", one_pixel)
+  tab.drop_files(paper, ["face.gif"])
+  expect becomes_true(5s, () => tab.is_visible(role(:img, "The photo to trace")))
+  drag(tab, [(0, 0), (20, 0)])
+  expect shade_at(tab, plate, 10, 0) == "dark"
+  tab.click("Remove photo")
+  expect not tab.is_visible(role(:img, "The photo to trace"))
+
+  tab.add_file("notes.txt", "text/plain", "eggs, milk".bytes)
+  tab.drop_files(paper, ["notes.txt"])
+  expect becomes_true(5s, () => tab.is_visible("This browser can't show that file as a photo."))
+  expect tab.is_visible("Trace a photo")
+}
+
+test "the pancake's picture can be saved" {
+  tab = open_tab("/")
+  tab.click("Save picture")
+  expect becomes_true(5s, () => tab.downloads().map(file => file.name) == ["pancake.png"])
 }

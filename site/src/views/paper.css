@@ -8,6 +8,16 @@
 
 canvas { position: relative; cursor: crosshair; touch-action: none }
 
+img {
+  position: absolute;
+  inset: 0;
+  width: 100%;
+  height: 100%;
+  object-fit: cover;
+  opacity: 0.45;
+  filter: grayscale(1) contrast(1.25);
+}
+
 p {
   position: absolute;
   inset: 0;

@@ -5,6 +5,7 @@ import ../paint/sketch
 import ../rules/geometry { Point }
 import ../state/kitchen
 import ../state/tools
+import ../state/tracing
 
 fn point_of(event: PointerEvent) -> Point {
   scale = 2.0 * F64(sketch.reach) / event.width
@@ -22,7 +23,11 @@ pub view Paper() {
   }
 
   <div class="paper">
-    if tools.strokes.is_empty() { <p>"Draw here, the right way round."</p> }
+    if tracing.photo is some(photo) {
+      <img file={photo} alt="The photo to trace"/>
+    } else if tools.strokes.is_empty() {
+      <p>"Draw here, the right way round."</p>
+    }
     <canvas
       width="1150"
       height="1150"

@@ -7,6 +7,7 @@ import ../rules/heat { second }
 import ../rules/stages
 import ../rules/wording { clock }
 import ../state/kitchen
+import ../state/screens
 import ./order { Order }
 
 const pouring_speed = 10.0
@@ -61,7 +62,7 @@ pub view RehearseScreen() {
     <section>
       <Pan time={@time} turn={@turn}/>
       <div class="player">
-        <button class="primary" on.click={play_or_pause()}>
+        <button on.click={play_or_pause()}>
           if @is_playing {
             <Icon name={icons.pause}/>"Pause"
           } else if @turn == 1.0 {
@@ -91,6 +92,9 @@ pub view RehearseScreen() {
         current={@position}
         on.choose={go_to(value.end - if value.job == :flip { 0 } else { 1 })}
       />
+      <button class="primary large" on.click={screens.show(:cook)}>
+        "Take it to the stove"<Icon name={icons.arrow_right}/>
+      </button>
     </section>
   </div>
 }
