@@ -4,7 +4,7 @@
 
 :root {
   --radius: 12px;
-  --secondary: light-dark(#eee1ca, #3d3128);
+  --secondary: light-dark(#fffaf0, #3d3128);
   --font-heading: "Iowan Old Style", "Palatino Linotype", Palatino, Georgia, serif;
   --counter: light-dark(#f6eddd, #211a15);
   --tile: light-dark(#fffaf0, #30261f);
@@ -15,7 +15,7 @@ canvas { display: block; width: 100%; height: auto }
 h2 { font: 700 1.35rem var(--font-heading) }
 .segmented { background: light-dark(#eee1ca, #171210) }
 
-.page { max-width: 84rem; margin: 0 auto; padding: 0 1.5rem 1.5rem }
+.page { max-width: 84rem; margin: 0 auto; padding: 0 1.5rem 1.5rem; outline: none }
 
 .masthead {
   display: flex;

@@ -27,7 +27,7 @@ view Page() {
 }
 
 view Workshop() {
-  <div class="page">
+  <div class="page" id="workshop" tabindex="-1">
     <header class="masthead">
       <hgroup>
         <h1>"Pancake Portrait Timer"</h1>
@@ -60,6 +60,6 @@ view Workshop() {
 view NothingDrawn() {
   <div class="empty">
     <h2>"There's nothing to pour yet"</h2>
-    <button class="primary" on.click={screens.show(:draw)}>"Draw something"</button>
+    <button class="primary" on.click={screens.move_on_to(:draw)}>"Draw something"</button>
   </div>
 }

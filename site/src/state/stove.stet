@@ -59,7 +59,7 @@ pub fn pause_or_resume() {
 }
 
 pub fn stop() {
-  screens.show(if @dish == :test_strip { :strip } else { :cook })
+  screens.move_on_to(if @dish == :test_strip { :strip } else { :cook })
   @saved.set(Stove {})
 }
 

@@ -29,7 +29,7 @@ pub view CookScreen() {
       </ol>
       <p class="muted">
         "These times are for a pan that turns batter dark in {clock(kitchen.settings.heat.cook_time(:dark))}. "
-        <button class="link" on.click={screens.show(:strip)}>
+        <button class="link" on.click={screens.move_on_to(:strip)}>
           "Check yours with a test strip."
         </button>
       </p>

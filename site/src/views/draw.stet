@@ -33,7 +33,7 @@ pub view DrawScreen() {
         <button disabled={@is_blank} on.click={save_picture()}>
           <Icon name={icons.download}/>"Save picture"
         </button>
-        <button class="primary" disabled={@is_blank} on.click={screens.show(:rehearse)}>
+        <button class="primary" disabled={@is_blank} on.click={screens.move_on_to(:rehearse)}>
           "Watch it cook"<Icon name={icons.arrow_right}/>
         </button>
       </div>

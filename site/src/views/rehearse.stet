@@ -92,7 +92,7 @@ pub view RehearseScreen() {
         current={@position}
         on.choose={go_to(value.end - if value.job == :flip { 0 } else { 1 })}
       />
-      <button class="primary large" on.click={screens.show(:cook)}>
+      <button class="primary large" on.click={screens.move_on_to(:cook)}>
         "Take it to the stove"<Icon name={icons.arrow_right}/>
       </button>
     </section>
