@@ -4,7 +4,7 @@
 
 :root {
   --radius: 12px;
-  --secondary: light-dark(#fffaf0, #3d3128);
+  --secondary: light-dark(#fffaf0, #352a22);
   --font-heading: "Iowan Old Style", "Palatino Linotype", Palatino, Georgia, serif;
   --counter: light-dark(#f6eddd, #211a15);
   --tile: light-dark(#fffaf0, #30261f);

@@ -160,3 +160,15 @@ test "the pancake's picture can be saved" {
   tab.click("Save picture")
   expect becomes_true(5s, () => tab.downloads().map(file => file.name) == ["pancake.png"])
 }
+
+test "leaving the paper in the middle of a stroke drops it, and doesn't jam the pencil" {
+  tab = open_blank_page()
+  point_at(tab, 0, 30)
+  tab.pointer_down()
+  point_at(tab, 20, 30)
+  tab.press_in(role(:tab, "Draw"), "right")
+  tab.pointer_up()
+  tab.click("Draw")
+  drag(tab, [(0, 0), (20, 0)])
+  expect shade_at(tab, paper, 10, 30) == "bare" and shade_at(tab, paper, 10, 0) == "dark"
+}

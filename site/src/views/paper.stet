@@ -12,8 +12,14 @@ fn point_of(event: PointerEvent) -> Point {
   Point.on_paper((event.x - event.width / 2.0) * scale, (event.y - event.height / 2.0) * scale)
 }
 
+// On a Mac, a click with Control held opens a menu, and is never let go.
+fn is_plain_press(event: PointerEvent) -> Bool { event.button == 0 and not event.ctrl }
+
 pub view Paper() {
   var canvas: HTMLCanvasElement? = none
+
+  // If the paper went away during a stroke, it never heard the pointer lift.
+  task start_afresh { tools.cancel() }
 
   task paint {
     restart on @canvas, tools.strokes, kitchen.settings.line_width
@@ -34,7 +40,7 @@ pub view Paper() {
       role="img"
       aria-label="Your drawing"
       on.mount={@canvas = element}
-      on.pointerdown={if event.button == 0 { tools.press(event.id, point_of(event)) }}
+      on.pointerdown={if is_plain_press(event) { tools.press(event.id, point_of(event)) }}
       on.pointermove={tools.move(event.id, point_of(event))}
       on.pointerup={tools.release(event.id)}
       on.pointercancel={tools.interrupt(event.id)}
