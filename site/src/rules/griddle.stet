@@ -28,7 +28,9 @@ pub fn Griddle.owner(self, cell: Cell) -> Int? {
 }
 
 spec fn dab_covers(point: Point, radius: Radius, cell: Int) -> Bool {
-  grid.squared_distance(cell % side, cell / side, point) <= radius * radius
+  across = grid.position_of(cell % side) - point.x
+  down = grid.position_of(cell / side) - point.y
+  across * across + down * down <= radius * radius
 }
 
 pub spec fn covers(pour: Pour, cell: Int) -> Bool {

@@ -8,7 +8,7 @@ pub type Path { pub readonly points: List<Point> }
   claim not @points.is_empty()
   claim every i in 1..@points.size { is_one_step(@points[i - 1], @points[i]) }
 
-pub fn is_one_step(from: Point, to: Point) -> Bool {
+spec fn is_one_step(from: Point, to: Point) -> Bool {
   (to.x - from.x).abs() <= longest_step and (to.y - from.y).abs() <= longest_step
 }
 

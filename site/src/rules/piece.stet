@@ -1,25 +1,30 @@
 // What it means for batter to be in one piece, and a type that can't be anything else.
-import ./geometry { Point }
+import ./geometry { Point, millimeter }
 import ./path { Path }
 import ./pour { Pour, Radius }
 
 // Batter that only just touches would tear, so two dabs have to overlap by 1.5 mm.
-const grip = 15
+spec fn overlap_enough(a: Point, a_radius: Int, b: Point, b_radius: Int) -> Bool {
+  (across, down, reach) = (a.x - b.x, a.y - b.y, a_radius + b_radius - 15)
+  across * across + down * down <= reach * reach
+}
 
 pub fn dabs_hold(a: Point, a_radius: Radius, b: Point, b_radius: Radius) -> Bool {
-  reach = a_radius + b_radius - grip
+  claim result == overlap_enough(a, a_radius, b, b_radius)
+
+  reach = a_radius + b_radius - 3 * millimeter / 2
   a.squared_distance(b) <= reach * reach
 }
 
 // Each pour holds together by itself, even with the narrowest line.
 pub proof fn a_pour_is_unbroken(pour: Pour, i: Int) {
   require 1 <= i < pour.path.points.size
-  claim dabs_hold(pour.path.points[i - 1], pour.radius, pour.path.points[i], pour.radius)
+  claim overlap_enough(pour.path.points[i - 1], pour.radius, pour.path.points[i], pour.radius)
 }
 
 spec fn pours_hold(a: Pour, b: Pour) -> Bool {
   any p in a.path.points {
-    any q in b.path.points { dabs_hold(p, a.radius, q, b.radius) }
+    any q in b.path.points { overlap_enough(p, a.radius, q, b.radius) }
   }
 }
 
