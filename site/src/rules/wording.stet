@@ -6,6 +6,11 @@ pub fn clock(time: Int) -> Text {
   "{seconds / 60}:{(seconds % 60).zero_pad(2)}"
 }
 
+// The time between two moments as their clocks show them, so that a list of times adds up.
+pub fn span(from: Int, to: Int) -> Text {
+  clock((to.ceil_div(second) - from.ceil_div(second)) * second)
+}
+
 // As in "dark, brown and golden".
 pub fn listed(words: [Text]) -> Text {
   if words.size < 2 { return words.join("") }

@@ -1,7 +1,7 @@
 // The pouring order, as a list of stages.
 import icons { Icon }
 import ../rules/stages { Job, Stage }
-import ../rules/wording { clock }
+import ../rules/wording { clock, span }
 import ./swatch { Swatch }
 
 pub view Order(stages: [Stage], current: Int?, on.choose: Stage) {
@@ -19,7 +19,7 @@ pub view Order(stages: [Stage], current: Int?, on.choose: Stage) {
           <strong>{stage.job.title()}</strong>
           <small>
             match stage.job {
-              :wait => "{clock(stage.end - stage.start)}"
+              :wait => "{span(stage.start, stage.end)}"
               :flip => ""
               else => "{stage.count.with_noun("pour")}"
             }

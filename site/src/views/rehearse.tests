@@ -11,7 +11,7 @@ test "the order lists each batch and each wait" {
   expect tab.texts(css("li time")) == ["0:00", "0:03", "2:22", "2:23", "4:33"]
   expect tab.texts(css("li strong"))
     == ["Pour the dark strokes", "Wait", "Pour the golden strokes", "Wait", "Flip!"]
-  expect tab.texts(css("li small"))[..4] == ["1 pour", "2:20", "1 pour", "2:10"]
+  expect tab.texts(css("li small"))[..4] == ["1 pour", "2:19", "1 pour", "2:10"]
 }
 
 test "the batter is poured in mirror image, browns, and is flipped the right way round" {
