@@ -14,10 +14,12 @@ pub data WebAudio {}
 var audio: AudioContext? = none
 
 pub WebAudio is Speaker {
-  fn prepare(self) { _ = context() }
+  fn prepare(self) { wake() }
 
   fn ring(self, chime: Chime) {
+    // Notes that were given to a sleeping context would all sound at once when it woke.
     ready = context() else return
+    if ready.state != :running { return }
     for i, pitch in pitches(chime) { play_note(ready, pitch, ready.current_time + 0.14 * F64(i)) }
   }
 }
@@ -32,6 +34,13 @@ table pitches(chime: Chime) -> List<F64> {
 fn context() -> AudioContext? {
   if @audio is none and window.supports("AudioContext") { @audio = AudioContext() }
   @audio
+}
+
+action wake() {
+  overlap if running
+
+  sleeping = context() else return
+  await sleeping.resume() catch _ {}
 }
 
 fn play_note(context: AudioContext, pitch: F64, start: F64) {
