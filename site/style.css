@@ -14,6 +14,10 @@ html, body { background: var(--counter) }
 canvas { display: block; width: 100%; height: auto }
 h2 { font: 700 1.35rem var(--font-heading) }
 .segmented { background: light-dark(#eee1ca, #171210) }
+.segmented [aria-pressed="true"] { background: light-dark(#fff, #524236) }
+
+/* A warning can make the page long enough to scroll, which mustn't move the paper under the pen. */
+html:has(.page) { scrollbar-gutter: stable }
 
 .page { max-width: 84rem; margin: 0 auto; padding: 0 1.5rem 1.5rem; outline: none }
 

@@ -1,6 +1,6 @@
 .guide {
   display: grid;
-  grid-template-columns: minmax(0, 100dvh) minmax(17rem, 30rem);
+  grid-template-columns: min(100dvh, 56vw) minmax(0, 30rem);
   gap: 0 2.5rem;
   place-content: center;
   align-items: center;

@@ -12,7 +12,11 @@ pub view Guide() {
   // After a reload, a browser may keep the page silent until it's clicked.
   <main class="guide dark" class.flipped={stove.is_flipped} on.pointerup={Speaker.prepare()}>
     if stove.is_flipped {
-      <Plate label="The likely pancake" pancake={stove.pancake}/>
+      <Plate
+        label="The likely pancake"
+        pancake={stove.pancake}
+        is_in_pan={stove.cue.signal == :flip}
+      />
     } else {
       <Pattern timeline={stove.timeline} stages={stove.stages} time={stove.time}/>
     }
