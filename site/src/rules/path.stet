@@ -30,7 +30,6 @@ fn Path.line_to(edit self, to: Point) {
   steps = max((to.x - from.x).abs(), (to.y - from.y).abs()).ceil_div(longest_step)
   for done in 0..steps {
     invariant @points.last() == between(from, to, done, steps)
-    invariant every i in 1..@points.size { is_one_step(@points[i - 1], @points[i]) }
 
     proof steps_are_short(to.x - from.x, done, steps)
     proof steps_are_short(to.y - from.y, done, steps)

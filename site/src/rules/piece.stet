@@ -74,12 +74,16 @@ pub fn Piece.attach(edit self, loose: Pour, link: Link, bridge_radius: Radius) {
   spec before = @pours + @bridges
   if dabs_hold(from, anchor.radius, to, loose.radius) {
     @pours.push(loose)
+
+    // The pour holds on to the anchor, which is part of the piece.
     proof stays_one_piece(before, anchor, loose, @pours + @bridges)
     return
   }
 
   path = Path.through([from, to])
   bridge = Pour { source: :bridge, shade: :pale, path, radius: bridge_radius }
+
+  // The bridge holds on to the anchor, and the pour holds on to the bridge.
   proof stays_one_piece(before, anchor, bridge, before + [bridge])
   proof stays_one_piece(
     before + [bridge],

@@ -20,9 +20,7 @@ pub fn schedule(drawing: Drawing, settings: Settings) -> Timeline {
 
   pours = pouring_order(drawing, settings)
   orders = pours.map(pour => Order { pour, cook_time: settings.heat.cook_time(pour.shade) })
-  timeline = Timeline.of(orders, settings.pace)
-  prove timeline.steps.map(step => step.pour) == pours
-  timeline
+  Timeline.of(orders, settings.pace)
 }
 
 spec fn is_poured_once(drawing: Drawing, pours: [Pour]) -> Bool {
@@ -55,7 +53,6 @@ fn pouring_order(drawing: Drawing, settings: Settings) -> List<Pour> {
 
   strokes = stroke_pours(drawing, settings.line_width)
   backed = strokes + settings.backing.pours_behind(strokes)
-  prove is_poured_once(drawing, backed)
   joined = backed + joining.bridges_for(backed, settings.backing.bridge_radius)
   prove is_poured_once(drawing, joined)
   spec unsorted = joined

@@ -76,6 +76,7 @@ fn steps_before_flip(orders: [Order], pace: Pace) -> List<Step> {
 
   var steps = List<Step>()
   for done, order in reverse orders {
+    // The steps so far are a right timing of the last orders by themselves.
     invariant is_timed_for(steps, orders[done..], 0) and is_one_at_a_time(steps)
 
     next_start = steps.first()?.start else lift_time
