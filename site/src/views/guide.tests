@@ -34,7 +34,7 @@ test "the guide calls each pour, each wait and the flip on time" {
   tab = start_cooking()
   expect said(tab) == "Get ready, 0:05"
   wait(5200ms)
-  expect said(tab) == "Pour the dark strokes, 1 of 1"
+  expect said(tab) == "Pour the dark strokes, 1 of 1" and tab.is_visible("Follow the ring.")
   wait(135s)
   expect said(tab) == "Wait, 0:07"
   expect tab.texts(css(".outlook span")) == ["Next: pour the golden strokes", "Flip in 2:18"]
@@ -117,4 +117,28 @@ test "pips count in to a pour, each sounds once, and Sound turns them off"
   tab.click("Sound")
   wait(10s)
   expect Speaker.ring.calls.map(call => call.args.chime) == [:pip, :pip, :pip, :go]
+}
+
+test "the guide goes by the cook's own test strip and pace, and chimes to the end"
+    with Speaker = Silent {} {
+  set_time_limit(120s)
+  tab = open_two_lines()
+  tab.click("Quick")
+  tab.click("Test strip")
+  tab.click("Dark bar 2")
+  tab.click("Cook")
+  tab.click("Start the timer")
+
+  // The dark line takes 1.6 seconds and cooks for 60. The golden one cooks for 40.
+  expect tab.is_visible("Flip in 1:02")
+  wait(15s)
+  expect said(tab) == "Wait, 0:12"
+    and mark_at(tab, -40, 30) == "poured"
+    and mark_at(tab, -58, 0) == "next"
+  wait(97s)
+  expect shade_at(tab, helpers.plate, 40, 30) == "dark"
+    and shade_at(tab, helpers.plate, 55, 0) == "golden"
+  pips: List<Chime> = [:pip, :pip, :pip]
+  expect Speaker.ring.calls.map(call => call.args.chime)
+    == pips + [:go] + pips + [:go] + pips + [:flip, :done]
 }
