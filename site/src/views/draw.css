@@ -8,6 +8,9 @@
 .result { display: grid; gap: 0.65rem }
 .result h2 { margin: 0; text-align: center }
 
+/* The plate gives way in a short window, so that the choices under it stay in view. */
+.serving { justify-self: center; width: min(100%, max(17rem, 100dvh - 24.5rem)) }
+
 .easel {
   justify-self: center;
   width: min(100%, max(22rem, 100dvh - 10rem));

@@ -26,7 +26,7 @@ pub view DrawScreen() {
     </section>
     <section class="result">
       <h2>"How it should turn out"</h2>
-      <Plate label="The likely pancake" pancake={kitchen.pancake}/>
+      <div class="serving"><Plate label="The likely pancake" pancake={kitchen.pancake}/></div>
       <forecast.Figures/>
       <forecast.Choices/>
       <div class="onward">
