@@ -1,7 +1,7 @@
 // Fills a shape in one squeeze: once round its edge, and then back and forth across it. To get from
 // one row to another the nozzle follows the edge, so it never leaves the shape.
 import ./geometry { Bounds, Point }
-import ./path { Path }
+import ./path { Path, first_corners_come_first, starts_by_tracing }
 
 // Where a row meets the edge. `at` is a position in the edge's points.
 data Crossing { point: Point, at: Int, is_downward: Bool }
@@ -12,14 +12,21 @@ data Row { from: Crossing, to: Crossing }
 // `radius` is half the width of the line of batter.
 pub fn filled(outline: [Point], radius: Int) -> Path {
   require not outline.is_empty() and radius > 0
+  claim starts_by_tracing(result.points, outline + [outline[0]])
   claim every corner in outline { result.points.has(corner) }
 
   // Neighboring rows overlap by a quarter of their width.
-  Path.through(outline + across(outline, radius * 3 / 2))
+  corners = outline + across(outline, radius * 3 / 2)
+  route = Path.through(corners)
+  proof first_corners_come_first(route.points, corners, outline.size + 1)
+  prove corners[..outline.size + 1] == outline + [outline[0]]
+  route
 }
 
 // The corners that close the outline, and then go over each row, taking the nearest one next.
 fn across(outline: [Point], spacing: Int) -> List<Point> {
+  claim result.first() == outline.first()
+
   edge = Path.through(outline + [outline[0]]).points
   var rows = rows_inside(edge, spacing), corners: List<Point> = [outline[0]], at = 0
   while rows.min_by(row => steps_to(row, at, edge.size)) is some(nearest) {

@@ -1,4 +1,5 @@
-import ./helpers { at, square }
+import math { pi, tau }
+import ./helpers { at, distance_to_line, goes_round, scribbles, square }
 
 fn is_covered(path: Path, radius: Int, spot: Point) -> Bool {
   path.points.any(point => point.squared_distance(spot) <= radius * radius)
@@ -32,4 +33,32 @@ test "a square takes its edge, its rows and the turns between them" {
 test "the middle of any triangle is covered" (a: Point, b: Point, c: Point) {
   middle = Point { x: (a.x + b.x + c.x) / 3, y: (a.y + b.y + c.y) / 3 }
   expect is_covered(filled([a, b, c], 40), 40, middle)
+}
+
+test "any shape is covered all over, however it crosses itself" (seed: u32, is_narrow: Bool) {
+  (outline, radius) = (scribbles(seed)[0].points, if is_narrow { 15 } else { 70 })
+  (path, bounds) = (filled(outline, radius), Bounds.of(outline))
+  for x in bounds.left..=bounds.right by 37 {
+    for y in bounds.top..=bounds.bottom by 13 {
+      spot = Point { x, y }
+      if goes_round(outline + [outline[0]], spot) { expect is_covered(path, radius, spot) }
+    }
+  }
+}
+
+test "away from its edge, the nozzle stays inside a shape and passes no place twice" (seed: u32) {
+  outline = scribbles(seed)[0].points
+  edge = outline + [outline[0]]
+  inner = filled(outline, 20).points.filter(dab => distance_to_line(dab, edge) > 12.0)
+  expect inner.all(dab => goes_round(edge, dab)) and Set.of(inner).size == inner.size
+}
+
+test "a disk takes its edge once, its area in rows, and half its edge again for the turns" {
+  disk = List.filled_by(60, i => {
+    angle = tau * F64(i) / 60.0
+    Point.on_paper(500.0 * angle.sin(), -500.0 * angle.cos())
+  })
+
+  (edge, rows) = (tau * 500.0, pi * 500.0 * 500.0 / 30.0)
+  expect filled(disk, 20).length().is_near(1.5 * edge + rows, 0.1 * edge)
 }

@@ -2,7 +2,7 @@
 import ./drawing { Stroke }
 import ./filling
 import ./geometry { Point, millimeter }
-import ./path { Path }
+import ./path { Path, starts_by_tracing, traces }
 import ./shade { Shade }
 
 // The width of a squeeze bottle's line, in millimeters.
@@ -28,8 +28,19 @@ pub fn Pour.of_stroke(position: Int, stroke: Stroke, width: LineWidth) -> Pour {
   Pour { source: :stroke(position), shade: stroke.shade, path, radius, is_fill: stroke.is_filled }
 }
 
+// A line is traced once from end to end. A patch is traced once round, and the rest of its path
+// is the filling, which is only tested.
 pub spec fn Pour.is_true_to(self, stroke: Stroke, width: LineWidth) -> Bool {
+  mirror_image = stroke.points.map(drawn => Point { x: -drawn.x, y: drawn.y })
+  is_traced = if stroke.is_filled {
+    starts_by_tracing(@path.points, mirror_image + [mirror_image[0]])
+  } else {
+    traces(@path.points, mirror_image)
+  }
+
   @shade == stroke.shade
     and 2 * @radius == width * millimeter
+    and @is_fill == stroke.is_filled
+    and is_traced
     and every drawn in stroke.points { @path.points.has(Point { x: -drawn.x, y: drawn.y }) }
 }
