@@ -88,6 +88,84 @@ test "a new drawing in another tab doesn't change what's cooking" {
   expect said(tab) == "Pour the dark strokes, 1 of 1"
 }
 
+// What the guide says over the next `seconds`, at a glance every five of them.
+fn glances(tab: BrowserTab, seconds: Int) -> List<Text> {
+  var seen = List<Text>()
+  for _ in 0..seconds / 5 {
+    wait(5s)
+    seen.push("{said(tab)}, {tab.texts(css(".outlook span")).join(", ")}")
+  }
+
+  seen
+}
+
+// Any one of these would change the plan or the pancake, if the guide went by it.
+fn change_every_setting(tab: BrowserTab) {
+  tab.click("Careful")
+  tab.click("Round")
+  tab.type("The width of your bottle's line", "8")
+  tab.click("Test strip")
+  tab.click("Pale bar 1")
+  tab.click("Dark bar 3")
+}
+
+test "new settings in another tab move no pour and change no color, even after a reload" {
+  set_time_limit(120s)
+  tab = start_cooking()
+  change_every_setting(open_tab("/"))
+  wait(200ms)
+  expect glances(tab, 10) == [
+    "Pour the dark strokes, 1 of 1, Next: wait, Flip in 4:33",
+    "Wait, 2:17, Next: pour the golden strokes, Flip in 4:28",
+  ]
+
+  // The line is still 4 mm wide, and there's no backing.
+  expect [40, 43].map(x => mark_at(tab, -x, 30)) == ["poured", "bare"]
+  tab.reload()
+  wait(132s)
+  expect glances(tab, 10) == [
+    "Pour the golden strokes, 1 of 1, Next: wait, Flip in 2:11",
+    "Wait, 2:06, Next: flip!, Flip in 2:06",
+  ]
+
+  wait(125s)
+  expect said(tab) == "Wait, 0:01"
+  wait(500ms)
+  expect said(tab) == "Flip!, 0:45"
+  expect [(40, 30), (55, 0), (50, 20)].map(((x, y)) => shade_at(tab, helpers.plate, x, y))
+    == ["dark", "golden", "bare"]
+}
+
+test "two tabs time two pancakes, and pausing or stopping one leaves the other alone" {
+  first = start_cooking()
+  wait(10_200ms)
+  second = open_tab("/")
+  second.click("Test strip")
+  second.click("Dark bar 2")
+  second.click("Cook")
+  second.click("Start the timer")
+  wait(10_200ms)
+  expect (said(first), said(second)) == ("Wait, 2:07", "Wait, 0:17")
+  first.click("Pause")
+  wait(5s)
+  expect (said(first), said(second)) == ("Paused, 2:07", "Wait, 0:12")
+  second.click("Stop")
+  second.click("Stop it")
+  first.reload()
+  first.click("Resume")
+  wait(5s)
+  expect said(first) == "Wait, 2:02"
+}
+
+test "the next pancake goes by the settings that were changed meanwhile" {
+  tab = start_cooking()
+  open_tab("/").click("Careful")
+  tab.click("Stop")
+  tab.click("Stop it")
+  tab.click("Start the timer")
+  expect tab.is_visible("Flip in 4:35")
+}
+
 test "Stop asks first, and the timer runs on meanwhile" {
   tab = start_cooking()
   tab.click("Stop")
