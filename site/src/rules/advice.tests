@@ -18,6 +18,29 @@ test "a shade is overcooked once pouring it takes as long as the gap to the next
   }
 }
 
+// Dots take 0.4 seconds and a lift takes 1.5, so the first of n is 1.9 n - 1.5 seconds early.
+fn warned_of(shade: Shade, dots: Int, heat: Heat) -> List<Shade> {
+  strokes = List.filled(dots, Stroke { shade, points: [at(0, 0)] })
+  overcooked(plan.schedule(Drawing { strokes }, Settings { backing: :lace, heat }), heat)
+}
+
+test "each shade has its own limit, which follows the heat" {
+  // These shades are 20 seconds apart, and dark may go 45 seconds past its 90.
+  hot = Heat { pale_bar: 1, dark_bar: 3 }
+  for (shade, most) in [(Shade.pale, 11), (:golden, 11), (:brown, 11), (:dark, 24)] {
+    expect warned_of(shade, most, hot) == [] and warned_of(shade, most + 1, hot) == [shade]
+    expect warned_of(shade, most + 1, Heat {}) == []
+  }
+}
+
+test "darker batter is overcooked too, if it has to wait for a long pour of pale" {
+  heat = Heat { pale_bar: 1, dark_bar: 2 }
+  strokes = Shade.all.map(shade => line(shade, at(0, 0), at(10, 0)))
+    + [Stroke { shade: :pale, points: square(50), is_filled: true }]
+  timeline = plan.schedule(Drawing { strokes }, Settings { backing: :lace, pace: :careful, heat })
+  expect overcooked(timeline, heat) == [:dark, :brown, :golden, :pale]
+}
+
 test "a stroke is hidden inside a darker patch, but not if it sticks out or is the same shade" {
   strokes = [
     Stroke { shade: :brown, points: square(20), is_filled: true },

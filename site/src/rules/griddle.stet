@@ -48,8 +48,12 @@ pub spec fn is_first_pour(owner: Int?, steps: [Step], cell: Int) -> Bool {
   }
 }
 
+pub spec fn Griddle.is_poured_from(self, timeline: Timeline) -> Bool {
+  every cell in 0..cell_count { is_first_pour(@owner(cell), timeline.steps, cell) }
+}
+
 pub fn Griddle.of(timeline: Timeline) -> Griddle {
-  claim every cell in 0..cell_count { is_first_pour(result.owner(cell), timeline.steps, cell) }
+  claim result.is_poured_from(timeline)
 
   var griddle = Griddle {
     owners: List.filled(cell_count, i32(bare)),

@@ -45,3 +45,19 @@ test "the cook is warned of a stroke that won't show, and of batter that will ov
   expect tab.count(css(".alert")) == 1
     and tab.has_text(css(".alert"), "some golden batter will cook too far")
 }
+
+test "the warning of overcooked batter goes by the cook's own heat, and is repeated at the stove" {
+  tab = open_blank_page()
+  tab.click("Lace")
+  tab.click("Patch")
+
+  // This takes about 15 seconds, and the hot pan turns brown to dark in 10.
+  draw(tab, "Brown", [(-30, -30), (30, -30), (30, 30), (-30, 30)])
+  expect tab.count(css(".alert")) == 0
+  tab.click("Test strip")
+  tab.click("Dark bar 2")
+  for screen in ["Draw", "Cook"] {
+    tab.click(screen)
+    expect tab.has_text(css(".alert"), "some brown batter will cook too far")
+  }
+}
