@@ -1,10 +1,11 @@
 import ./drawing { Drawing, Stroke }
 import ./grid { cell_count, side }
 import ./griddle { Griddle }
-import ./helpers { at, line, square }
+import ./helpers { at, line, scribbles, square }
 import ./plan
 import ./settings { Settings }
 import ./shade { Shade }
+import ./timeline { Order, Timeline }
 
 // The shades that come out at some places, which are given as they were drawn.
 fn shades_at(strokes: [Stroke], backing: Backing, places: [Point]) -> List<Text> {
@@ -33,6 +34,58 @@ test "a cut-out has a backing for each island, and a bridge between them" {
   strokes = [line(:dark, at(-60, 0), at(-60, 20)), line(:dark, at(60, 0), at(60, 20))]
   timeline = plan.schedule(Drawing { strokes }, Settings {})
   expect timeline.steps[2..].map(step => step.pour.source) == [:backing, :backing, :bridge]
+}
+
+// The strokes' pours at the widest line, and the backing's.
+fn backed(strokes: [Stroke], backing: Backing) -> (List<Pour>, List<Pour>) {
+  pours = strokes.map(stroke => Pour.of_stroke(0, stroke, 8))
+  (pours, backing.pours_behind(pours))
+}
+
+fn poured_alone(pours: [Pour]) -> Griddle {
+  Griddle.of(Timeline.of(pours.map(pour => Order { pour, cook_time: 1 }), :steady))
+}
+
+fn count_unbacked_cells(strokes: [Stroke], backing: Backing) -> Int {
+  (pours, behind) = backed(strokes, backing)
+  (picture, back) = (poured_alone(pours), poured_alone(behind))
+  var count = 0
+  for cell in 0..cell_count {
+    if picture.owner(cell) is not none and back.owner(cell) is none { count += 1 }
+  }
+
+  count
+}
+
+test "a round backing and a cut-out go behind all of any picture" (seed: u32) {
+  set_time_limit(120s)
+  for backing in [Backing.round, :cutout] {
+    expect count_unbacked_cells(scribbles(seed), backing) == 0
+  }
+}
+
+test "they go behind a dot, and behind lines at the paper's edge" {
+  pictures: List<List<Stroke>> = [
+    [Stroke { shade: :dark, points: [at(31, -7)] }],
+    [Stroke { shade: :dark, points: [at(0, -110)] }],
+    [line(:dark, at(-110, 0), at(110, 0))],
+    [line(:dark, at(0, 110), at(110, 0))],
+    [line(:dark, at(-110, 0), at(0, 110)), line(:dark, at(77, -77), at(66, 88))],
+  ]
+  for strokes in pictures {
+    for backing in [Backing.round, :cutout] { expect count_unbacked_cells(strokes, backing) == 0 }
+  }
+}
+
+test "a round backing is a solid disk, which reaches 7 mm past the picture's furthest point" {
+  // The line is 100 mm long, and its middle is poured at -20, 10.
+  (_, behind) = backed([line(:dark, at(-10, -30), at(50, 50))], :round)
+  back = poured_alone(behind)
+  for cell in 0..cell_count {
+    squared = grid.squared_distance(cell % side, cell / side, at(-20, 10))
+    if squared <= 565 * 565 { expect back.owner(cell) == 0 }
+    if squared >= 575 * 575 { expect back.owner(cell) is none }
+  }
 }
 
 fn flood(griddle: Griddle, from: Int, edit seen: List<Bool>) {
