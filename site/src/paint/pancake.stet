@@ -30,12 +30,13 @@ pub type Pancake {
 }
 
 pub fn Pancake.of(timeline: Timeline, griddle: Griddle, heat: Heat) -> Pancake {
-  var covered = List<i32>()
+  var covered = List<i32>(), arrivals = List.filled(cell_count, F32.infinity())
   var presence = List.filled(cell_count, F32(0.0)), times = List.filled(cell_count, F32(0.0))
   for cell in 0..cell_count {
     if griddle.owner(cell) is none { continue }
     covered.push(i32(cell))
-    (presence[cell], times[cell]) = (1.0, griddle.arrivals[cell])
+    arrivals[cell] = F32(griddle.arrivals[cell])
+    (presence[cell], times[cell]) = (1.0, arrivals[cell])
   }
 
   coverage = blurred(presence, 1)
@@ -52,7 +53,7 @@ pub fn Pancake.of(timeline: Timeline, griddle: Griddle, heat: Heat) -> Pancake {
     flip_at: timeline.flip_at,
     palette: palette_for(heat),
     covered,
-    arrivals: griddle.arrivals,
+    arrivals,
     browning_starts: starts,
     browning_rates: rates,
     ridges: blurred(griddle.depths.map(depth => (min(depth, 16.0) / 16.0).sqrt()), 1),

@@ -1,5 +1,5 @@
 // The ways in which a pancake will fall short of its drawing.
-import ./grid
+import ./grid { Cell }
 import ./griddle { Griddle, covers }
 import ./heat { Heat }
 import ./pour { Pour }
@@ -37,6 +37,23 @@ fn too_long(shade: Shade, heat: Heat) -> Int {
     :brown => heat.cook_time(:dark)
     :golden => heat.cook_time(:brown)
     :pale => heat.cook_time(:golden)
+  }
+}
+
+// At the flip, each cell has had its shade's time, less the second that batter takes to spread.
+// None has gone on to the next shade, unless the cook was warned.
+pub proof fn each_cell_reaches_its_shade(
+  timeline: Timeline,
+  heat: Heat,
+  griddle: Griddle,
+  cell: Cell,
+) {
+  require timeline.gives_time_for(heat) and griddle.is_poured_from(timeline)
+
+  spec cooked = timeline.flip_at - griddle.arrivals[cell]
+  claim if griddle.shade_at(cell, timeline) is some(shade) {
+    cooked > heat.cook_time(shade) - 1000
+      and if is_too_far(shade, cooked, heat) { overcooked(timeline, heat).has(shade) }
   }
 }
 

@@ -8,7 +8,7 @@ import ./timeline { Step, Timeline }
 
 // How long a dab takes to spread to its full width, in milliseconds. It's less than the time
 // between pours, so each has settled before the next begins.
-const spread_time = 900.0
+const spread_time = 900
 
 const bare = -1
 
@@ -16,20 +16,22 @@ const bare = -1
 pub type Griddle {
   // The position of the step whose batter is on the pan, or `bare`.
   owners: List<i32>,
-  // When that batter got there.
-  pub readonly arrivals: List<F32>,
+  // When that batter got there, in milliseconds. It means nothing for a bare cell.
+  pub readonly arrivals: List<Int>,
   // How far inside the edge of a dab the cell is, at most, which stands for the batter's thickness.
   pub readonly depths: List<F32>,
 }
-  claim @owners.size == cell_count
+  claim @owners.size == cell_count and @arrivals.size == cell_count
 
 pub fn Griddle.owner(self, cell: Cell) -> Int? {
   if @owners[cell] == bare { none } else { Int(@owners[cell]) }
 }
 
+// The middle cell is at 0, 0, and the others are half a millimeter apart.
+spec fn offset_of(line: Int) -> Int { (line - side / 2) * 5 }
+
 spec fn dab_covers(point: Point, radius: Radius, cell: Int) -> Bool {
-  across = grid.position_of(cell % side) - point.x
-  down = grid.position_of(cell / side) - point.y
+  (across, down) = (offset_of(cell % side) - point.x, offset_of(cell / side) - point.y)
   across * across + down * down <= radius * radius
 }
 
@@ -48,8 +50,18 @@ pub spec fn is_first_pour(owner: Int?, steps: [Step], cell: Int) -> Bool {
   }
 }
 
+// Batter gets to a cell while its owner is being poured, or less than a second afterward.
+spec fn arrives_with(owner: Int?, arrival: Int, steps: [Step]) -> Bool {
+  if owner is some(first) {
+    0 <= first < steps.size and steps[first].start <= arrival < steps[first].end + 1000
+  }
+}
+
 pub spec fn Griddle.is_poured_from(self, timeline: Timeline) -> Bool {
-  every cell in 0..cell_count { is_first_pour(@owner(cell), timeline.steps, cell) }
+  every cell in 0..cell_count {
+    is_first_pour(@owner(cell), timeline.steps, cell)
+      and arrives_with(@owner(cell), @arrivals[cell], timeline.steps)
+  }
 }
 
 pub fn Griddle.of(timeline: Timeline) -> Griddle {
@@ -57,13 +69,17 @@ pub fn Griddle.of(timeline: Timeline) -> Griddle {
 
   var griddle = Griddle {
     owners: List.filled(cell_count, i32(bare)),
-    arrivals: List.filled(cell_count, F32.infinity()),
+    arrivals: List.filled(cell_count, 0),
     depths: List.filled(cell_count, F32(0.0)),
   }
 
   for position, step in timeline.steps {
     invariant every cell in 0..cell_count {
       is_first_pour(griddle.owner(cell), timeline.steps[..position], cell)
+    }
+
+    invariant every cell in 0..cell_count {
+      arrives_with(griddle.owner(cell), griddle.arrivals[cell], timeline.steps)
     }
 
     griddle.pour(step, i32(position))
@@ -76,8 +92,17 @@ spec fn owner_after(before: Int, is_covered: Bool, newcomer: Int) -> Int {
   if before == bare and is_covered { newcomer } else { before }
 }
 
+// Each cell is either as it was, or was reached by `owner` at some time from `from` to `to`.
+spec fn Griddle.is_only_wetted(self, before: Griddle, owner: Int, from: Int, to: Int) -> Bool {
+  every cell in 0..cell_count {
+    (@owners[cell] == before.owners[cell] and @arrivals[cell] == before.arrivals[cell])
+      or (@owners[cell] == owner and from <= @arrivals[cell] <= to)
+  }
+}
+
 fn Griddle.pour(edit self, step: Step, owner: i32) {
   require owner != bare
+  claim @is_only_wetted(old self, owner, step.start, step.end + spread_time)
   claim every cell in 0..cell_count {
     @owners[cell] == owner_after(old @owners[cell], covers(step.pour, cell), owner)
   }
@@ -89,12 +114,15 @@ fn Griddle.pour(edit self, step: Step, owner: i32) {
       @owners[cell] == owner_after(old @owners[cell], is_covered, owner)
     }
 
-    landed = F64(step.start) + F64(step.end - step.start) * F64(i) / F64(points.size)
+    invariant @is_only_wetted(old self, owner, step.start, step.end + spread_time)
+
+    landed = step.start + (step.end - step.start) * i / points.size
     @dab(point, radius, owner, landed)
   }
 }
 
-fn Griddle.dab(edit self, point: Point, radius: Radius, owner: i32, landed: F64) {
+fn Griddle.dab(edit self, point: Point, radius: Radius, owner: i32, landed: Int) {
+  claim @is_only_wetted(old self, owner, landed, landed + spread_time)
   claim every cell in 0..cell_count {
     @owners[cell] == owner_after(old @owners[cell], dab_covers(point, radius, cell), owner)
   }
@@ -103,19 +131,21 @@ fn Griddle.dab(edit self, point: Point, radius: Radius, owner: i32, landed: F64)
     if dab_covers(point, radius, cell) { is_in_square(point, radius, cell) }
   } by {
     a_circle_fits_its_square(
-      grid.position_of(cell % side) - point.x,
-      grid.position_of(cell / side) - point.y,
+      offset_of(cell % side) - point.x,
+      offset_of(cell / side) - point.y,
       radius,
     )
   }
 
   for row in grid.line_at(point.y - radius)..grid.line_at(point.y + radius) + 1 {
+    invariant @is_only_wetted(old self, owner, landed, landed + spread_time)
     invariant every cell in 0..cell_count {
       is_covered = cell < row * side and dab_covers(point, radius, cell)
       @owners[cell] == owner_after(old @owners[cell], is_covered, owner)
     }
 
     for column in grid.line_at(point.x - radius)..grid.line_at(point.x + radius) + 1 {
+      invariant @is_only_wetted(old self, owner, landed, landed + spread_time)
       invariant every cell in 0..cell_count {
         is_covered = cell < row * side + column and dab_covers(point, radius, cell)
         @owners[cell] == owner_after(old @owners[cell], is_covered, owner)
@@ -139,12 +169,14 @@ proof fn a_circle_fits_its_square(x: Int, y: Int, radius: Int) {
 }
 
 // The middle of a dab lands at once, and its rim creeps out more and more slowly.
-fn Griddle.wet(edit self, cell: Cell, distance: F64, radius: F64, owner: i32, landed: F64) {
-  if @owners[cell] == bare { @owners[cell] = owner }
+fn Griddle.wet(edit self, cell: Cell, distance: F64, radius: F64, owner: i32, landed: Int) {
   @depths[cell] = max(@depths[cell], F32(radius - distance))
-  if @owners[cell] != owner { return }
+  is_bare = @owners[cell] == bare
+  if not is_bare and (@owners[cell] != owner or @arrivals[cell] <= landed) { return }
   outward = distance / radius
-  @arrivals[cell] = min(@arrivals[cell], F32(landed + spread_time * outward * outward * outward))
+  creep = F64(spread_time) * outward * outward * outward
+  arrival = landed + creep.to_int_clamped(0, spread_time)
+  if is_bare or arrival < @arrivals[cell] { (@owners[cell], @arrivals[cell]) = (owner, arrival) }
 }
 
 // The shade that a cell is meant to have when the pancake is flipped.
@@ -158,4 +190,14 @@ pub proof fn the_darker_line_shows(timeline: Timeline, griddle: Griddle, cell: C
   require timeline.steps.has(step) and covers(step.pour, cell)
   claim griddle.shade_at(cell, timeline) is some(shade)
     and not step.pour.shade.is_darker_than(shade)
+}
+
+// A cell's color comes from when its batter arrived, so this is what makes a darker shade darker.
+pub proof fn darker_cells_cook_longer(timeline: Timeline, griddle: Griddle, a: Cell, b: Cell) {
+  require timeline.is_darkest_first() and griddle.is_poured_from(timeline)
+  claim if griddle.shade_at(a, timeline) is some(darker)
+      and griddle.shade_at(b, timeline) is some(lighter)
+      and darker.is_darker_than(lighter) {
+    griddle.arrivals[a] < griddle.arrivals[b]
+  }
 }

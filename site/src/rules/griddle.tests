@@ -32,3 +32,11 @@ test "batter that lands on other batter doesn't change when that arrived" {
   cell = grid.cell_at(at(50, 1))
   expect crossed.arrivals[cell] == alone.arrivals[cell]
 }
+
+test "a line that crosses itself keeps the time of its first pass" {
+  // It starts along 100 mm, which takes two seconds, and later cuts across the middle of that.
+  points = [at(50, 0), at(-50, 0), at(-50, 50), at(0, 50), at(0, -50)]
+  griddle = Griddle.of(timeline_of([Stroke { shade: :dark, points }]))
+  expect F64(griddle.arrivals[grid.cell_at(at(0, 0))]).is_near(1000.0, 20.0)
+  expect F64(griddle.arrivals[grid.cell_at(at(0, -25))]).is_near(5500.0, 20.0)
+}

@@ -14,9 +14,7 @@ pub fn schedule(drawing: Drawing, settings: Settings) -> Timeline {
   claim is_one_piece(poured)
 
   // Nothing is flipped before it has had the time to reach its shade.
-  claim every step in result.steps {
-    result.flip_at - step.end >= settings.heat.cook_time(step.pour.shade)
-  }
+  claim result.gives_time_for(settings.heat)
 
   pours = pouring_order(drawing, settings)
   orders = pours.map(pour => Order { pour, cook_time: settings.heat.cook_time(pour.shade) })

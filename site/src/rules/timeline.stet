@@ -1,7 +1,7 @@
 // When each pour happens, and when the pancake is flipped, in milliseconds from the start.
 import json { Json }
 import ./geometry { millimeter }
-import ./heat { second }
+import ./heat { Heat, second }
 import ./pour { Pour }
 
 // How fast the cook moves the bottle, in millimeters a second.
@@ -42,6 +42,10 @@ pub spec fn Timeline.is_darkest_first(self) -> Bool {
       if a.pour.shade.is_darker_than(b.pour.shade) { a.end < b.start }
     }
   }
+}
+
+pub spec fn Timeline.gives_time_for(self, heat: Heat) -> Bool {
+  every step in @steps { @flip_at - step.end >= heat.cook_time(step.pour.shade) }
 }
 
 pub fn Timeline.of(orders: [Order], pace: Pace) -> Timeline {
