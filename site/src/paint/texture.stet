@@ -55,3 +55,9 @@ test "blurring spreads one cell evenly over its neighbors" {
   field[10 * side + 10] = 9.0
   expect blurred(field, 1)[11 * side + 8..11 * side + 13] == [0.0, 1.0, 1.0, 1.0, 0.0]
 }
+
+test "the grain averages out, and no cell browns much faster than the rest" {
+  rates = List.filled_by(cell_count, cell => grain(cell))
+  expect (rates.sum() / F64(cell_count)).is_near(1.0, 0.01)
+  expect rates.all(rate => 0.75 <= rate <= 1.11)
+}

@@ -33,6 +33,15 @@ test "picking the bars the wrong way round moves the other one, and warns of a h
   expect tab.has_text(css(".alert"), "the shades will run together")
 }
 
+test "bars that are two apart get the warning of a hot pan, and three apart don't" {
+  tab = open_tab("/")
+  tab.click("Test strip")
+  tab.click("Pale bar 6")
+  expect tab.count(css(".alert")) == 0
+  tab.click("Pale bar 7")
+  expect tab.has_text(css(".alert"), "the shades will run together")
+}
+
 test "a strip is timed by the guide, which leads back to the questions" {
   tab = open_tab("/")
   tab.click("Test strip")
