@@ -1,8 +1,8 @@
 // What the guide at the stove says at each moment. Time is negative until the first pour.
 import ./heat { second }
 import ./pour { Source }
-import ./stages { Stage }
-import ./timeline { Timeline }
+import ./stages { Stage, job_of }
+import ./timeline { Step, Timeline }
 import ./wording { clock }
 
 pub const lead_in = 5 * second
@@ -23,7 +23,28 @@ pub data Cue {
 
 const animation_interval = 25
 
-pub fn at(timeline: Timeline, all_stages: [Stage], time: Int) -> Cue {
+pub fn at(timeline: Timeline, time: Int) -> Cue {
+  // A pour is called for just as long as it's due, by the name of its own job.
+  claim every i, step in timeline.steps {
+    (result.signal == :pour(i)) == (step.start <= time < step.end)
+  }
+
+  claim if result.signal is :pour(i) {
+    0 <= i < timeline.steps.size and result.headline == job_of(timeline.steps[i].pour).title()
+  }
+
+  claim (result.signal == :flip) == (timeline.flip_at <= time < timeline.flip_at + 45_000)
+  claim (result.signal == :done) == (timeline.flip_at + 45_000 <= time)
+
+  // The guide sleeps for `lasts`, and has to wake within 25 milliseconds of a pour or the flip.
+  claim 0 < result.lasts <= 1000
+  claim every step in timeline.steps {
+    if time < step.start { time + result.lasts < step.start + 25 }
+  }
+
+  claim if time < timeline.flip_at { time + result.lasts < timeline.flip_at + 25 }
+
+  all_stages = stages.of(timeline)
   position = stages.position_at(all_stages, time)
     else return waiting("Get ready", "Hold the bottle over the ring.", all_stages[0], time)
   stage = all_stages[position]
@@ -32,6 +53,12 @@ pub fn at(timeline: Timeline, all_stages: [Stage], time: Int) -> Cue {
     :wait => waiting("Wait", "Leave it to brown.", all_stages[position + 1], time)
     else => pouring(timeline, stage, all_stages[position + 1], time)
   }
+}
+
+// Even if its timer is a third of a second late, the guide doesn't sleep through a pour.
+pub proof fn no_pour_is_slept_through(timeline: Timeline, time: Int, step: Step) {
+  require timeline.steps.has(step) and time < step.start
+  claim if at(timeline, time) returns cue { time + cue.lasts + 333 < step.end }
 }
 
 fn waiting(headline: Str, hint: Str, next: Stage, time: Int) -> Cue {

@@ -1,5 +1,5 @@
-import ./drawing { Drawing }
-import ./helpers { line }
+import ./drawing { Drawing, Stroke }
+import ./helpers { line, scribbles }
 import ./plan
 import ./samples { Sample }
 import ./settings { Settings }
@@ -9,7 +9,7 @@ fn cue_at(time: Int) -> Cue {
   corner = helpers.at(0, 0)
   strokes = [line(:dark, corner, helpers.at(50, 0)), line(:dark, corner, helpers.at(0, 50))]
   timeline = plan.schedule(Drawing { strokes }, Settings { backing: :lace })
-  at(timeline, stages.of(timeline), time)
+  at(timeline, time)
 }
 
 test "the guide counts in, counts the pours, counts down, and times the back" {
@@ -38,18 +38,58 @@ test "three pips come before the first pour, and before the flip" {
     == [:silence, :countdown(3), :countdown(1), :pour(0), :silence, :countdown(3), :flip]
 }
 
+// The cue at each new signal, for a guide whose every sleep is `late` milliseconds too long.
+fn calls(timeline: Timeline, late: Int) -> List<Cue> {
+  var time = -lead_in, last = Signal.silence, heard = List<Cue>()
+  while last != :done {
+    cue = at(timeline, time)
+    if cue.signal != last and cue.signal is :pour(_) | :flip { heard.push(cue) }
+    (last, time) = (cue.signal, time + cue.lasts + late)
+  }
+
+  heard
+}
+
+fn is_called_in_order(timeline: Timeline, late: Int) -> Bool {
+  calls(timeline, late).map(cue => cue.signal)
+    == List.filled_by(timeline.steps.size, step => Signal.pour(step)) + [:flip]
+}
+
 test "following the cues, every pour is called once and in order" (
   sample: Sample,
   settings: Settings,
 ) {
-  timeline = plan.schedule(sample.drawing(), settings)
-  all_stages = stages.of(timeline)
-  var time = -lead_in, last = Signal.silence, called = List<Int>()
-  while last != :done {
-    cue = at(timeline, all_stages, time)
-    if cue.signal != last and cue.signal is :pour(step) { called.push(step) }
-    (last, time) = (cue.signal, time + max(cue.lasts, 200))
-  }
+  expect is_called_in_order(plan.schedule(sample.drawing(), settings), 175)
+}
 
-  expect called == List.filled_by(timeline.steps.size, step => step)
+test "so is every pour of any drawing, whether the guide wakes on time or late" (
+  seed: u32,
+  settings: Settings,
+  is_late: Bool,
+) {
+  set_time_limit(120s)
+  timeline = plan.schedule(Drawing { strokes: scribbles(seed) }, settings)
+  expect is_called_in_order(timeline, if is_late { 333 } else { 0 })
+}
+
+test "each kind of pour has its own words, and is counted within its batch" {
+  strokes = [
+    line(:pale, helpers.at(-80, 0), helpers.at(-80, 20)),
+    Stroke { shade: :dark, points: helpers.square(10), is_filled: true },
+    line(:brown, helpers.at(0, 0), helpers.at(0, 20)),
+    line(:dark, helpers.at(0, 0), helpers.at(20, 0)),
+  ]
+  said = calls(plan.schedule(Drawing { strokes }, Settings {}), 0)
+    .map(cue => { "{cue.headline}, {cue.figure}. {cue.hint} {cue.next}" })
+
+  expect said == [
+    "Pour the dark strokes, 1 of 2. Go round the edge, and then fill it in. Next: wait",
+    "Pour the dark strokes, 2 of 2. Follow the ring. Next: wait",
+    "Pour the brown strokes, 1 of 1. Follow the ring. Next: wait",
+    "Pour the pale strokes, 1 of 1. Follow the ring. Next: flood the backing",
+    "Flood the backing, 1 of 2. Squeeze hard, and go right over your lines. Next: bridge the gaps",
+    "Flood the backing, 2 of 2. Squeeze hard, and go right over your lines. Next: bridge the gaps",
+    "Bridge the gaps, 1 of 1. Squeeze hard, and overlap both sides. Next: wait",
+    "Flip!, 0:45. Turn it over in one go, and let the back cook. ",
+  ]
 }

@@ -1,6 +1,5 @@
 import ./cue
 import ./joining
-import ./stages
 
 test "the bars cook for five minutes down to half a minute" {
   strip = schedule()
@@ -13,6 +12,5 @@ test "the strip flips in one piece, with no need of a bridge" {
 }
 
 test "the guide counts the bars across the whole strip" {
-  strip = schedule()
-  expect cue.at(strip, stages.of(strip), 61_000).figure == "3 of 10"
+  expect cue.at(schedule(), 61_000).figure == "3 of 10"
 }

@@ -22,7 +22,7 @@ const shortest_squeeze = 400
 // A pour, and the least time that all of it has to cook.
 pub data Order { pour: Pour, cook_time: Int } where cook_time > 0
 
-pub data Step { pour: Pour, start: Int, end: Int } where start < end
+pub data Step { pour: Pour, start: Int, end: Int } where end - start >= shortest_squeeze
 
 pub type Timeline { pub readonly steps: List<Step>, pub readonly flip_at: Int }
   claim is_one_at_a_time(@steps)

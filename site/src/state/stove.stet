@@ -34,7 +34,7 @@ pub live timeline = match @dish {
 }
 
 pub live stages = stages.of(@timeline)
-pub live cue = cue.at(@timeline, @stages, @time)
+pub live cue = cue.at(@timeline, @time)
 pub live is_flipped = @time >= @timeline.flip_at
 pub live is_ticking = @dish is not none and not @is_paused and @cue.signal != :done
 
