@@ -1,5 +1,5 @@
 import test_tabs { BrowserTab, css, open_tab, role, wait }
-import ../helpers { open_two_lines, pixel_at, shade_at }
+import ../helpers { draw, open_blank_page, open_two_lines, pixel_at, shade_at }
 import ../state/speaker { Chime, Speaker }
 
 with test_tabs
@@ -57,6 +57,25 @@ test "the pattern is a mirror image, and fills in behind the ring" {
   wait(6250ms)
   expect [(-40, -30), (-40, 30), (-58, 0), (40, 30)].map(((x, y)) => mark_at(tab, x, y))
     == ["poured", "next", "later", "bare"]
+}
+
+// The ring is the only blue in the pan, and passes 6 mm to each side of the nozzle.
+fn is_ringed(tab: BrowserTab, x: Int, y: Int) -> Bool {
+  [(6, 0), (-6, 0), (0, 6), (0, -6)].all(((right, lower)) => {
+    (across, down) = pixel_at(tab, pan, x + right, y + lower)
+    color = tab.color_at(pan, across, down)
+    color.b > color.r + 100
+  })
+}
+
+test "the ring waits where a line was begun, runs along it, and goes on to the next" {
+  tab = start_cooking()
+  wait(1s)
+  expect is_ringed(tab, -40, -62)
+  wait(4500ms)
+  expect is_ringed(tab, -40, -37) and not is_ringed(tab, -40, -62)
+  wait(3s)
+  expect is_ringed(tab, -40, 0) and not is_ringed(tab, -40, 63)
 }
 
 test "a pause holds the time, even through a reload, and Resume carries on from it" {
@@ -219,4 +238,38 @@ test "the guide goes by the cook's own test strip and pace, and chimes to the en
   pips: List<Chime> = [:pip, :pip, :pip]
   expect Speaker.ring.calls.map(call => call.args.chime)
     == pips + [:go] + pips + [:go] + pips + [:flip, :done]
+}
+
+test "dots, a patch, backings and a bridge each get one chime and one call, darkest first"
+    with Speaker = Silent {} {
+  set_time_limit(120s)
+  tab = open_blank_page()
+  draw(tab, "Golden", [(-30, 0)])
+  draw(tab, "Dark", [(0, 0)])
+  draw(tab, "Dark", [(0, 0)])
+  tab.click("Patch")
+  draw(tab, "Brown", [(0, 0), (8, 0), (0, 8)])
+  tab.click("Test strip")
+  tab.click("Dark bar 2")
+  tab.click("Cook")
+  tab.click("Start the timer")
+
+  var called = List<Text>()
+  for _ in 0..700 {
+    wait(100ms)
+    if Speaker.ring.calls.count(call => call.args.chime is :go | :flip) > called.size {
+      called.push(said(tab))
+    }
+  }
+
+  expect called == [
+    "Pour the dark strokes, 1 of 2",
+    "Pour the dark strokes, 2 of 2",
+    "Pour the brown strokes, 1 of 1",
+    "Pour the golden strokes, 1 of 1",
+    "Flood the backing, 1 of 2",
+    "Flood the backing, 2 of 2",
+    "Bridge the gaps, 1 of 1",
+    "Flip!, 0:45",
+  ]
 }
