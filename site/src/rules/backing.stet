@@ -16,6 +16,7 @@ pub Backing is Json
 
 pub fn Backing.pours_behind(self, strokes: [Pour]) -> List<Pour> {
   claim every pour in result { pour.source == :backing and pour.shade == :pale }
+  claim if self == :lace { result.is_empty() }
 
   points = strokes.flat_map(pour => pour.path.points)
   if points.is_empty() { return [] }

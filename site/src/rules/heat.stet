@@ -23,12 +23,14 @@ pub fn Heat.cook_time(self, shade: Shade) -> Int {
 // Each of these moves the other bar out of the way if it has to.
 pub fn Heat.with_pale_bar(self, bar: Bar) -> Heat {
   require bar < bar_count
+  claim result.pale_bar == bar and if bar < @dark_bar { result.dark_bar == @dark_bar }
 
   Heat { pale_bar: bar, dark_bar: max(@dark_bar, bar + 1) }
 }
 
 pub fn Heat.with_dark_bar(self, bar: Bar) -> Heat {
   require bar > 1
+  claim result.dark_bar == bar and if bar > @pale_bar { result.pale_bar == @pale_bar }
 
   Heat { pale_bar: min(@pale_bar, bar - 1), dark_bar: bar }
 }

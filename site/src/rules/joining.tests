@@ -1,6 +1,6 @@
 import ./drawing { Stroke }
 import ./geometry { Point }
-import ./helpers { at, line }
+import ./helpers { at, line, scribbles }
 
 // The strokes are poured 4 mm wide, and the bridges' ends are given as they're poured.
 fn bridge_ends(strokes: [Stroke]) -> List<(Point, Point)> {
@@ -62,4 +62,33 @@ test "there's one bridge fewer than there are parts" (ends: [(i8, i8, i8, i8)]) 
   })
 
   expect bridges_for(pours, 40).size == max(count_parts(pours) - 1, 0)
+}
+
+// The gaps that are crossed if the two nearest parts are joined, again and again.
+fn narrowest_gaps(pours: [Pour]) -> List<Int> {
+  var pairs = List<(Int, Int, Int)>()
+  for i, a in pours {
+    for j, b in pours[..i] {
+      gaps = a.path.points.filter_map(p => b.path.points.map(q => p.squared_distance(q)).min())
+      pairs.push((gaps.min() else panic("a path has a point"), i, j))
+    }
+  }
+
+  var part_of = List.filled_by(pours.size, i => i), crossed = List<Int>()
+  for (squared, i, j) in pairs.sorted() {
+    (merged, kept) = (part_of[i], part_of[j])
+    part_of = part_of.map(part => if part == merged { kept } else { part })
+
+    // Lines 4 mm wide hold if their middles are within 2.5 mm.
+    if merged != kept and squared > 25 * 25 { crossed.push(squared) }
+  }
+
+  crossed
+}
+
+test "no shorter bridges would join a drawing" (seed: u32) {
+  set_time_limit(120s)
+  lines = scribbles(seed).map(stroke => Stroke { ..stroke, is_filled: false })
+  expect bridge_ends(lines).map(((from, to)) => from.squared_distance(to)).sorted()
+    == narrowest_gaps(lines.map(stroke => Pour.of_stroke(0, stroke, 4)))
 }

@@ -12,9 +12,16 @@ pub fn schedule(drawing: Drawing, settings: Settings) -> Timeline {
   claim is_poured_once(drawing, poured)
     and has_only_pale_extras(drawing, settings.line_width, poured)
   claim is_one_piece(poured)
+  claim keeps_turns(drawing, poured)
 
   // Nothing is flipped before it has had the time to reach its shade.
   claim result.gives_time_for(settings.heat)
+
+  // And nothing cooks for longer than that, unless the next pour follows straight on.
+  claim every i, step in result.steps {
+    result.flip_at - step.end == settings.heat.cook_time(step.pour.shade)
+      or result.steps.get(i + 1)?.start == step.end + 1500
+  }
 
   pours = pouring_order(drawing, settings)
   orders = pours.map(pour => Order { pour, cook_time: settings.heat.cook_time(pour.shade) })
@@ -38,11 +45,31 @@ spec fn has_only_pale_extras(drawing: Drawing, width: LineWidth, pours: [Pour]) 
   }
 }
 
+// Within a shade, strokes go in the order that they were drawn, then backings, and then bridges.
+spec fn keeps_turns(drawing: Drawing, pours: [Pour]) -> Bool {
+  every later in 0..pours.size {
+    every earlier in 0..later {
+      if pours[earlier].shade == pours[later].shade {
+        turn_of(pours[earlier], drawing) <= turn_of(pours[later], drawing)
+      }
+    }
+  }
+}
+
+spec fn turn_of(pour: Pour, drawing: Drawing) -> Int {
+  match pour.source {
+    :stroke(position) => position
+    :backing => drawing.strokes.size
+    :bridge | :test_bar => drawing.strokes.size + 1
+  }
+}
+
 // The sort is stable, so strokes of one shade stay in the order that they were drawn.
 fn pouring_order(drawing: Drawing, settings: Settings) -> List<Pour> {
   claim is_poured_once(drawing, result)
     and has_only_pale_extras(drawing, settings.line_width, result)
   claim is_one_piece(result)
+  claim keeps_turns(drawing, result)
   claim every later in 0..result.size {
     every earlier in 0..later {
       not result[later].shade.is_darker_than(result[earlier].shade)
@@ -61,6 +88,8 @@ fn pouring_order(drawing: Drawing, settings: Settings) -> List<Pour> {
 
 fn stroke_pours(drawing: Drawing, width: LineWidth) -> List<Pour> {
   claim is_poured_once(drawing, result) and has_only_pale_extras(drawing, width, result)
+  claim result.size == drawing.strokes.size
+  claim every position, pour in result { pour.source == :stroke(position) }
 
   var pours = List<Pour>()
   for position, stroke in drawing.strokes { pours.push(Pour.of_stroke(position, stroke, width)) }

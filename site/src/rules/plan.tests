@@ -1,4 +1,4 @@
-import ./helpers { at, line }
+import ./helpers { at, line, scribbles }
 import ./pour { Source }
 
 test "strokes are poured darkest first, and a bridge comes last" {
@@ -26,6 +26,31 @@ test "the same stroke drawn twice is poured twice" {
   stroke = line(:brown, at(0, 0), at(10, 0))
   expect schedule(Drawing { strokes: [stroke, stroke] }, Settings { backing: :lace }).steps.size
     == 2
+}
+
+test "a pour takes its length at the cook's pace, and a patch or a backing half that" (
+  seed: u32,
+  settings: Settings,
+) {
+  strokes = scribbles(seed)
+  tenths_a_second = match settings.pace {
+    :careful => 300.0
+    :steady => 500.0
+    :quick => 800.0
+  }
+
+  steps = schedule(Drawing { strokes }, settings).steps
+  expect steps[0].start == 0
+  for step in steps {
+    is_flooded = if step.pour.source is :stroke(position) {
+      strokes[position].is_filled
+    } else {
+      step.pour.source == :backing
+    }
+
+    seconds = step.pour.path.length() / tenths_a_second / (if is_flooded { 2.0 } else { 1.0 })
+    expect F64(step.end - step.start).is_near(1000.0 * max(seconds, 0.4), 1.0)
+  }
 }
 
 expect schedule(Drawing {}, Settings {}).steps.is_empty()

@@ -28,10 +28,10 @@ pub type Timeline { pub readonly steps: List<Step>, pub readonly flip_at: Int }
   claim is_one_at_a_time(@steps)
   claim every step in @steps { 0 <= step.start and step.end < @flip_at }
 
-// The cook has one bottle, and never has to pour in two places at once.
+// The cook has one bottle, and has a second and a half to get it from one pour to the next.
 spec fn is_one_at_a_time(steps: [Step]) -> Bool {
   every later in 0..steps.size {
-    every earlier in 0..later { steps[earlier].end + lift_time <= steps[later].start }
+    every earlier in 0..later { steps[earlier].end + 1500 <= steps[later].start }
   }
 }
 
