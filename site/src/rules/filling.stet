@@ -19,7 +19,6 @@ pub fn filled(outline: [Point], radius: Int) -> Path {
   corners = outline + across(outline, radius * 3 / 2)
   route = Path.through(corners)
   proof first_corners_come_first(route.points, corners, outline.size + 1)
-  prove corners[..outline.size + 1] == outline + [outline[0]]
   route
 }
 

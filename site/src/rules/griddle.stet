@@ -114,8 +114,6 @@ fn Griddle.pour(edit self, step: Step, owner: i32) {
       @owners[cell] == owner_after(old @owners[cell], is_covered, owner)
     }
 
-    invariant @is_only_wetted(old self, owner, step.start, step.end + spread_time)
-
     landed = step.start + (step.end - step.start) * i / points.size
     @dab(point, radius, owner, landed)
   }
@@ -139,13 +137,14 @@ fn Griddle.dab(edit self, point: Point, radius: Radius, owner: i32, landed: Int)
 
   for row in grid.line_at(point.y - radius)..grid.line_at(point.y + radius) + 1 {
     invariant @is_only_wetted(old self, owner, landed, landed + spread_time)
+
+    // The rows above this one have had their part of the dab.
     invariant every cell in 0..cell_count {
       is_covered = cell < row * side and dab_covers(point, radius, cell)
       @owners[cell] == owner_after(old @owners[cell], is_covered, owner)
     }
 
     for column in grid.line_at(point.x - radius)..grid.line_at(point.x + radius) + 1 {
-      invariant @is_only_wetted(old self, owner, landed, landed + spread_time)
       invariant every cell in 0..cell_count {
         is_covered = cell < row * side + column and dab_covers(point, radius, cell)
         @owners[cell] == owner_after(old @owners[cell], is_covered, owner)

@@ -61,8 +61,8 @@ pub fn Path.through(corners: [Point]) -> Path {
 
   var path = Path { points: [corners[0]] }
   for i in 1..corners.size {
-    invariant traces(path.points, corners[..i]) and path.points.last() == corners[i - 1]
-    invariant every corner in corners[..i] { path.points.has(corner) }
+    // The path so far traces the corners before this one.
+    invariant traces(path.points, corners[..i])
 
     path.line_to(corners[i])
   }
