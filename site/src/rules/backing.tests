@@ -30,6 +30,18 @@ test "a cut-out fills a loop that's nearly closed, but not one that's wide open"
     == ["bare"]
 }
 
+test "a gap of a centimeter counts as closed and one of two doesn't, on any side of a loop" {
+  for (across, down) in [(1, 0), (0, 1), (-1, 0), (0, -1)] {
+    middles = [10, 20].map(gap => {
+      corners = [(40, gap / 2), (40, 40), (-40, 40), (-40, -40), (40, -40), (40, -gap / 2)]
+      points = corners.map(((x, y)) => at(x * across - y * down, x * down + y * across))
+      shades_at([Stroke { shade: :dark, points }], :cutout, [at(0, 0)])[0]
+    })
+
+    expect middles == ["pale", "bare"]
+  }
+}
+
 test "a cut-out has a backing for each island, and a bridge between them" {
   strokes = [line(:dark, at(-60, 0), at(-60, 20)), line(:dark, at(60, 0), at(60, 20))]
   timeline = plan.schedule(Drawing { strokes }, Settings {})

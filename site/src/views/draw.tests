@@ -120,7 +120,7 @@ test "one quick sweep erases each line that it crosses, and is one step to undo"
   expect [10, 30, 50].map(x => shade_at(tab, paper, x, 10)) == ["dark", "dark", "dark"]
 }
 
-test "keys choose a shade and a tool, drop a stroke and undo one" {
+test "keys choose a shade and a tool, drop a stroke, and undo and redo one" {
   tab = open_blank_page()
   tab.press("e")
   tab.press("2")
@@ -135,6 +135,8 @@ test "keys choose a shade and a tool, drop a stroke and undo one" {
   expect shade_at(tab, paper, 10, 30) == "bare"
   tab.press("ctrl+z")
   expect shade_at(tab, paper, 10, 0) == "bare"
+  tab.press("ctrl+shift+z")
+  expect shade_at(tab, paper, 10, 0) == "brown"
 }
 
 test "a photo can be traced over and removed, and a file that isn't one is refused" {

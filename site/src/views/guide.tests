@@ -59,6 +59,15 @@ test "the pattern is a mirror image, and fills in behind the ring" {
     == ["poured", "next", "later", "bare"]
 }
 
+test "the pattern has the width of the cook's own bottle" {
+  tab = open_two_lines()
+  tab.type("The width of your bottle's line", "8")
+  tab.click("Cook")
+  tab.click("Start the timer")
+  wait(10s)
+  expect [40, 43, 46].map(x => mark_at(tab, -x, 30)) == ["poured", "poured", "bare"]
+}
+
 // The ring is the only blue in the pan, and passes 6 mm to each side of the nozzle.
 fn is_ringed(tab: BrowserTab, x: Int, y: Int) -> Bool {
   [(6, 0), (-6, 0), (0, 6), (0, -6)].all(((right, lower)) => {
@@ -272,4 +281,23 @@ test "dots, a patch, backings and a bridge each get one chime and one call, dark
     "Bridge the gaps, 1 of 1",
     "Flip!, 0:45",
   ]
+}
+
+test "a test strip's ten bars are called, and then it's flipped to show the bars that were picked"
+    with Speaker = Silent {} {
+  set_time_limit(120s)
+  tab = open_tab("/")
+  tab.click("Test strip")
+  tab.click("Pale bar 1")
+  tab.click("Dark bar 7")
+  tab.click("Time a test strip")
+
+  // After the count-in, the first bar takes 1.9 seconds and cooks for five minutes.
+  wait(306_500ms)
+  expect said(tab) == "Wait, 0:01"
+  wait(500ms)
+  expect said(tab) == "Flip!, 0:45"
+  expect Speaker.ring.calls.count(call => call.args.chime == :go) == 10
+  expect [1, 3, 5, 7].map(bar => shade_at(tab, helpers.plate, bar * 19 - 105, 0))
+    == ["pale", "golden", "brown", "dark"]
 }
