@@ -21,29 +21,54 @@ It's written in Stet, whose pages are experimental, and it has only been tried i
 
 ## The rules that it keeps
 
-These are **proved** for every drawing and every setting. The proofs don't say that the code never
-panics.
+These are **proved** for every drawing and every setting. The proofs are about the functions in
+rules/, and don't say that the code never panics.
 
-- **Darker comes first.** Every darker pour is over before any lighter one starts, and there's a
-  second and a half between any two pours (plan.stet, timeline.stet).
-- **Each stroke is poured exactly once,** in its own shade and at the bottle's width, through the
-  mirror image of every point that was drawn. Any other pour is pale (plan.stet).
+- **Darker comes first.** Every darker pour is over before any lighter one starts, and there's at
+  least a second and a half between any two pours. Within a shade, strokes go in the order that they
+  were drawn, then the backing, and then the bridges (plan.stet, timeline.stet).
+- **Each stroke is poured exactly once,** in its own shade, at the bottle's width and mirrored. A
+  line goes straight from each drawn point to the next, once, and nowhere else. A patch starts by
+  going once round its edge in the same way, but filling it is only tested. Any other pour is pale
+  (plan.stet, pour.stet, path.stet).
 - **The first pour decides the shade.** Each half-millimeter cell of the simulated griddle belongs
-  to the first pour that covers it, so no line is lost under a lighter one (griddle.stet).
+  to the first pour that covers it, and starts to cook during that pour or within a second of it. So
+  no line is lost under a lighter one, and a darker cell always cooks longer (griddle.stet). Turning
+  that time into a color is only tested.
 - **The pancake is one piece.** However its pours are split into two groups, one from each overlaps
   the other by at least 1.5 mm, and no pour has a gap in it (piece.stet, plan.stet).
-- **Nothing is flipped too soon.** Every pour cooks for at least its shade's time. Pale and dark take
-  the times of the bars that were picked, and a darker shade always takes longer (plan.stet,
-  heat.stet).
+- **Nothing is flipped too soon.** Every pour cooks for at least its shade's time, and its end gets
+  longer only if the next pour follows straight on. Every cell gets that time to within a second.
+  Pale and dark take the times of the bars that were picked, and a darker shade always takes longer
+  (plan.stet, advice.stet, heat.stet).
+- **No batter overcooks without a warning.** A shade is named just when one of its pours starts
+  early enough to reach a darker shade, or to cook half as long again as dark needs. A stroke is
+  counted as hidden just when darker pours cover its middle all the way along (advice.stet).
+- **The guide calls every pour once and in order.** At any time on its clock, it calls just the pour
+  that the plan has under way, and it calls the flip for the 45 seconds from the planned moment. It
+  can't sleep through a pour unless its timer is over a third of a second late. The list of stages
+  leaves out no pour and no time, and the nozzle only moves forward along a pour (cue.stet,
+  stages.stet). Keeping that clock, and showing and sounding each call, are only tested.
 
-These are **only tested:**
+These are **only tested.** On generated drawings:
 
-- That a pour goes straight from point to point, that a patch or a backing is filled, that bridges
-  are short and only where they're needed, and that the batter stays in the pan.
-- How long a pour takes, when batter reaches each cell, and the color that this gives it.
-- The test strip, the warnings, the list of stages, and what the guide says and when it chimes.
-- All that the page shows and saves. Page tests draw on the paper, and read back the figures and the
-  pixels of the paper, the griddle, the plate and the guide.
+- A patch is covered all over, and away from its edge the nozzle stays inside it and passes no place
+  twice. Between rows it does go along the edge again.
+- A round backing or a cut-out goes behind the whole picture, the bridges are as few and as short as
+  they can be, and the batter stays in the pan.
+- A pour takes the time that its length and the pace give it.
+- Away from edges, the plate has the color that the darkest stroke there should have by the flip.
+
+And on chosen examples:
+
+- A running timer keeps its own drawing and settings, whatever another tab does.
+- Just when batter reaches a cell during a pour, and that a narrow line looks like its shade.
+- The test strip, the shape of a backing, the eraser, and the guide's words, countdowns and chimes.
+- All that the page shows and saves, and that it hands the rules the right drawing and settings.
+  Page tests draw on the paper, and read back the figures and the pixels of the paper, the griddle,
+  the plate and the guide.
+
+Saved data is **checked as it's read,** and gives way to the defaults if it breaks its types' rules.
 
 No test checks the sound itself, or that the screen stays on. **None of it has been tried on a real
 stove.** The browning is a simple model of an even heat, and the times are a guess until you've made
@@ -52,15 +77,19 @@ a test strip.
 ## What the brief left open
 
 - A shade's time is the least that it cooks, so the first strokes of a shade come out a little
-  darker than the last. If any would reach the next shade, the page warns you.
+  darker than the last. If any would reach the next shade, or dark would cook half as long again as
+  it needs, the page warns you.
+- The plate is mottled like a real pancake. If the pale and dark bars are fewer than three apart,
+  that can make a line look like the next shade, and the test strip's screen warns you.
 - A lighter stroke never shows over a darker one, even on the paper. It's still poured, and the page
   warns you if all of it is hidden. The eraser takes the stroke that shows.
 - Strokes of one shade are poured in the order that they were drawn. The backing and then the
   bridges come last. A cut-out treats a gap of about a centimeter in an outline as closed.
 - Patches and backings are poured at twice the pace of a line. The back cooks for 45 seconds.
 - The drawing and the settings are saved, and every tab shares them. A photo and Undo aren't saved.
-- A running timer belongs to its tab. It goes by the wall clock, and outlasts a reload, though the
-  browser may then keep it silent until you touch the page.
+- A running timer belongs to its tab, and keeps the drawing and the settings that it started with.
+  It goes by the wall clock, and outlasts a reload, though the browser may then keep it silent until
+  you touch the page. A pour that passes while the device sleeps isn't called afterward.
 
 ## The code
 
