@@ -37,9 +37,9 @@ rules/, and don't say that the code never panics.
   that time into a color is only tested.
 - **The pancake is one piece.** However its pours are split into two groups, one from each overlaps
   the other by at least 1.5 mm, and no pour has a gap in it (piece.stet, plan.stet).
-- **Nothing is flipped too soon.** Every pour cooks for at least its shade's time, and its end gets
-  longer only if the next pour follows straight on. Every cell gets that time to within a second.
-  Pale and dark take the times of the bars that were picked, and a darker shade always takes longer
+- **Nothing is flipped too soon.** From its end, every pour cooks for its shade's time, or for
+  longer if the next pour follows straight on. No cell falls a second short of that time. Pale and
+  dark take the times of the bars that were picked, and a darker shade always takes longer
   (plan.stet, advice.stet, heat.stet).
 - **No batter overcooks without a warning.** A shade is named just when one of its pours starts
   early enough to reach a darker shade, or to cook half as long again as dark needs. A stroke is

@@ -131,6 +131,7 @@ pub fn dabs_landed(step: Step, time: Int) -> Int {
 
 // Where the nozzle is, or is waiting to start.
 pub fn nozzle(step: Step, time: Int) -> Point {
+  claim if time >= step.start { result == step.pour.path.points[dabs_landed(step, time) - 1] }
   claim if time <= step.start { result == step.pour.path.points.first() }
   claim if time >= step.end { result == step.pour.path.points.last() }
 
