@@ -1,5 +1,5 @@
 // Nothing that the cook makes is lost.
-import test_tabs
+import test_tabs { BrowserTab, css, open_tab }
 import ./helpers { drag, open_blank_page }
 
 with test_tabs
@@ -9,4 +9,49 @@ test "the drawing is saved where a killed browser can't lose it" {
   tab = open_blank_page()
   drag(tab, [(80, 0), (100, 0)])
   expect (tab.stored(:unsent, "drawing") else "").contains(`{"x":800,"y":0}`)
+}
+
+// One thing that the cook can do to the drawing or the settings.
+type Deed = click(button: Text) | sweep(tool: Text) | press(keys: Text) | widen | pick(bar: Text)
+
+// The buttons are read from the page, so that a new one is tried too. These don't stay on it.
+const ways_out = ["Trace a photo", "Save picture", "Watch it cook"]
+
+fn all_deeds(tab: BrowserTab) -> List<Deed> {
+  buttons = tab.texts(css("main button")).filter(label => not ways_out.any(it => it == label))
+  others: List<Deed> = [
+    :sweep("Line"),
+    :sweep("Patch"),
+    :sweep("Eraser"),
+    :press("ctrl+z"),
+    :press("ctrl+shift+z"),
+    :widen,
+    :pick("Pale bar 4"),
+    :pick("Dark bar 7"),
+  ]
+  buttons.map(label => Deed.click(label)) + others
+}
+
+fn perform(tab: BrowserTab, deed: Deed) {
+  match deed {
+    :click(button) => if tab.is_enabled(button) { tab.click(button) }
+    :sweep(tool) => {
+      tab.click(tool)
+      drag(tab, [(10, -10), (10, 10)])
+    }
+    :press(keys) => tab.press(keys)
+    :widen => tab.type("The width of your bottle's line", "7")
+    :pick(bar) => {
+      tab.click("Test strip")
+      tab.click(bar)
+      tab.click("Draw")
+    }
+  }
+}
+
+test "whatever the cook does is saved where a killed browser can't lose it" {
+  set_time_limit(120s)
+  tab = open_tab("/")
+  for deed in all_deeds(tab) { perform(tab, deed) }
+  expect tab.stored_keys(:local) == [] and tab.stored_keys(:unsent) == ["drawing", "settings"]
 }
