@@ -1,4 +1,4 @@
-import test_tabs { css, open_blank_tab, open_tab, role }
+import test_tabs { TabStorageArea, css, open_tab, role }
 import ./helpers { paper, shade_at }
 
 with test_tabs
@@ -31,10 +31,13 @@ test "the drawing's keys do nothing on other screens" {
 }
 
 test "saved data that breaks the rules gives way to the defaults" {
-  tab = open_blank_tab()
-  tab.store(:local, "drawing", `{"strokes":[{"shade":"dark","points":[]}]}`)
-  tab.store(:local, "settings", `{"heat":{"pale_bar":9,"dark_bar":2}}`)
-  tab.visit("/")
+  tab = open_tab("/")
+  for area in [TabStorageArea.local, :unsent] {
+    tab.store(area, "drawing", `{"strokes":[{"shade":"dark","points":[]}]}`)
+    tab.store(area, "settings", `{"heat":{"pale_bar":9,"dark_bar":2}}`)
+  }
+
+  tab.reload()
   expect shade_at(tab, paper, -18, 2) == "dark" and tab.is_visible("Cut-out")
 }
 

@@ -1,6 +1,6 @@
 // Nothing that the cook makes is lost.
-import test_tabs { BrowserTab, css, open_tab }
-import ./helpers { drag, open_blank_page }
+import test_tabs { BrowserTab, css, open_blank_tab, open_tab }
+import ./helpers { drag, open_blank_page, paper, shade_at }
 
 with test_tabs
 
@@ -9,6 +9,18 @@ test "the drawing is saved where a killed browser can't lose it" {
   tab = open_blank_page()
   drag(tab, [(80, 0), (100, 0)])
   expect (tab.stored(:unsent, "drawing") else "").contains(`{"x":800,"y":0}`)
+}
+
+test "a drawing and settings from an earlier release are carried on with" {
+  tab = open_blank_tab()
+  tab.store(:local, "drawing", `{"strokes":[{"shade":"brown","points":[{"x":900,"y":0}]}]}`)
+  tab.store(:local, "settings", `{"line_width":7}`)
+  tab.visit("/")
+  drag(tab, [(-90, 0)])
+  tab.click("Lace")
+  tab.reload()
+  expect shade_at(tab, paper, 90, 0) == "brown" and shade_at(tab, paper, -90, 0) == "dark"
+  expect tab.is_visible("Line: 7 mm") and tab.attribute("Lace", "aria-pressed") == "true"
 }
 
 // One thing that the cook can do to the drawing or the settings.

@@ -11,7 +11,9 @@ import ../rules/stages
 import ../rules/timeline { Timeline }
 import ./sketchbook
 
-live saved = storage.slot("settings", Settings {})
+// Earlier releases saved to the local area, which a killed browser can undo a minute of.
+live earlier = storage.slot("settings", Settings {})
+live saved = storage.slot("settings", @earlier.value, area: :unsent)
 
 pub live settings = @saved.value
 pub live timeline = plan.schedule(sketchbook.drawing, @settings)

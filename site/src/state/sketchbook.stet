@@ -6,8 +6,12 @@ import ../rules/samples { Sample }
 
 var history = undo.History<Drawing>.new(max_steps: 200)
 
+// Earlier releases saved to the local area, which a killed browser can undo a minute of.
+live earlier = storage.slot("drawing", Sample.chef.drawing())
+
 // Undo is forgotten when another tab draws, or it would erase that tab's work.
-live saved = storage.slot("drawing", Sample.chef.drawing(), on.outside_change: @history.clear())
+live saved =
+  storage.slot("drawing", @earlier.value, area: :unsent, on.outside_change: @history.clear())
 
 pub live drawing = @saved.value
 pub live can_undo = @history.can_undo()
