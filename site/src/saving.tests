@@ -23,6 +23,17 @@ test "a drawing and settings from an earlier release are carried on with" {
   expect tab.is_visible("Line: 7 mm") and tab.attribute("Lace", "aria-pressed") == "true"
 }
 
+const their_drawing = `{"strokes":[{"shade":"brown","points":[{"x":900,"y":0}]}]}`
+
+// A tab that's frozen, or is in the back/forward cache, isn't told what other tabs save.
+test "a stroke in a tab that was asleep is added to what another tab drew meanwhile" {
+  tab = open_blank_page()
+  tab.store(:unsent, "drawing", their_drawing, is_heard: false)
+  drag(tab, [(-90, 0)])
+  tab.reload()
+  expect shade_at(tab, paper, 90, 0) == "brown" and shade_at(tab, paper, -90, 0) == "dark"
+}
+
 // One thing that the cook can do to the drawing or the settings.
 type Deed = click(button: Text) | sweep(tool: Text) | press(keys: Text) | widen | pick(bar: Text)
 
