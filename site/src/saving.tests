@@ -23,6 +23,7 @@ test "a drawing and settings from an earlier release are carried on with" {
   expect tab.is_visible("Line: 7 mm") and tab.attribute("Lace", "aria-pressed") == "true"
 }
 
+const their_dot = `{"x":900,"y":0}`
 const their_drawing = `{"strokes":[{"shade":"brown","points":[{"x":900,"y":0}]}]}`
 
 // A tab that's frozen, or is in the back/forward cache, isn't told what other tabs save.
@@ -77,4 +78,39 @@ test "whatever the cook does is saved where a killed browser can't lose it" {
   tab = open_tab("/")
   for deed in all_deeds(tab) { perform(tab, deed) }
   expect tab.stored_keys(:local) == [] and tab.stored_keys(:unsent) == ["drawing", "settings"]
+}
+
+const their_settings =
+  `{"line_width":5,"backing":"lace","pace":"quick","heat":{"pale_bar":1,"dark_bar":5}}`
+
+// The tab has a step to undo and one to redo when it misses a new drawing and new settings.
+fn miss_their_saves(tab: BrowserTab) {
+  tab.store(:unsent, "settings", `{}`)
+  tab.click("Line")
+  drag(tab, [(10, 0)])
+  drag(tab, [(10, 40)])
+  tab.press("ctrl+z")
+
+  tab.store(:unsent, "drawing", their_drawing, is_heard: false)
+  tab.store(:unsent, "settings", their_settings, is_heard: false)
+}
+
+fn is_saved(tab: BrowserTab, key: Str, text: Str) -> Bool {
+  (tab.stored(:unsent, key) else "").contains(text)
+}
+
+test "no deed in a tab that was asleep loses another tab's work, or changes a second setting" {
+  set_time_limit(240s)
+  tab = open_blank_page()
+  harmful = all_deeds(tab).filter(deed => {
+    miss_their_saves(tab)
+    perform(tab, deed)
+
+    // A fresh start does replace their drawing, but Undo has to bring it back.
+    if not is_saved(tab, "drawing", their_dot) { tab.press("ctrl+z") }
+    not is_saved(tab, "drawing", their_dot)
+      or their_settings.split(',').list().count(it => not is_saved(tab, "settings", it)) > 1
+  })
+
+  expect harmful == []
 }
