@@ -114,3 +114,20 @@ test "no deed in a tab that was asleep loses another tab's work, or changes a se
 
   expect harmful == []
 }
+
+test "with the browser's storage full, changes still add up, and are saved once there's room" {
+  tab = open_blank_page()
+  tab.set_storage_full(true)
+  drag(tab, [(-90, 0)])
+  drag(tab, [(90, 0)])
+  drag(tab, [(0, 90)])
+  tab.click("Undo")
+  tab.click("Lace")
+  tab.set_storage_full(false)
+  drag(tab, [(0, -90)])
+  tab.click("Quick")
+  tab.reload()
+  expect [(-90, 0), (90, 0), (0, 90), (0, -90)].map(((x, y)) => shade_at(tab, paper, x, y))
+    == ["dark", "dark", "bare", "dark"]
+  expect tab.texts(css(".setting [aria-pressed=true]")) == ["Lace", "Quick"]
+}

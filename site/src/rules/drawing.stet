@@ -9,3 +9,13 @@ pub type Points = List<Point> where not it.is_empty()
 pub data Stroke is Json { shade: Shade, points: Points, is_filled: Bool = false }
 
 pub data Drawing is Json { strokes: List<Stroke> = [] }
+
+// A removal names strokes and not their positions, since another tab may change the drawing.
+pub type Change = add(Stroke) | remove(List<Stroke>)
+
+pub fn Drawing.after(self, change: Change) -> Drawing {
+  match change {
+    :add(stroke) => Drawing { strokes: @strokes + [stroke] }
+    :remove(erased) => Drawing { strokes: @strokes.filter(stroke => not erased.has(stroke)) }
+  }
+}

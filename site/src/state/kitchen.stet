@@ -23,7 +23,8 @@ pub live stages = stages.of(@timeline)
 pub var pancake: Frozen<Pancake>? = none
 pub var hidden_count = 0
 
-pub fn adjust(settings: Settings) { @saved.set(settings) }
+// This edits the newest saved settings, which a tab that was frozen won't have heard of.
+pub fn adjust(change: pure fn(edit Settings)) { @saved.change(change) }
 
 task keep_simulating {
   restart on @timeline, @settings.heat

@@ -1,7 +1,7 @@
 // The drawing, which is kept in the browser, and its history.
 import storage
 import extra/undo
-import ../rules/drawing { Drawing }
+import ../rules/drawing { Change, Drawing }
 import ../rules/samples { Sample }
 
 var history = undo.History<Drawing>.new(max_steps: 200)
@@ -17,19 +17,27 @@ pub live drawing = @saved.value
 pub live can_undo = @history.can_undo()
 pub live can_redo = @history.can_redo()
 
+// A tab that's frozen isn't told what the others save, so every change starts from this.
+fn newest() -> Drawing {
+  @saved.read_again()
+  @drawing
+}
+
+pub fn apply(change: Change) { replace_with(newest().after(change)) }
+
 // This is one step to undo, unless it changes nothing.
 pub fn replace_with(next: Drawing) {
-  if next == @drawing { return }
+  if next == newest() { return }
   @history.record(@drawing)
   @saved.set(next)
 }
 
 pub fn undo() {
-  var shown = copy @drawing
+  var shown = newest()
   if @history.undo(edit shown) { @saved.set(shown) }
 }
 
 pub fn redo() {
-  var shown = copy @drawing
+  var shown = newest()
   if @history.redo(edit shown) { @saved.set(shown) }
 }

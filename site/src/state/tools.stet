@@ -1,5 +1,5 @@
 // The tool that's in the cook's hand, and the gesture that it's in the middle of.
-import ../rules/drawing { Drawing, Stroke }
+import ../rules/drawing { Change, Stroke }
 import ../rules/eraser
 import ../rules/geometry { Point, millimeter }
 import ../rules/shade { Shade }
@@ -18,17 +18,13 @@ pub table Tool | label: Str | hint: Str {
 // `pointer` tells this finger from any other that touches the paper meanwhile.
 data Gesture { pointer: Int, last: Point, change: Change }
 
-// The eraser keeps strokes and not their positions, since the drawing may change under it.
-type Change = add(Stroke) | remove(List<Stroke>)
-
 pub var shade = Shade.dark
 pub var tool = Tool.line
 var gesture: Gesture? = none
 
 // The drawing as it will be if the gesture ends now.
-pub live strokes = match @gesture?.change {
-  some(:add(stroke)) => sketchbook.drawing.strokes + [stroke]
-  some(:remove(erased)) => sketchbook.drawing.strokes.filter(stroke => not erased.has(stroke))
+pub live strokes = match @gesture {
+  some(held) => sketchbook.drawing.after(held.change).strokes
   none => sketchbook.drawing.strokes
 }
 
@@ -61,8 +57,9 @@ pub fn move(pointer: Int, point: Point) {
 }
 
 pub fn release(pointer: Int) {
-  if @gesture?.pointer != pointer { return }
-  sketchbook.replace_with(Drawing { strokes: @strokes })
+  held = @gesture else return
+  if held.pointer != pointer { return }
+  sketchbook.apply(held.change)
   @gesture = none
 }
 

@@ -1,7 +1,6 @@
 // What the drawing will take to cook, the choices that change that, and any warnings.
 import ../rules/advice
 import ../rules/backing { Backing }
-import ../rules/settings { Settings }
 import ../rules/timeline { Pace }
 import ../rules/wording { clock, listed }
 import ../state/kitchen
@@ -43,7 +42,7 @@ pub view Choices() {
         <button
           data-tip={backing.hint}
           aria-pressed={@settings.backing == backing}
-          on.click={kitchen.adjust(Settings { ..@settings, backing })}
+          on.click={kitchen.adjust(it => it.backing = backing)}
         >
           {backing.label}
         </button>
@@ -57,7 +56,7 @@ pub view Choices() {
         <button
           data-tip="{pace.speed / 10} cm of line a second"
           aria-pressed={@settings.pace == pace}
-          on.click={kitchen.adjust(Settings { ..@settings, pace })}
+          on.click={kitchen.adjust(it => it.pace = pace)}
         >
           {pace.label}
         </button>
@@ -72,7 +71,7 @@ pub view Choices() {
       min="3"
       max="8"
       value={@settings.line_width}
-      on.input={kitchen.adjust(Settings { ..@settings, line_width: value })}
+      on.input={kitchen.adjust(it => it.line_width = value)}
     />
   </div>
 }

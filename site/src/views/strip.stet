@@ -2,8 +2,7 @@
 import icons { Icon }
 import ../paint/pancake { Pancake }
 import ../rules/griddle { Griddle }
-import ../rules/heat { Bar, Heat, bar_count }
-import ../rules/settings { Settings }
+import ../rules/heat { Bar, bar_count }
 import ../rules/shade { Shade }
 import ../rules/strip
 import ../rules/wording { clock }
@@ -16,10 +15,6 @@ import ./swatch { Swatch }
 const comfortable_spread = 3
 
 live heat = kitchen.settings.heat
-
-fn set_heat(measured: Heat) {
-  kitchen.adjust(Settings { ..kitchen.settings, heat: measured })
-}
 
 pub view StripScreen() {
   <div class="spread">
@@ -41,7 +36,7 @@ pub view StripScreen() {
             shade={:pale}
             chosen={@heat.pale_bar}
             first={1}
-            on.choose={set_heat(@heat.with_pale_bar(value))}
+            on.choose={kitchen.adjust(it => it.heat = it.heat.with_pale_bar(value))}
           />
         </li>
         <li>
@@ -50,7 +45,7 @@ pub view StripScreen() {
             shade={:dark}
             chosen={@heat.dark_bar}
             first={2}
-            on.choose={set_heat(@heat.with_dark_bar(value))}
+            on.choose={kitchen.adjust(it => it.heat = it.heat.with_dark_bar(value))}
           />
         </li>
       </ol>
