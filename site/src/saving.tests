@@ -23,6 +23,14 @@ test "a drawing and settings from an earlier release are carried on with" {
   expect tab.is_visible("Line: 7 mm") and tab.attribute("Lace", "aria-pressed") == "true"
 }
 
+test "a slip onto a sample doesn't cost the cook a portrait, even if the page is then reloaded" {
+  tab = open_blank_page()
+  drag(tab, [(90, 0), (100, 0)])
+  tab.click("Note")
+  tab.reload()
+  expect shade_at(tab, paper, 95, 0) == "dark"
+}
+
 const their_dot = `{"x":900,"y":0}`
 const their_drawing = `{"strokes":[{"shade":"brown","points":[{"x":900,"y":0}]}]}`
 
