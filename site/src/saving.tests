@@ -139,3 +139,18 @@ test "with the browser's storage full, changes still add up, and are saved once 
     == ["dark", "dark", "bare", "dark"]
   expect tab.texts(css(".setting [aria-pressed=true]")) == ["Lace", "Quick"]
 }
+
+test "no deed takes a stroke that it didn't touch out of the saved drawing, without asking" {
+  set_time_limit(120s)
+  tab = open_tab("/")
+  harmful = all_deeds(tab).filter(deed => {
+    // This tab still shows the sample, so it has to look at what's saved.
+    tab.store(:unsent, "drawing", none)
+    tab.store(:unsent, "drawing", their_drawing, is_heard: false)
+    perform(tab, deed)
+    if tab.is_visible(css("dialog")) { tab.press("escape") }
+    not is_saved(tab, "drawing", their_dot)
+  })
+
+  expect harmful == []
+}
