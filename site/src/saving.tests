@@ -81,10 +81,18 @@ fn perform(tab: BrowserTab, deed: Deed) {
   }
 }
 
+fn answer(tab: BrowserTab, button: Str) {
+  if tab.is_visible(css("dialog")) { tab.click(button) }
+}
+
 test "whatever the cook does is saved where a killed browser can't lose it" {
   set_time_limit(120s)
   tab = open_tab("/")
-  for deed in all_deeds(tab) { perform(tab, deed) }
+  for deed in all_deeds(tab) {
+    perform(tab, deed)
+    answer(tab, "Replace it")
+  }
+
   expect tab.stored_keys(:local) == [] and tab.stored_keys(:unsent) == ["drawing", "settings"]
 }
 
@@ -113,6 +121,7 @@ test "no deed in a tab that was asleep loses another tab's work, or changes a se
   harmful = all_deeds(tab).filter(deed => {
     miss_their_saves(tab)
     perform(tab, deed)
+    answer(tab, "Replace it")
 
     // A fresh start does replace their drawing, but Undo has to bring it back.
     if not is_saved(tab, "drawing", their_dot) { tab.press("ctrl+z") }
@@ -148,7 +157,7 @@ test "no deed takes a stroke that it didn't touch out of the saved drawing, with
     tab.store(:unsent, "drawing", none)
     tab.store(:unsent, "drawing", their_drawing, is_heard: false)
     perform(tab, deed)
-    if tab.is_visible(css("dialog")) { tab.press("escape") }
+    answer(tab, "Keep it")
     not is_saved(tab, "drawing", their_dot)
   })
 

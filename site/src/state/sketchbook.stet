@@ -1,6 +1,7 @@
 // The drawing, which is kept in the browser, and its history.
 import storage
 import extra/undo
+import widgets/dialog
 import ../rules/drawing { Change, Drawing }
 import ../rules/samples { Sample }
 
@@ -25,8 +26,26 @@ fn newest() -> Drawing {
 
 pub fn apply(change: Change) { replace_with(newest().after(change)) }
 
+// Undo isn't saved, so it's too little to stand between one click and the cook's own work.
+pub action start_from(fresh: Drawing) {
+  skip if running
+
+  current = newest()
+  is_spare = current.strokes.is_empty() or Sample.all.any(sample => sample.drawing() == current)
+  if is_spare
+      or await dialog.confirm(
+        "Replace your drawing?",
+        detail: "Undo can bring it back, but not after you reload or leave this page.",
+        accept: "Replace it",
+        decline: "Keep it",
+        is_destructive: true,
+      ) {
+    replace_with(fresh)
+  }
+}
+
 // This is one step to undo, unless it changes nothing.
-pub fn replace_with(next: Drawing) {
+fn replace_with(next: Drawing) {
   if next == newest() { return }
   @history.record(@drawing)
   @saved.set(next)

@@ -50,6 +50,12 @@ test "Undo brings back a drawing that was replaced, and Redo replaces it again" 
   tab = open_blank_page()
   drag(tab, [(80, 0), (100, 0)])
   tab.click("Note")
+  tab.click("Keep it")
+  expect shade_at(tab, paper, 90, 0) == "dark"
+  tab.click("Note")
+  tab.click("Replace it")
+
+  // A sample is replaced without a question, and by itself is no step to undo.
   tab.click("Note")
   expect shade_at(tab, paper, 90, 0) == "bare"
   tab.click("Undo")

@@ -39,6 +39,7 @@ test "the cook is warned of a stroke that won't show, and of batter that will ov
     == ["1 stroke will hardly show, since darker batter gets there first."]
 
   tab.click("Blank page")
+  tab.click("Replace it")
   tab.click("Patch")
   draw(tab, "Golden", [(-75, -75), (75, -75), (75, 75), (-75, 75)])
   wait(50ms)

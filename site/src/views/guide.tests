@@ -111,7 +111,9 @@ test "the timer keeps going while the tab is hidden or reloaded" {
 
 test "a new drawing in another tab doesn't change what's cooking" {
   tab = start_cooking()
-  open_tab("/").click("Cat")
+  other = open_tab("/")
+  other.click("Cat")
+  other.click("Replace it")
   wait(5200ms)
   expect said(tab) == "Pour the dark strokes, 1 of 1"
 }

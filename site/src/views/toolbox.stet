@@ -65,7 +65,7 @@ view History() {
     </button>
     <button
       disabled={sketchbook.drawing.strokes.is_empty()}
-      on.click={sketchbook.replace_with(Drawing {})}
+      on.click={sketchbook.start_from(Drawing {})}
     >
       <Icon name={icons.file}/>"Blank page"
     </button>
@@ -76,7 +76,7 @@ view StartingPoints() {
   <div class="starts" role="group" aria-label="Starting points">
     <small>"Or start from"</small>
     for sample in Sample.all {
-      <button class="small" on.click={sketchbook.replace_with(sample.drawing())}>
+      <button class="small" on.click={sketchbook.start_from(sample.drawing())}>
         {sample.label}
       </button>
     }
