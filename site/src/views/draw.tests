@@ -115,6 +115,15 @@ test "the eraser takes the stroke that shows, and leaves the patch behind it" {
   expect shade_at(tab, paper, 40, 20) == "bare"
 }
 
+test "the eraser takes the line that it touches, and not a darker one beside it" {
+  tab = open_blank_page()
+  draw(tab, "Dark", [(-30, 0), (30, 0)])
+  draw(tab, "Golden", [(-30, 4), (30, 4)])
+  tab.click("Eraser")
+  drag(tab, [(0, 4)])
+  expect [0, 4].map(y => shade_at(tab, paper, 0, y)) == ["dark", "bare"]
+}
+
 test "one quick sweep erases each line that it crosses, and is one step to undo" {
   tab = open_blank_page()
   for x in [10, 30, 50] { drag(tab, [(x, -20), (x, 20)]) }
