@@ -1,6 +1,6 @@
 // The drawing as it looks on paper.
 import browser
-import ../rules/drawing { Stroke }
+import ../rules/drawing { Stroke, pencil_width }
 import ../rules/geometry { millimeter, paper_radius }
 import ../rules/pour { LineWidth }
 import ../rules/shade { Shade }
@@ -9,8 +9,6 @@ import ./scenery { Pen }
 
 // There's a margin, so that a line along the paper's edge shows whole.
 pub const reach = paper_radius + 5 * millimeter
-
-const pencil_width = 2 * millimeter
 
 // Darker strokes go on top, since they'll be poured first and so are the ones that will show.
 pub fn paint(pen: Pen, strokes: [Stroke], line_width: LineWidth) {

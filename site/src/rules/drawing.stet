@@ -1,7 +1,10 @@
 // What the cook has drawn, the way round that it should look on the plate.
 import json { Json }
-import ./geometry { Point }
+import ./geometry { Point, millimeter }
 import ./shade { Shade }
+
+// How wide a line is on the paper, whatever the bottle.
+pub const pencil_width = 2 * millimeter
 
 pub type Points = List<Point> where not it.is_empty()
 

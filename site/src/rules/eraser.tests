@@ -1,8 +1,4 @@
-import ./drawing { Drawing, Stroke }
-import ./helpers { distance_to_line, goes_round, scribbles }
-import ./plan
-import ./pour { LineWidth }
-import ./settings { Settings }
+import ./helpers { at, distance_to_line, goes_round, line, scribbles, square }
 
 fn edge_of(stroke: Stroke) -> List<Point> {
   if stroke.is_filled { stroke.points + [stroke.points[0]] } else { stroke.points }
@@ -32,9 +28,8 @@ test "a touch takes the stroke that shows there, or else a line that it only jus
 ) {
   set_time_limit(120s)
   (strokes, reach) = (scribbles(seed), F64(5 * width + 20))
-  timeline = plan.schedule(Drawing { strokes }, Settings { line_width: width, backing: :lace })
   for spot in spots_on(strokes) {
-    taken = strokes_along(timeline, spot, spot).map(position => strokes[position])
+    taken = strokes_along(strokes, width, spot, spot).map(position => strokes[position])
     showing = strokes.filter(stroke => shows(stroke, spot, strokes))
     is_near_a_line = strokes.any(stroke => miss(stroke, spot) <= reach)
     expect taken.size == if showing.is_empty() and not is_near_a_line { 0 } else { 1 }
@@ -49,4 +44,16 @@ test "a touch takes the stroke that shows there, or else a line that it only jus
       expect strokes.all(other => miss(stroke, spot) <= miss(other, spot))
     }
   }
+}
+
+test "a near miss takes a line that's on a patch, and the darker of two that are drawn alike" {
+  strokes = [
+    Stroke { shade: :golden, points: square(30), is_filled: true },
+    line(:brown, at(-60, 0), at(20, 0)),
+    line(:dark, at(-60, 0), at(20, 0)),
+    line(:pale, at(-20, 10), at(20, 10)),
+  ]
+  expect [at(0, 3), at(-50, 3), at(0, 5), at(0, 10), at(-50, 5)].map(
+    spot => strokes_along(strokes, 4, spot, spot).first()
+  ) == [some(2), some(2), some(0), some(0), none]
 }

@@ -70,6 +70,6 @@ pub fn interrupt(pointer: Int) {
 pub fn cancel() { @gesture = none }
 
 fn strokes_along(from: Point, to: Point) -> List<Stroke> {
-  eraser.strokes_along(kitchen.timeline, from, to)
-    .map(position => sketchbook.drawing.strokes[position])
+  drawn = sketchbook.drawing.strokes
+  eraser.strokes_along(drawn, kitchen.settings.line_width, from, to).map(position => drawn[position])
 }
