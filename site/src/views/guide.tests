@@ -227,6 +227,15 @@ test "pips count in to a pour, each sounds once, and Sound turns them off"
   expect Speaker.ring.calls.map(call => call.args.chime) == [:pip, :pip, :pip, :go]
 }
 
+test "resuming with the keyboard after a reload brings the sound back" with Speaker = Silent {} {
+  tab = start_cooking()
+  tab.click("Pause")
+  tab.reload()
+  before = Speaker.prepare.calls.size
+  tab.press("enter")
+  expect said(tab) == "Get ready, 0:05" and Speaker.prepare.calls.size > before
+}
+
 test "the guide goes by the cook's own test strip and pace, and chimes to the end"
     with Speaker = Silent {} {
   set_time_limit(120s)
