@@ -236,6 +236,31 @@ test "resuming with the keyboard after a reload brings the sound back" with Spea
   expect said(tab) == "Get ready, 0:05" and Speaker.prepare.calls.size > before
 }
 
+test "after a reload, any touch or key brings the sound back, wherever it lands"
+    with Speaker = Silent {} {
+  set_time_limit(120s)
+  tab = start_cooking()
+  var unheard = List<Text>()
+  for target in ["Sound", pan, role(:timer)] {
+    for way in ["mouse", "finger", "key"] {
+      tab.reload()
+
+      // A click on the pan or the figure leaves nothing with the focus.
+      if way == "key" { tab.click(target) }
+      before = Speaker.prepare.calls.size
+      match way {
+        "mouse" => tab.click(target)
+        "finger" => tab.tap(target)
+        else => tab.press("a")
+      }
+
+      if Speaker.prepare.calls.size == before { unheard.push("{way} on {target}") }
+    }
+  }
+
+  expect unheard == []
+}
+
 test "the guide goes by the cook's own test strip and pace, and chimes to the end"
     with Speaker = Silent {} {
   set_time_limit(120s)
