@@ -18,7 +18,13 @@ with Speaker = WebAudio {}
 view Page() {
   live is_cooking = stove.dish is not none
 
-  <div on.keydown={if screens.shown == :draw and not @is_cooking { keys.press(event) }}>
+  // After a reload, a browser may keep the guide silent until there's a touch or a key press.
+  <div
+    on.pointerup={if @is_cooking { Speaker.prepare() }}
+    on.keydown={
+      if @is_cooking { Speaker.prepare() } else if screens.shown == :draw { keys.press(event) }
+    }
+  >
     if @is_cooking { <Guide/> } else { <Workshop/> }
     <dialog.ConfirmDialog/>
     <toasts.ToastList/>

@@ -4,7 +4,7 @@ import browser
 pub type Chime = pip | go | flip | done
 
 pub port Speaker {
-  // A browser only allows sound that was prepared during a click.
+  // A browser only allows sound that was prepared during a click or a key press.
   prepare()
   ring(chime: Chime)
 }

@@ -3,14 +3,12 @@ import icons { Icon }
 import widgets/dialog
 import ../rules/wording { clock }
 import ../state/attention
-import ../state/speaker { Speaker }
 import ../state/stove
 import ./pattern { Pattern }
 import ./plate { Plate }
 
 pub view Guide() {
-  // After a reload, a browser may keep the page silent until it's clicked.
-  <main class="guide dark" class.flipped={stove.is_flipped} on.pointerup={Speaker.prepare()}>
+  <main class="guide dark" class.flipped={stove.is_flipped}>
     if stove.is_flipped {
       <Plate
         label="The likely pancake"
