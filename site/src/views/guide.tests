@@ -99,6 +99,21 @@ test "a pause holds the time, even through a reload, and Resume carries on from 
   expect said(tab) == "Wait, 2:00"
 }
 
+// The screen trails the clock by up to a second after a device wakes, so Pause can land at any
+// time. A test's timers are never late, so this saves the pause. A test strip is flipped at 301.9
+// seconds.
+fn pause_a_strip_at(tab: BrowserTab, time: Int) {
+  tab.store(:tab, "stove", `{"dish":"test_strip","watch":{"paused":` + "{time}\}\}")
+  tab.reload()
+}
+
+test "a pause that lands just after the flip can be resumed, and the flip is called" {
+  tab = open_tab("/")
+  pause_a_strip_at(tab, 302_000)
+  tab.click("Resume")
+  expect said(tab) == "Flip!, 0:45"
+}
+
 test "the timer keeps going while the tab is hidden or reloaded" {
   tab = start_cooking()
   tab.hide()
