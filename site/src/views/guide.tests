@@ -114,6 +114,25 @@ test "a pause that lands just after the flip can be resumed, and the flip is cal
   expect said(tab) == "Flip!, 0:45"
 }
 
+test "in every part of a run, Enter resumes a paused timer from where it was" {
+  set_time_limit(120s)
+  tab = open_tab("/")
+  resumed = [-4000, 500, 11_900, 301_000, 311_900, 400_000].map(time => {
+    pause_a_strip_at(tab, time)
+    tab.press("enter")
+    said(tab)
+  })
+
+  expect resumed == [
+    "Get ready, 0:04",
+    "Pour a bar, 1 of 10",
+    "Wait, 0:19",
+    "Wait, 0:01",
+    "Flip!, 0:35",
+    "Done, 0:00",
+  ]
+}
+
 test "the timer keeps going while the tab is hidden or reloaded" {
   tab = start_cooking()
   tab.hide()
