@@ -49,7 +49,8 @@ view Progress() {
 
 view Controls() {
   <div class="controls">
-    if stove.is_flipped {
+    // A press of Pause can land just after the flip.
+    if stove.is_flipped and not stove.is_paused {
       <button class="primary large" autofocus on.click={stove.stop()}>"Finish"</button>
     } else {
       <button class="primary large" autofocus on.click={stove.pause_or_resume()}>
