@@ -62,3 +62,13 @@ test "the warning of overcooked batter goes by the cook's own heat, and is repea
     expect tab.has_text(css(".alert"), "some brown batter will cook too far")
   }
 }
+
+test "a cook who comes back another day is still warned of a hot pan before starting the timer" {
+  tab = open_blank_page()
+  drag(tab, [(0, 0), (20, 0)])
+  tab.click("Test strip")
+  tab.click("Pale bar 8")
+  tab.reload()
+  tab.click("Cook")
+  expect tab.has_text(css("main"), "the shades will run together")
+}
