@@ -72,3 +72,20 @@ test "a cook who comes back another day is still warned of a hot pan before star
   tab.click("Cook")
   expect tab.has_text(css("main"), "the shades will run together")
 }
+
+test "each screen that has warnings tells of a hot pan just when the bars are under three apart" {
+  set_time_limit(120s)
+  tab = open_blank_page()
+  drag(tab, [(0, 0), (20, 0)])
+  for (pale_bar, dark_bar) in [(1, 2), (1, 3), (1, 4), (7, 10), (8, 10), (9, 10)] {
+    tab.click("Test strip")
+    tab.click("Pale bar {pale_bar}")
+    tab.click("Dark bar {dark_bar}")
+    warned = ["Test strip", "Draw", "Cook"].map(screen => {
+      tab.click(screen)
+      tab.has_text(css("main"), "the shades will run together")
+    })
+
+    expect warned == List.filled(3, dark_bar - pale_bar < 3)
+  }
+}
