@@ -6,6 +6,9 @@ import ./pour { Pour }
 import ./shade { Shade }
 import ./timeline { Timeline }
 
+// With fewer than three bars from pale to dark, a shade has less than a bar to itself.
+pub fn is_too_hot(heat: Heat) -> Bool { heat.dark_bar - heat.pale_bar < 3 }
+
 // The shades that take so long to pour, with those after them, that some of their batter reaches
 // the next shade. For the darkest, that's when it begins to burn.
 pub fn overcooked(timeline: Timeline, heat: Heat) -> List<Shade> {

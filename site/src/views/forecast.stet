@@ -19,6 +19,7 @@ pub view Warnings() {
   live overcooked =
     advice.overcooked(kitchen.timeline, kitchen.settings.heat).map(shade => Text(shade.name))
 
+  <HeatWarning/>
   if not @overcooked.is_empty() {
     <p class="alert warning">
       "There's so much to pour that some {listed(@overcooked)} batter will cook too far. "
@@ -28,6 +29,15 @@ pub view Warnings() {
   if kitchen.hidden_count > 0 {
     <p class="alert warning">
       "{kitchen.hidden_count.with_noun("stroke")} will hardly show, since darker batter gets there first."
+    </p>
+  }
+}
+
+pub view HeatWarning() {
+  if advice.is_too_hot(kitchen.settings.heat) {
+    <p class="alert warning">
+      "Your test strip shows a hot pan, and the shades will run together. "
+      "A lower heat gives you more time."
     </p>
   }
 }

@@ -8,11 +8,9 @@ import ../rules/strip
 import ../rules/wording { clock }
 import ../state/kitchen
 import ../state/stove
+import ./forecast
 import ./plate { Plate }
 import ./swatch { Swatch }
-
-// With fewer bars than this from pale to dark, a shade has less than a bar to itself.
-const comfortable_spread = 3
 
 live heat = kitchen.settings.heat
 
@@ -50,11 +48,7 @@ pub view StripScreen() {
         </li>
       </ol>
       <CookTimes/>
-      if @heat.dark_bar - @heat.pale_bar < comfortable_spread {
-        <p class="alert warning">
-          "That's a hot pan, and the shades will run together. A lower heat gives you more time."
-        </p>
-      }
+      <forecast.HeatWarning/>
     </section>
   </div>
 }
