@@ -1,5 +1,5 @@
 import codec
-import test_tabs { becomes_true, open_blank_tab, open_tab, role }
+import test_tabs { BrowserTab, becomes_true, css, open_blank_tab, open_tab, role }
 import ../helpers { drag, draw, open_blank_page, paper, pixel_at, plate, point_at, shade_at }
 
 with test_tabs
@@ -188,4 +188,21 @@ test "leaving the paper in the middle of a stroke drops it, and doesn't jam the 
   tab.click("Draw")
   drag(tab, [(0, 0), (20, 0)])
   expect shade_at(tab, paper, 10, 30) == "bare" and shade_at(tab, paper, 10, 0) == "dark"
+}
+
+fn tab_to_the_pencil(tab: BrowserTab) {
+  for _ in 0..40 {
+    if tab.is_visible(css(".paper :focus")) { return }
+    tab.press("tab")
+  }
+}
+
+test "a line can be drawn with the keyboard alone" {
+  tab = open_blank_page()
+  tab_to_the_pencil(tab)
+  for key in ["space", "shift+right", "shift+right", "shift+down", "shift+down", "enter"] {
+    tab.press(key)
+  }
+
+  expect shade_at(tab, paper, 10, 10) == "dark" and shade_at(tab, paper, 20, 0) == "bare"
 }
