@@ -206,3 +206,28 @@ test "a line can be drawn with the keyboard alone" {
 
   expect shade_at(tab, paper, 10, 10) == "dark" and shade_at(tab, paper, 20, 0) == "bare"
 }
+
+// The pencil starts in the middle. Each arrow moves it 2 mm, or 10 with Shift.
+test "each tool does with the keyboard just what it does with a mouse" {
+  set_time_limit(120s)
+  corners = "left shift+up space shift+right shift+down down space shift+left up enter"
+  dot = "shift+down shift+down enter"
+  for tool in ["Line", "Patch", "Eraser"] {
+    saved = [true, false].map(has_mouse => {
+      tab = open_tab("/", browser: "{tool} {has_mouse}")
+      tab.click("Golden")
+      tab.click(tool)
+      if has_mouse {
+        drag(tab, [(-2, -10), (8, 2), (-2, 0)])
+        drag(tab, [(-2, 20)])
+      } else {
+        tab_to_the_pencil(tab)
+        for key in "{corners} {dot}".split(' ') { tab.press(key) }
+      }
+
+      tab.stored(:unsent, "drawing")
+    })
+
+    expect saved[0] is not none and saved[1] == saved[0]
+  }
+}
