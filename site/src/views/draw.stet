@@ -3,6 +3,7 @@ import browser
 import icons { Icon }
 import uploads
 import ../state/kitchen
+import ../state/nib
 import ../state/screens
 import ../state/sketchbook
 import ../state/tools
@@ -21,7 +22,9 @@ pub view DrawScreen() {
       <uploads.DropZone class="easel-drop" on.files={tracing.choose(value)}>
         <Paper/>
       </uploads.DropZone>
-      <p class="muted">{tools.tool.hint}</p>
+      <p class="muted">
+        if nib.has_focus { {nib.hint} } else { {tools.tool.hint} }
+      </p>
       <forecast.Warnings/>
     </section>
     <section class="result">

@@ -231,3 +231,19 @@ test "each tool does with the keyboard just what it does with a mouse" {
     expect saved[0] is not none and saved[1] == saved[0]
   }
 }
+
+test "the keyboard's ring is where it draws, stops at the edge, and keeps a line that it leaves" {
+  tab = open_blank_page()
+  tab_to_the_pencil(tab)
+  tab.press("space")
+  for _ in 0..13 { tab.press("shift+right") }
+  tab.press("space")
+  (ring, sheet) = (tab.bounding_box(css(".paper :focus")), tab.bounding_box(paper))
+  (x, y) = pixel_at(tab, paper, 110, 0)
+  expect (ring.x + ring.width / 2.0 - sheet.x).is_near(x, 1.0)
+  expect (ring.y + ring.height / 2.0 - sheet.y).is_near(y, 1.0)
+
+  tab.press("tab")
+  drag(tab, [(0, 40)])
+  expect shade_at(tab, plate, 100, 0) == "dark" and shade_at(tab, plate, 0, 40) == "dark"
+}

@@ -8,6 +8,18 @@
 
 canvas { position: relative; cursor: crosshair; touch-action: none }
 
+/* Only the keyboard can reach it, and it shows only then. */
+.nib {
+  position: absolute;
+  width: 3%;
+  aspect-ratio: 1;
+  border-radius: 50%;
+  translate: -50% -50%;
+  pointer-events: none;
+
+  &:focus { outline: 3px solid #0b6fb8; outline-offset: 0; box-shadow: 0 0 0 5px #fff }
+}
+
 img {
   position: absolute;
   inset: 0;

@@ -4,6 +4,7 @@ import ../paint/scenery
 import ../paint/sketch
 import ../rules/geometry { Point }
 import ../state/kitchen
+import ../state/nib
 import ../state/tools
 import ../state/tracing
 
@@ -11,6 +12,8 @@ fn point_of(event: PointerEvent) -> Point {
   scale = 2.0 * F64(sketch.reach) / event.width
   Point.on_paper((event.x - event.width / 2.0) * scale, (event.y - event.height / 2.0) * scale)
 }
+
+fn percent(coordinate: Int) -> F64 { 50.0 + 50.0 * F64(coordinate) / F64(sketch.reach) }
 
 // On a Mac, a click with Control held opens a menu, and is never let go.
 fn is_plain_press(event: PointerEvent) -> Bool { event.button == 0 and not event.ctrl }
@@ -45,5 +48,17 @@ pub view Paper() {
       on.pointerup={tools.release(event.id)}
       on.pointercancel={tools.interrupt(event.id)}
     ></canvas>
+    <div
+      class="nib"
+      role="application"
+      tabindex="0"
+      aria-label="Draw with the keyboard"
+      aria-description={nib.hint}
+      style.left="{percent(nib.place.x)}%"
+      style.top="{percent(nib.place.y)}%"
+      on.focus={nib.take_focus()}
+      on.blur={nib.lose_focus()}
+      on.keydown={nib.press(event)}
+    ></div>
   </div>
 }
