@@ -10,7 +10,8 @@ bottle of pancake batter. What's poured first browns most, so the darkest lines 
 4. **Cook.** Follow the ring round a mirrored pattern, with chimes for each pour and for the flip.
 
 The keys are 1 to 4 for shades, L, P and E for tools, Ctrl+Z and Ctrl+Shift+Z, and Escape to drop a
-stroke. Drawing needs a mouse, a pen or a finger. Nothing that you draw or trace leaves the browser.
+stroke. To draw with the keyboard, Tab to the paper: the arrows move a ring, further with Shift,
+Space adds a corner, and Enter finishes. Nothing that you draw or trace leaves the browser.
 
 It's written in Stet, whose pages are experimental, and it has only been tried in Chromium.
 
@@ -18,6 +19,22 @@ It's written in Stet, whose pages are experimental, and it has only been tried i
     stet prove          # proves the claims
     stet test           # runs the tests, some of them in Chromium
     stet release        # writes the site to site/dist
+
+## Questions for the owner
+
+The spec doesn't settle these, and each can spoil a pancake.
+
+1. **What should the guide do about pours that it missed?** It goes by the wall clock, so if the
+   device sleeps, it skips what was due, draws it as poured, and says nothing. It can then call the
+   flip for a pancake that has no backing or bridges. A clock that's set back calls pours again. It
+   could say what it missed, or go back to the first missed pour and let the darker lines overcook.
+2. **How far past its shade may batter go without a warning?** Today it's all the way to the next
+   shade. The samples' first pale batter gets 35 to 50% of the way to golden with the defaults, and
+   87% for the note with bars 2 and 6. The plate shows that. A warning at halfway would be truer,
+   but every sample would get it with a round backing.
+3. **Should a running timer be harder to lose?** Closing its tab ends it with no question. After a
+   reload it's silent until a touch or a key press, though Sound shows as on. It could ask before
+   the tab closes, and say when it's silent.
 
 ## The rules that it keeps
 
@@ -41,14 +58,15 @@ rules/, and don't say that the code never panics.
   longer if the next pour follows straight on. No cell falls a second short of that time. Pale and
   dark take the times of the bars that were picked, and a darker shade always takes longer
   (plan.stet, advice.stet, heat.stet).
-- **No batter overcooks without a warning.** A shade is named just when one of its pours starts
-  early enough to reach a darker shade, or to cook half as long again as dark needs. A stroke is
-  counted as hidden just when darker pours cover its middle all the way along (advice.stet).
-- **The guide calls every pour once and in order.** At any time on its clock, it calls just the pour
-  that the plan has under way, and it calls the flip for the 45 seconds from the planned moment. It
-  can't sleep through a pour unless its timer is over a third of a second late. The list of stages
-  leaves out no pour and no time, and the nozzle only moves forward along a pour (cue.stet,
-  stages.stet). Keeping that clock, and showing and sounding each call, are only tested.
+- **The plan takes no batter to the next shade without a warning.** A shade is named just when one
+  of its pours starts early enough to reach a darker shade, or to cook half as long again as dark
+  needs. A stroke is counted as hidden just when darker pours cover its middle all the way along
+  (advice.stet).
+- **The guide calls the pour that's due.** At any time on its clock, it calls just the pour that the
+  plan has under way, and it calls the flip for the 45 seconds from the planned moment. It can't
+  sleep through a pour unless its timer is over a third of a second late. The list of stages leaves
+  out no pour and no time, and the nozzle only moves forward along a pour (cue.stet, stages.stet).
+  Keeping that clock, and showing and sounding each call, are only tested.
 
 These are **only tested.** On generated drawings:
 
@@ -58,38 +76,45 @@ These are **only tested.** On generated drawings:
   they can be, and the batter stays in the pan.
 - A pour takes the time that its length and the pace give it.
 - Away from edges, the plate has the color that the darkest stroke there should have by the flip.
+- The eraser takes the stroke that shows, or a line that it only just misses.
 
 And on chosen examples:
 
 - A running timer keeps its own drawing and settings, whatever another tab does.
 - Just when batter reaches a cell during a pour, and that a narrow line looks like its shade.
-- The test strip, the shape of a backing, the eraser, and the guide's words, countdowns and chimes.
+- The test strip, the shape of a backing, and the guide's words, countdowns and chimes.
+- No control on the Draw screen, and no bar of the strip, loses what another tab has saved, even in
+  a tab that was asleep. Each saves to the storage that outlasts a killed browser.
+- The keyboard draws and erases as a mouse does.
 - All that the page shows and saves, and that it hands the rules the right drawing and settings.
   Page tests draw on the paper, and read back the figures and the pixels of the paper, the griddle,
   the plate and the guide.
 
 Saved data is **checked as it's read,** and gives way to the defaults if it breaks its types' rules.
+Those allow two things that only a hand edit can make: a point off the round paper, which is poured
+outside the pan, and a timer so far from today that its tab shows an error.
 
-No test checks the sound itself, or that the screen stays on. **None of it has been tried on a real
-stove.** The browning is a simple model of an even heat, and the times are a guess until you've made
-a test strip.
+No test kills a browser, or checks the sound itself or that the screen stays on. **None of it has
+been tried on a real stove.** The browning is a simple model of an even heat, and the times are a
+guess until you've made a test strip.
 
 ## What the brief left open
 
-- A shade's time is the least that it cooks, so the first strokes of a shade come out a little
-  darker than the last. If any would reach the next shade, or dark would cook half as long again as
-  it needs, the page warns you.
+- A shade's time is the least that it cooks, so the first strokes of a shade come out darker than
+  the last. If any would reach the next shade, or dark would cook half as long again as it needs,
+  the page warns you.
 - The plate is mottled like a real pancake. If the pale and dark bars are fewer than three apart,
-  that can make a line look like the next shade, and the test strip's screen warns you.
+  that can make a line look like the next shade, and the page warns you.
 - A lighter stroke never shows over a darker one, even on the paper. It's still poured, and the page
-  warns you if all of it is hidden. The eraser takes the stroke that shows.
+  warns you if all of it is hidden. The eraser takes the stroke that shows, or the nearest line
+  whose batter it misses by under 2 mm. On a patch, that has to be a darker line.
 - Strokes of one shade are poured in the order that they were drawn. The backing and then the
   bridges come last. A cut-out treats a gap of about a centimeter in an outline as closed.
 - Patches and backings are poured at twice the pace of a line. The back cooks for 45 seconds.
-- The drawing and the settings are saved, and every tab shares them. A photo and Undo aren't saved.
+- The drawing and the settings are saved, and every tab shares them. A photo and Undo aren't saved,
+  so the page asks before a sample or a blank page replaces a drawing of your own.
 - A running timer belongs to its tab, and keeps the drawing and the settings that it started with.
-  It goes by the wall clock, and outlasts a reload, though the browser may then keep it silent until
-  you touch the page. A pour that passes while the device sleeps isn't called afterward.
+  It goes by the wall clock, and outlasts a reload.
 
 ## The code
 

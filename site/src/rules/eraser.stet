@@ -23,8 +23,7 @@ pub fn strokes_along(strokes: [Stroke], width: LineWidth, from: Point, to: Point
   found
 }
 
-// A line on a patch is hard to hit, so a darker one that's only just missed competes with the
-// patch.
+// A line on a patch is hard to hit, so a darker one that's only just missed can beat the patch.
 fn stroke_at(strokes: [Stroke], reach: F64, spot: Point) -> Int? {
   touches = List.filled_by(strokes.size, position => Touch.of(position, strokes[position], spot))
   top = touches.filter(it => it.is_inked).min_by(it => (-it.darkness, it.miss))

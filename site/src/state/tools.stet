@@ -71,5 +71,6 @@ pub fn cancel() { @gesture = none }
 
 fn strokes_along(from: Point, to: Point) -> List<Stroke> {
   drawn = sketchbook.drawing.strokes
-  eraser.strokes_along(drawn, kitchen.settings.line_width, from, to).map(position => drawn[position])
+  eraser.strokes_along(drawn, kitchen.settings.line_width, from, to)
+    .map(position => drawn[position])
 }
