@@ -20,21 +20,38 @@ It's written in Stet, whose pages are experimental, and it has only been tried i
     stet test           # runs the tests, some of them in Chromium
     stet release        # writes the site to site/dist
 
-## Questions for the owner
+## When the device sleeps, or the page is silent
 
-The spec doesn't settle these, and each can spoil a pancake.
+These must always hold:
 
-1. **What should the guide do about pours that it missed?** It goes by the wall clock, so if the
-   device sleeps, it skips what was due, draws it as poured, and says nothing. It can then call the
-   flip for a pancake that has no backing or bridges. A clock that's set back calls pours again. It
-   could say what it missed, or go back to the first missed pour and let the darker lines overcook.
-2. **How far past its shade may batter go without a warning?** Today it's all the way to the next
-   shade. The samples' first pale batter gets 35 to 50% of the way to golden with the defaults, and
-   87% for the note with bars 2 and 6. The plate shows that. A warning at halfway would be truer,
-   but every sample would get it with a round backing.
-3. **Should a running timer be harder to lose?** Closing its tab ends it with no question. After a
-   reload it's silent until a touch or a key press, though Sound shows as on. It could ask before
-   the tab closes, and say when it's silent.
+- Whenever the device sleeps or its clock changes, each pour of a portrait is called exactly once,
+  in order, and then the flip.
+- The flip is never called before every pour has had its shade's time since it was really called.
+- The guide never shows sound as on while it's silent, without saying so.
+
+So the guide goes by these rules:
+
+- A pour is **missed** if it ended, or had been due for over a second, before the guide could call
+  it. A pour that was called counts as poured, even if the device slept partway through.
+- The guide stops at the first missed pour, chimes once, and says "Missed a pour". Its figure counts
+  up from when that pour was due, and it warns that what's in the pan will come out darker. The
+  pattern shows that pour and all later ones as still to pour. This outlasts a reload, and the
+  screen stays on.
+- **Carry on** takes Pause's place and the focus. It gives the five-second count-in, and then that
+  pour. Everything later moves by the same amount.
+- A flip that's over a second late, with no pour missed, is called at once. The back's 45 seconds
+  count from then.
+- A test strip's times can't move. After a missed bar, or a flip over 15 seconds late, the guide
+  says "This strip is spoiled", and offers Finish.
+- If the clock is set back, the timer goes on from where it was.
+- A sleep in which nothing fell due changes nothing.
+- While sound is on but the browser keeps it silent, the guide says "Touch the screen or press a key
+  for sound". A first touch or key anywhere, even on Sound, brings it back.
+- The browser asks before the tab is closed or reloaded, from the start of a timer until it's done,
+  spoiled or stopped.
+
+The likely pancake is still the plan's. It doesn't show the extra browning from a missed pour or a
+late flip.
 
 ## The rules that it keeps
 
@@ -102,7 +119,7 @@ guess until you've made a test strip.
 
 - A shade's time is the least that it cooks, so the first strokes of a shade come out darker than
   the last. If any would reach the next shade, or dark would cook half as long again as it needs,
-  the page warns you.
+  the page warns you. The plate shows anything less.
 - The plate is mottled like a real pancake. If the pale and dark bars are fewer than three apart,
   that can make a line look like the next shade, and the page warns you.
 - A lighter stroke never shows over a darker one, even on the paper. It's still poured, and the page
