@@ -20,9 +20,9 @@ view Page() {
 
   // After a reload, a browser may keep the guide silent until there's a touch or a key press.
   <div
-    on.pointerup={if @is_cooking { Speaker.prepare() }}
+    on.pointerup={if @is_cooking { speaker.prepare() }}
     on.keydown={
-      if @is_cooking { Speaker.prepare() } else if screens.shown == :draw { keys.press(event) }
+      if @is_cooking { speaker.prepare() } else if screens.shown == :draw { keys.press(event) }
     }
   >
     if @is_cooking { <Guide/> } else { <Workshop/> }

@@ -1,7 +1,10 @@
 // Steps that the page's tests share. Places are in millimeters from the middle of a picture.
-import test_tabs { BrowserTab, open_tab, role, wait }
+import browser
+import test_tabs { BrowserTab, css, open_tab, role, wait }
+import ./state/speaker { Chime, Speaker }
 
 pub const paper = role(:img, "Your drawing")
+pub const pan = role(:img, "The pattern to pour")
 pub const plate = role(:img, "The likely pancake")
 
 pub fn open_blank_page() -> BrowserTab {
@@ -59,4 +62,58 @@ pub fn open_two_lines() -> BrowserTab {
   draw(tab, "Dark", [(40, -62), (40, 63)])
   draw(tab, "Golden", [(40, 0), (65, 0)])
   tab
+}
+
+pub fn start_cooking() -> BrowserTab {
+  tab = open_two_lines()
+  tab.click("Cook")
+  tab.click("Start the timer")
+  tab
+}
+
+pub fn said(tab: BrowserTab) -> Text { tab.texts(css("h1, [role=timer]")).join(", ") }
+
+pub fn mark_at(tab: BrowserTab, x: Int, y: Int) -> Text {
+  (across, down) = pixel_at(tab, pan, x, y)
+  color = tab.color_at(pan, across, down)
+  if color.r > 240 {
+    "next"
+  } else if color.g > 150 {
+    "poured"
+  } else if color.r > 80 {
+    "later"
+  } else {
+    "bare"
+  }
+}
+
+// Like a browser's, it's silent until it's resumed.
+pub shared type FakeSpeaker { pub is_allowed: Bool = false }
+
+pub FakeSpeaker is Speaker {
+  fn state(self) -> AudioContextState? {
+    if @is_allowed { :running } else { :suspended }
+  }
+
+  fn resume(edit self) -> Speaker.resume {
+    @is_allowed = true
+    :ok
+  }
+
+  fn play_note(self, _pitch: F64, _delay: F64) {}
+}
+
+// The chimes that have been played, each known by its first note.
+pub fn chimes() -> List<Chime> {
+  Speaker.play_note.calls
+    .filter(call => call.args.delay == 0.0)
+    .map(call => chime_at(call.args.pitch.to_int_clamped()))
+}
+
+table chime_at(pitch: Int) -> Chime {
+  660  => :pip
+  990  => :go
+  784  => :flip
+  1175 => :done
+  else => panic("no chime starts on that note")
 }

@@ -1,6 +1,6 @@
 // The cook's eyes are on the pan and both hands are busy, so the guide chimes and stays lit.
 import browser
-import ./speaker { Speaker }
+import ./speaker
 import ./stove
 
 pub var is_muted = false
@@ -18,10 +18,10 @@ task chime {
   if @is_muted { return }
   match @signal {
     :silence => {}
-    :countdown(_) => Speaker.ring(:pip)
-    :pour(_) => Speaker.ring(:go)
-    :flip => Speaker.ring(:flip)
-    :done => Speaker.ring(:done)
+    :countdown(_) => speaker.ring(:pip)
+    :pour(_) => speaker.ring(:go)
+    :flip => speaker.ring(:flip)
+    :done => speaker.ring(:done)
   }
 }
 

@@ -1,27 +1,27 @@
-// The guide's pips and chimes. They're behind a port, so that a test can listen to them.
+// The guide's pips and chimes.
 import browser
 
 pub type Chime = pip | go | flip | done
 
+// A test can't hear the browser, so this has only bare calls, and every decision is made outside
+// it.
 pub port Speaker {
-  // A browser only allows sound that was prepared during a click or a key press.
-  prepare()
-  ring(chime: Chime)
+  state() -> AudioContextState?
+  resume() within forever
+  play_note(pitch: F64, delay: F64)
 }
 
-pub data WebAudio {}
+// A browser only allows sound that was prepared during a click or a key press.
+pub action prepare() {
+  overlap if running
 
-var audio: AudioContext? = none
+  _ = await Speaker.resume()
+}
 
-pub WebAudio is Speaker {
-  fn prepare(self) { wake() }
-
-  fn ring(self, chime: Chime) {
-    // Notes that were given to a sleeping context would all sound at once when it woke.
-    ready = context() else return
-    if ready.state != :running { return }
-    for i, pitch in pitches(chime) { play_note(ready, pitch, ready.current_time + 0.14 * F64(i)) }
-  }
+pub fn ring(chime: Chime) {
+  // Notes that were given to a sleeping context would all sound at once when it woke.
+  if Speaker.state() != :running { return }
+  for i, pitch in pitches(chime) { Speaker.play_note(pitch, 0.14 * F64(i)) }
 }
 
 table pitches(chime: Chime) -> List<F64> {
@@ -31,25 +31,34 @@ table pitches(chime: Chime) -> List<F64> {
   :done => [1175.0, 988.0, 784.0]
 }
 
+pub data WebAudio {}
+
+var audio: AudioContext? = none
+
 fn context() -> AudioContext? {
   if @audio is none and window.supports("AudioContext") { @audio = AudioContext() }
   @audio
 }
 
-action wake() {
-  overlap if running
+pub WebAudio is Speaker {
+  fn state(self) -> AudioContextState? { context()?.state }
 
-  sleeping = context() else return
-  await sleeping.resume() catch _ {}
-}
+  fn resume(self) -> Speaker.resume {
+    sleeping = context() else return :ok
+    await sleeping.resume() catch _ {}
+    :ok
+  }
 
-fn play_note(context: AudioContext, pitch: F64, start: F64) {
-  tone = OscillatorNode(context, frequency: pitch, type: :triangle)
-  volume = GainNode(context)
-  volume.gain.set_value_at_time(0.4, start)
-  volume.gain.exponential_ramp_to_value_at_time(0.001, start + 0.4)
-  tone.connect(volume)
-  volume.connect(context.destination)
-  tone.start(start)
-  tone.stop(start + 0.4)
+  fn play_note(self, pitch: F64, delay: F64) {
+    ready = context() else return
+    start = ready.current_time + delay
+    tone = OscillatorNode(ready, frequency: pitch, type: :triangle)
+    volume = GainNode(ready)
+    volume.gain.set_value_at_time(0.4, start)
+    volume.gain.exponential_ramp_to_value_at_time(0.001, start + 0.4)
+    tone.connect(volume)
+    volume.connect(ready.destination)
+    tone.start(start)
+    tone.stop(start + 0.4)
+  }
 }

@@ -12,7 +12,7 @@ import ../rules/stopwatch { Stopwatch }
 import ../rules/strip
 import ./kitchen
 import ./screens
-import ./speaker { Speaker }
+import ./speaker
 
 // A run has its own copy of the drawing, which another tab can't change under the cook.
 pub type Dish = portrait(drawing: Drawing, settings: Settings) | test_strip
@@ -48,7 +48,7 @@ live heat = if @dish is some(:portrait(_, settings)) {
 }
 
 pub fn start(dish: Dish) {
-  Speaker.prepare()
+  speaker.prepare()
   @now = Clock.now().ms()
   @saved.set(Stove { dish, watch: :running(@now + cue.lead_in) })
 }

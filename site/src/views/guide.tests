@@ -1,33 +1,11 @@
 import test_tabs { BrowserTab, css, open_tab, role, wait }
-import ../helpers { draw, open_blank_page, open_two_lines, pixel_at, shade_at }
+import ../helpers {
+  FakeSpeaker, chimes, draw, mark_at, open_blank_page, open_two_lines, pan, pixel_at, said,
+  shade_at, start_cooking,
+}
 import ../state/speaker { Chime, Speaker }
 
 with test_tabs
-
-const pan = role(:img, "The pattern to pour")
-
-fn start_cooking() -> BrowserTab {
-  tab = open_two_lines()
-  tab.click("Cook")
-  tab.click("Start the timer")
-  tab
-}
-
-fn said(tab: BrowserTab) -> Text { tab.texts(css("h1, [role=timer]")).join(", ") }
-
-fn mark_at(tab: BrowserTab, x: Int, y: Int) -> Text {
-  (across, down) = pixel_at(tab, pan, x, y)
-  color = tab.color_at(pan, across, down)
-  if color.r > 240 {
-    "next"
-  } else if color.g > 150 {
-    "poured"
-  } else if color.r > 80 {
-    "later"
-  } else {
-    "bare"
-  }
-}
 
 test "the guide calls each pour, each wait and the flip on time" {
   set_time_limit(120s)
@@ -242,15 +220,8 @@ test "Stop asks first, and the timer runs on meanwhile" {
   expect said(tab) == "Get ready, 0:05"
 }
 
-data Silent {}
-
-Silent is Speaker {
-  fn prepare(self) {}
-  fn ring(self, _chime: Chime) {}
-}
-
 test "pips count in to a pour, each sounds once, and Sound turns them off"
-    with Speaker = Silent {} {
+    with Speaker = FakeSpeaker {} {
   tab = start_cooking()
   wait(10s)
   tab.click("Stop")
@@ -258,20 +229,21 @@ test "pips count in to a pour, each sounds once, and Sound turns them off"
   tab.click("Start the timer")
   tab.click("Sound")
   wait(10s)
-  expect Speaker.ring.calls.map(call => call.args.chime) == [:pip, :pip, :pip, :go]
+  expect chimes() == [:pip, :pip, :pip, :go]
 }
 
-test "resuming with the keyboard after a reload brings the sound back" with Speaker = Silent {} {
+test "resuming with the keyboard after a reload brings the sound back"
+    with Speaker = FakeSpeaker {} {
   tab = start_cooking()
   tab.click("Pause")
   tab.reload()
-  before = Speaker.prepare.calls.size
+  before = Speaker.resume.calls.size
   tab.press("enter")
-  expect said(tab) == "Get ready, 0:05" and Speaker.prepare.calls.size > before
+  expect said(tab) == "Get ready, 0:05" and Speaker.resume.calls.size > before
 }
 
 test "after a reload, any touch or key brings the sound back, wherever it lands"
-    with Speaker = Silent {} {
+    with Speaker = FakeSpeaker {} {
   set_time_limit(120s)
   tab = start_cooking()
   var unheard = List<Text>()
@@ -281,14 +253,14 @@ test "after a reload, any touch or key brings the sound back, wherever it lands"
 
       // A click on the pan or the figure leaves nothing with the focus.
       if way == "key" { tab.click(target) }
-      before = Speaker.prepare.calls.size
+      before = Speaker.resume.calls.size
       match way {
         "mouse" => tab.click(target)
         "finger" => tab.tap(target)
         else => tab.press("a")
       }
 
-      if Speaker.prepare.calls.size == before { unheard.push("{way} on {target}") }
+      if Speaker.resume.calls.size == before { unheard.push("{way} on {target}") }
     }
   }
 
@@ -296,7 +268,7 @@ test "after a reload, any touch or key brings the sound back, wherever it lands"
 }
 
 test "the guide goes by the cook's own test strip and pace, and chimes to the end"
-    with Speaker = Silent {} {
+    with Speaker = FakeSpeaker {} {
   set_time_limit(120s)
   tab = open_two_lines()
   tab.click("Quick")
@@ -315,12 +287,11 @@ test "the guide goes by the cook's own test strip and pace, and chimes to the en
   expect shade_at(tab, helpers.plate, 40, 30) == "dark"
     and shade_at(tab, helpers.plate, 55, 0) == "golden"
   pips: List<Chime> = [:pip, :pip, :pip]
-  expect Speaker.ring.calls.map(call => call.args.chime)
-    == pips + [:go] + pips + [:go] + pips + [:flip, :done]
+  expect chimes() == pips + [:go] + pips + [:go] + pips + [:flip, :done]
 }
 
 test "dots, a patch, backings and a bridge each get one chime and one call, darkest first"
-    with Speaker = Silent {} {
+    with Speaker = FakeSpeaker {} {
   set_time_limit(120s)
   tab = open_blank_page()
   draw(tab, "Golden", [(-30, 0)])
@@ -336,9 +307,7 @@ test "dots, a patch, backings and a bridge each get one chime and one call, dark
   var called = List<Text>()
   for _ in 0..700 {
     wait(100ms)
-    if Speaker.ring.calls.count(call => call.args.chime is :go | :flip) > called.size {
-      called.push(said(tab))
-    }
+    if chimes().count(chime => chime is :go | :flip) > called.size { called.push(said(tab)) }
   }
 
   expect called == [
@@ -354,7 +323,7 @@ test "dots, a patch, backings and a bridge each get one chime and one call, dark
 }
 
 test "a test strip's ten bars are called, and then it's flipped to show the bars that were picked"
-    with Speaker = Silent {} {
+    with Speaker = FakeSpeaker {} {
   set_time_limit(120s)
   tab = open_tab("/")
   tab.click("Test strip")
@@ -367,7 +336,7 @@ test "a test strip's ten bars are called, and then it's flipped to show the bars
   expect said(tab) == "Wait, 0:01"
   wait(500ms)
   expect said(tab) == "Flip!, 0:45"
-  expect Speaker.ring.calls.count(call => call.args.chime == :go) == 10
+  expect chimes().count(chime => chime == :go) == 10
   expect [1, 3, 5, 7].map(bar => shade_at(tab, helpers.plate, bar * 19 - 105, 0))
     == ["pale", "golden", "brown", "dark"]
 }
