@@ -2,6 +2,7 @@ import widgets/dialog
 import widgets/tabs
 import widgets/toasts
 import widgets/tooltips
+import ./state/backlight { Backlight, ScreenLock }
 import ./state/keys
 import ./state/screens { Screen }
 import ./state/sketchbook
@@ -13,7 +14,7 @@ import ./views/guide { Guide }
 import ./views/rehearse { RehearseScreen }
 import ./views/strip { StripScreen }
 
-with Speaker = WebAudio {}
+with Speaker = WebAudio {}, Backlight = ScreenLock {}
 
 view Page() {
   live is_cooking = stove.dish is not none

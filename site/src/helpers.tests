@@ -1,6 +1,7 @@
 // Steps that the page's tests share. Places are in millimeters from the middle of a picture.
 import browser
 import test_tabs { BrowserTab, css, open_tab, role, wait }
+import ./state/backlight { Backlight }
 import ./state/speaker { Chime, Speaker }
 
 pub const paper = role(:img, "Your drawing")
@@ -116,4 +117,18 @@ table chime_at(pitch: Int) -> Chime {
   784  => :flip
   1175 => :done
   else => panic("no chime starts on that note")
+}
+
+pub shared type FakeBacklight { pub is_kept_on: Bool = false }
+
+pub FakeBacklight is Backlight {
+  fn keep_on(edit self) -> Backlight.keep_on {
+    @is_kept_on = true
+    :ok
+  }
+
+  fn let_go(edit self) -> Backlight.let_go {
+    @is_kept_on = false
+    :ok
+  }
 }

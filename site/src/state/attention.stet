@@ -1,10 +1,9 @@
 // The cook's eyes are on the pan and both hands are busy, so the guide chimes and stays lit.
-import browser
+import ./backlight { Backlight }
 import ./speaker
 import ./stove
 
 pub var is_muted = false
-var wake_lock: WakeLockSentinel? = none
 
 live is_cooking = stove.dish is not none
 live signal = stove.cue.signal
@@ -25,19 +24,13 @@ task chime {
   }
 }
 
-// A browser drops the lock whenever the tab is hidden. If it refuses one, the timer still works.
+// A browser drops the lock whenever the tab is hidden.
 task keep_the_screen_on {
   restart on stove.is_ticking
 
-  if @wake_lock is some(held) {
-    await held.release() catch _ {}
-  }
-
-  while stove.is_ticking and window.supports("WakeLock") {
-    if Window.is_visible() {
-      @wake_lock = await navigator.wake_lock.request() catch _ { return }
-    }
-
+  _ = await Backlight.let_go()
+  while stove.is_ticking {
+    if Window.is_visible() { _ = await Backlight.keep_on() }
     await Window.wait_for(["visibilitychange"])
   }
 }

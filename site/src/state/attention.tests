@@ -1,8 +1,9 @@
 import test_tabs { wait }
-import ../helpers { FakeSpeaker, start_cooking }
+import ../helpers { FakeBacklight, FakeSpeaker, start_cooking }
+import ./backlight { Backlight }
 import ./speaker { Speaker }
 
-with test_tabs, Speaker = FakeSpeaker {}
+with test_tabs, Speaker = FakeSpeaker {}, Backlight = FakeBacklight {}
 
 fn notes() -> List<F64> { Speaker.play_note.calls.map(call => call.args.pitch) }
 
@@ -19,4 +20,28 @@ test "no note is played while the browser keeps the page silent, nor saved up fo
   tab.press("a")
   wait(1500ms)
   expect notes() == [990.0]
+}
+
+test "the screen is kept on from the start, again when the tab comes back, and let go at Stop" {
+  tab = start_cooking()
+  expect Backlight.is_kept_on and Backlight.keep_on.calls.size == 1
+  tab.hide()
+  expect Backlight.keep_on.calls.size == 1
+  tab.show()
+  expect Backlight.is_kept_on and Backlight.keep_on.calls.size == 2
+  tab.click("Stop")
+  tab.click("Stop it")
+  expect not Backlight.is_kept_on
+}
+
+test "the screen is let go for a pause, and kept on from Resume until the back is done" {
+  set_time_limit(120s)
+  tab = start_cooking()
+  tab.click("Pause")
+  expect not Backlight.is_kept_on
+  tab.click("Resume")
+  wait(322s)
+  expect Backlight.is_kept_on
+  wait(1s)
+  expect not Backlight.is_kept_on
 }
