@@ -8,13 +8,14 @@ import ./state/screens { Screen }
 import ./state/sketchbook
 import ./state/speaker { Speaker, WebAudio }
 import ./state/stove
+import ./state/wall_clock { Jumps, NoJumps }
 import ./views/cook { CookScreen }
 import ./views/draw { DrawScreen }
 import ./views/guide { Guide }
 import ./views/rehearse { RehearseScreen }
 import ./views/strip { StripScreen }
 
-with Speaker = WebAudio {}, Backlight = ScreenLock {}
+with Speaker = WebAudio {}, Backlight = ScreenLock {}, Jumps = NoJumps {}
 
 view Page() {
   live is_cooking = stove.dish is not none

@@ -13,6 +13,7 @@ import ../rules/strip
 import ./kitchen
 import ./screens
 import ./speaker
+import ./wall_clock
 
 // A run has its own copy of the drawing, which another tab can't change under the cook.
 pub type Dish = portrait(drawing: Drawing, settings: Settings) | test_strip
@@ -21,7 +22,7 @@ Dish is Json
 data Stove is Json { dish: Dish? = none, watch: Stopwatch = :paused(0) }
 
 live saved = storage.slot("stove", Stove {}, area: :tab)
-var now = Clock.now().ms()
+var now = wall_clock.now()
 
 pub live dish = @saved.value.dish
 pub live is_paused = @saved.value.watch is :paused(_)
@@ -49,12 +50,12 @@ live heat = if @dish is some(:portrait(_, settings)) {
 
 pub fn start(dish: Dish) {
   speaker.prepare()
-  @now = Clock.now().ms()
+  @now = wall_clock.now()
   @saved.set(Stove { dish, watch: :running(@now + cue.lead_in) })
 }
 
 pub fn pause_or_resume() {
-  @now = Clock.now().ms()
+  @now = wall_clock.now()
   @saved.set(Stove { dish: @dish, watch: @saved.value.watch.toggled(@now) })
 }
 
@@ -69,6 +70,6 @@ task tick {
 
   loop {
     await sleep(Duration.from_ms(@cue.lasts))
-    @now = Clock.now().ms()
+    @now = wall_clock.now()
   }
 }
