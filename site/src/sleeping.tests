@@ -1,0 +1,163 @@
+// The guide when the device sleeps, or its clock is set. The first pour is 5 seconds after Start.
+import test_tabs { BrowserTab, css, open_tab, wait }
+import ./helpers {
+  FakeBacklight, FakeSpeaker, chimes, draw, mark_at, open_blank_page, said, start_cooking,
+}
+import ./state/backlight { Backlight }
+import ./state/speaker { Speaker }
+import ./state/wall_clock { Jumps }
+
+with test_tabs, Speaker = FakeSpeaker {}, Backlight = FakeBacklight {}, Jumps = FakeJumps {}
+
+shared type FakeJumps { so_far: Duration = 0s }
+
+FakeJumps is Jumps {
+  fn total(self) -> Duration { @so_far }
+}
+
+// While a device sleeps, its clock goes on and its timers don't. The page then gets a quarter of a
+// second to notice.
+fn sleep_for(time: Duration) {
+  Jumps.so_far += time
+  wait(250ms)
+}
+
+// The chimes other than pips.
+fn calls() -> List<Text> {
+  chimes().filter(chime => chime != :pip).map(chime => "{chime.name}")
+}
+
+test "a pour that was slept through stops the guide, and is called after Carry on" {
+  set_time_limit(120s)
+  tab = start_cooking()
+  wait(20s)
+  tab.focus("Sound")
+  sleep_for(180s)
+  expect said(tab) == "Missed a pour, 0:53" and tab.has_text(css(".hint"), "will come out darker")
+  expect [mark_at(tab, -40, 30), mark_at(tab, -58, 0)] == ["poured", "next"]
+  expect tab.texts(css(".controls button")) == ["Carry on", "Stop", ""]
+  expect tab.is_focused("Carry on")
+
+  wait(10s)
+  tab.reload()
+  expect said(tab) == "Missed a pour, 1:03" and mark_at(tab, -58, 0) == "next"
+  expect calls() == ["go", "missed"] and Backlight.is_kept_on
+
+  tab.press("enter")
+  expect said(tab) == "Get ready, 0:05" and tab.is_focused("Pause")
+  wait(4990ms)
+  expect said(tab) == "Get ready, 0:01"
+  wait(20ms)
+  expect said(tab) == "Pour the golden strokes, 1 of 1"
+  wait(130_480ms)
+  expect said(tab) == "Wait, 0:01"
+  wait(20ms)
+  expect said(tab) == "Flip!, 0:45" and calls() == ["go", "missed", "go", "flip"]
+}
+
+test "a sleep in which nothing fell due changes nothing" {
+  set_time_limit(120s)
+  tab = start_cooking()
+  wait(20s)
+  sleep_for(85s)
+  expect said(tab) == "Wait, 0:42"
+  wait(172_240ms)
+  expect said(tab) == "Wait, 0:01"
+  wait(20ms)
+  expect said(tab) == "Flip!, 0:45" and calls() == ["go", "go", "flip"]
+}
+
+test "a device that wakes just before a short pour still calls it" {
+  tab = start_cooking()
+  wait(20_010ms)
+  sleep_for(126_980ms)
+  expect said(tab) == "Pour the golden strokes, 1 of 1" and calls() == ["go", "go"]
+}
+
+test "a flip that was slept through is called at once, and the back gets its 45 seconds" {
+  set_time_limit(120s)
+  tab = start_cooking()
+  wait(155s)
+  sleep_for(180s)
+  expect said(tab) == "Flip!, 0:45" and calls() == ["go", "go", "flip"]
+  wait(44_700ms)
+  expect said(tab) == "Flip!, 0:01"
+  wait(310ms)
+  expect said(tab) == "Done, 0:00"
+}
+
+test "a flip that was called isn't called again after a sleep" {
+  set_time_limit(120s)
+  tab = start_cooking()
+  wait(285s)
+  sleep_for(50s)
+  expect said(tab) == "Done, 0:00" and calls() == ["go", "go", "flip", "done"]
+}
+
+test "a count-in that goes back over a pour doesn't call it again" {
+  set_time_limit(120s)
+  tab = open_blank_page()
+  tab.click("Lace")
+  draw(tab, "Dark", [(40, -62), (40, 63)])
+  draw(tab, "Dark", [(-62, 0), (63, 0)])
+  tab.click("Cook")
+  tab.click("Start the timer")
+  wait(6s)
+  sleep_for(19s)
+  expect said(tab) == "Missed a pour, 0:16"
+
+  tab.click("Carry on")
+  wait(10ms)
+  for left in [5, 4, 3, 2, 1] {
+    expect said(tab) == "Get ready, 0:0{left}"
+    expect [mark_at(tab, -40, 50), mark_at(tab, 0, 0)] == ["poured", "next"]
+    wait(1s)
+  }
+
+  expect said(tab) == "Pour the dark strokes, 2 of 2"
+  wait(272_480ms)
+  expect said(tab) == "Wait, 0:01"
+  wait(20ms)
+  expect said(tab) == "Flip!, 0:45" and calls() == ["go", "missed", "go", "flip"]
+}
+
+fn start_a_strip() -> BrowserTab {
+  tab = open_tab("/")
+  tab.click("Test strip")
+  tab.click("Pale bar 3")
+  tab.click("Time a test strip")
+  tab
+}
+
+test "a missed bar spoils a strip, which leaves the bars that were picked" {
+  tab = start_a_strip()
+  wait(15s)
+  sleep_for(30s)
+  expect tab.texts(css("h1")) == ["This strip is spoiled"]
+  wait(10m)
+  tab.reload()
+  expect tab.texts(css("h1")) == ["This strip is spoiled"]
+  expect calls() == ["go", "missed"] and not Backlight.is_kept_on
+  expect tab.texts(css(".controls button")) == ["Finish", ""] and tab.is_focused("Finish")
+  tab.click("Finish")
+  expect tab.texts(css(".picker [aria-pressed=true]")) == ["3", "9"]
+}
+
+test "a strip goes on after a sleep between two bars" {
+  tab = start_a_strip()
+  wait(15s)
+  sleep_for(10s)
+  expect said(tab) == "Wait, 0:10"
+  wait(10s)
+  expect said(tab) == "Pour a bar, 2 of 10"
+}
+
+// A strip is flipped at 301.9 seconds.
+test "a strip's flip can be up to 15 seconds late" {
+  set_time_limit(120s)
+  (asleep, headline) = each((36s, "Flip!"), (37s, "This strip is spoiled"))
+  tab = start_a_strip()
+  wait(285s)
+  sleep_for(asleep)
+  expect tab.texts(css("h1")) == [headline]
+}
