@@ -1,4 +1,5 @@
 // The guide when the device sleeps, or its clock is set. The first pour is 5 seconds after Start.
+import random
 import test_tabs { BrowserTab, css, open_tab, wait }
 import ./helpers {
   FakeBacklight, FakeSpeaker, chimes, draw, mark_at, open_blank_page, said, start_cooking,
@@ -160,4 +161,63 @@ test "a strip's flip can be up to 15 seconds late" {
   wait(285s)
   sleep_for(asleep)
   expect tab.texts(css("h1")) == [headline]
+}
+
+// Every line takes at least a second to pour, and the dark ones cook for a minute.
+fn start_four_lines() -> BrowserTab {
+  tab = open_blank_page()
+  tab.click("Lace")
+  draw(tab, "Dark", [(0, -50), (0, 50)])
+  draw(tab, "Dark", [(0, 0), (50, 0)])
+  draw(tab, "Golden", [(0, 20), (50, 20)])
+  draw(tab, "Pale", [(0, 40), (50, 40)])
+  tab.click("Test strip")
+  tab.click("Dark bar 2")
+  tab.click("Cook")
+  tab.click("Start the timer")
+  tab
+}
+
+// What the guide said at a chime to pour or flip, and how long after the start that really was.
+data Call { words: Text, time: Duration }
+
+// The cook glances at the guide four times a second, and carries on whenever it asks.
+fn cook_with_mishaps(seed: Int) -> List<Call> {
+  tab = start_four_lines()
+  var rng = random.new(seed), time = 0s, heard = List<Call>()
+  while said(tab) != "Done, 0:00" {
+    if tab.count("Carry on") > 0 { tab.click("Carry on") }
+    match rng.below(100) {
+      0 => tab.reload()
+      1..=3 => {
+        asleep = 1ms * rng.below([2000, 20_000, 200_000][rng.below(3)])
+        Jumps.so_far += asleep
+        time += asleep
+      }
+      else => {}
+    }
+
+    wait(250ms)
+    time += 250ms
+    for _ in heard.size..chimes().count(chime => chime is :go | :flip) {
+      heard.push(Call { words: said(tab), time })
+    }
+  }
+
+  heard
+}
+
+test "whenever the device sleeps, each pour is called once and in order, and cooks before the flip" {
+  set_time_limit(240s)
+  heard = cook_with_mishaps(each(0..8))
+  expect heard.map(call => call.words) == [
+    "Pour the dark strokes, 1 of 2",
+    "Pour the dark strokes, 2 of 2",
+    "Pour the golden strokes, 1 of 1",
+    "Pour the pale strokes, 1 of 1",
+    "Flip!, 0:45",
+  ]
+
+  // A call can be up to one glance older than the cook thinks.
+  for i, needed in [60s, 60s, 40s, 30s] { expect heard[4].time - (heard[i].time - 250ms) >= needed }
 }
