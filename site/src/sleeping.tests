@@ -122,6 +122,19 @@ test "a count-in that goes back over a pour doesn't call it again" {
   expect said(tab) == "Flip!, 0:45" and calls() == ["go", "missed", "go", "flip"]
 }
 
+test "when the clock is set back, the timer goes on from where it was" {
+  set_time_limit(120s)
+  tab = start_cooking()
+  wait(15s)
+  Jumps.so_far -= 1m
+  wait(250ms)
+  expect said(tab) == "Wait, 2:12"
+  wait(131_740ms)
+  expect said(tab) == "Wait, 0:01" and calls() == ["go"]
+  wait(20ms)
+  expect said(tab) == "Pour the golden strokes, 1 of 1" and calls() == ["go", "go"]
+}
+
 fn start_a_strip() -> BrowserTab {
   tab = open_tab("/")
   tab.click("Test strip")
