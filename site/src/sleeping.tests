@@ -135,6 +135,38 @@ test "when the clock is set back, the timer goes on from where it was" {
   expect said(tab) == "Pour the golden strokes, 1 of 1" and calls() == ["go", "go"]
 }
 
+test "in every state of the timer, a clock that's set back changes nothing" {
+  set_time_limit(120s)
+  tab = start_cooking()
+  var seen = List<Text>()
+  for step in ["wait", "reload", "Pause", "Resume", "sleep", "reload", "Carry on", "wait"] {
+    wait(8s)
+    Jumps.so_far -= 1h
+    match step {
+      "wait" => wait(250ms)
+      "reload" => tab.reload()
+      "sleep" => {
+        wait(250ms)
+        sleep_for(3m)
+      }
+      else => tab.click(step)
+    }
+
+    seen.push(said(tab))
+  }
+
+  expect seen == [
+    "Wait, 2:19",
+    "Wait, 2:11",
+    "Paused, 2:03",
+    "Wait, 2:03",
+    "Missed a pour, 1:05",
+    "Missed a pour, 1:13",
+    "Get ready, 0:05",
+    "Wait, 2:08",
+  ]
+}
+
 fn start_a_strip() -> BrowserTab {
   tab = open_tab("/")
   tab.click("Test strip")
@@ -200,13 +232,14 @@ fn cook_with_mishaps(seed: Int) -> List<Call> {
   var rng = random.new(seed), time = 0s, heard = List<Call>()
   while said(tab) != "Done, 0:00" {
     if tab.count("Carry on") > 0 { tab.click("Carry on") }
+    jump = 1ms * rng.below([2000, 20_000, 200_000][rng.below(3)])
     match rng.below(100) {
       0 => tab.reload()
       1..=3 => {
-        asleep = 1ms * rng.below([2000, 20_000, 200_000][rng.below(3)])
-        Jumps.so_far += asleep
-        time += asleep
+        Jumps.so_far += jump
+        time += jump
       }
+      4 | 5 => Jumps.so_far -= jump
       else => {}
     }
 
@@ -220,7 +253,7 @@ fn cook_with_mishaps(seed: Int) -> List<Call> {
   heard
 }
 
-test "whenever the device sleeps, each pour is called once and in order, and cooks before the flip" {
+test "whatever the clock does, each pour is called once and in order, and cooks before the flip" {
   set_time_limit(240s)
   heard = cook_with_mishaps(each(0..8))
   expect heard.map(call => call.words) == [
