@@ -116,6 +116,7 @@ table chime_at(pitch: Int) -> Chime {
   990  => :go
   784  => :flip
   1175 => :done
+  523  => :missed
   else => panic("no chime starts on that note")
 }
 

@@ -38,6 +38,7 @@ test "a pour that was slept through stops the guide, and is called after Carry o
   expect [mark_at(tab, -40, 30), mark_at(tab, -58, 0)] == ["poured", "next"]
   expect tab.texts(css(".controls button")) == ["Carry on", "Stop", ""]
   expect tab.is_focused("Carry on")
+  expect tab.texts(css(".outlook span")) == ["Next: pour the golden strokes"]
 
   wait(10s)
   tab.reload()
@@ -54,6 +55,39 @@ test "a pour that was slept through stops the guide, and is called after Carry o
   expect said(tab) == "Wait, 0:01"
   wait(20ms)
   expect said(tab) == "Flip!, 0:45" and calls() == ["go", "missed", "go", "flip"]
+}
+
+test "a pour that's missed while the page is unloaded is found when it loads" {
+  tab = start_cooking()
+  wait(20s)
+  Jumps.so_far += 180s
+  tab.reload()
+  expect said(tab) == "Missed a pour, 0:53" and calls() == ["go", "missed"]
+}
+
+test "a press of Pause just as the device wakes doesn't hide a missed pour" {
+  tab = start_cooking()
+  wait(20s)
+  Jumps.so_far += 180s
+  tab.click("Pause")
+  expect said(tab) == "Missed a pour, 0:53" and tab.is_focused("Carry on")
+}
+
+test "a reload during a pour doesn't call it again" {
+  tab = start_cooking()
+  wait(6s)
+  tab.reload()
+  expect said(tab) == "Pour the dark strokes, 1 of 1" and calls() == ["go"]
+}
+
+test "a run that an earlier release began goes on, and then keeps count of its calls" {
+  tab = open_tab("/")
+  zero = Clock.now().ms() - 40_500
+  tab.store(:tab, "stove", `{"dish":"test_strip","watch":{"running":` + "{zero}\}\}")
+  tab.reload()
+  expect said(tab) == "Wait, 0:20"
+  sleep_for(30s)
+  expect tab.texts(css("h1")) == ["This strip is spoiled"]
 }
 
 test "a sleep in which nothing fell due changes nothing" {

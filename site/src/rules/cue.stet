@@ -1,15 +1,15 @@
 // What the guide at the stove says at each moment. Time is negative until the first pour.
 import ./heat { second }
 import ./pour { Source }
+import ./run { Run }
 import ./stages { Stage, job_of }
 import ./timeline { Step, Timeline }
 import ./wording { clock }
 
-pub const lead_in = 5 * second
 const second_side = 45 * second
 
 // The guide sounds a signal whenever it changes, so each has the number that sets it apart.
-pub type Signal = silence | countdown(seconds: Int) | pour(step: Int) | flip | done
+pub type Signal = silence | countdown(seconds: Int) | pour(step: Int) | flip | done | missed
 
 pub data Cue {
   headline: Text,
@@ -23,6 +23,22 @@ pub data Cue {
 
 const animation_interval = 25
 
+pub fn of(timeline: Timeline, run: Run) -> Cue {
+  match run.phase {
+    :under_way => at(timeline, run.time)
+    :counting_in => getting_ready(stage_from(timeline, run.called), run.time)
+    :missed => missed(stage_from(timeline, run.called), run.time)
+    :spoiled => Cue {
+      headline: "This strip is spoiled",
+      figure: "",
+      hint: "The timer was held up, so the bars won't show the right times. Start again with a clean pan.",
+      signal: :missed,
+      lasts: second,
+    }
+  }
+}
+
+// What the plan has at this time.
 pub fn at(timeline: Timeline, time: Int) -> Cue {
   // A pour is called for just as long as it's due, by the name of its own job.
   claim every i, step in timeline.steps {
@@ -45,8 +61,7 @@ pub fn at(timeline: Timeline, time: Int) -> Cue {
   claim if time < timeline.flip_at { time + result.lasts < timeline.flip_at + 25 }
 
   all_stages = stages.of(timeline)
-  position = stages.position_at(all_stages, time)
-    else return waiting("Get ready", "Hold the bottle over the ring.", all_stages[0], time)
+  position = stages.position_at(all_stages, time) else return getting_ready(all_stages[0], time)
   stage = all_stages[position]
   match stage.job {
     :flip => flipped(time - stage.start)
@@ -59,6 +74,28 @@ pub fn at(timeline: Timeline, time: Int) -> Cue {
 pub proof fn no_pour_is_slept_through(timeline: Timeline, time: Int, step: Step) {
   require timeline.steps.has(step) and time < step.start
   claim if at(timeline, time) returns cue { time + cue.lasts + 333 < step.end }
+}
+
+// A missed pour may be in the middle of its batch, so it gets a stage of its own.
+fn stage_from(timeline: Timeline, position: Int) -> Stage {
+  step = timeline.steps[position]
+  Stage { job: job_of(step.pour), start: step.start, end: step.end, first: position, count: 1 }
+}
+
+fn missed(next: Stage, time: Int) -> Cue {
+  late = time - next.start
+  Cue {
+    headline: "Missed a pour",
+    figure: clock(late - late % second),
+    hint: "What's in the pan is still cooking, and will come out darker.",
+    next: announce(next),
+    signal: :missed,
+    lasts: second - late % second,
+  }
+}
+
+fn getting_ready(next: Stage, time: Int) -> Cue {
+  waiting("Get ready", "Hold the bottle over the ring.", next, time)
 }
 
 fn waiting(headline: Str, hint: Str, next: Stage, time: Int) -> Cue {

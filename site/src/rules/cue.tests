@@ -1,6 +1,7 @@
 import ./drawing { Drawing, Stroke }
 import ./helpers { line, scribbles }
 import ./plan
+import ./run { lead_in }
 import ./samples { Sample }
 import ./settings { Settings }
 

@@ -22,4 +22,11 @@ pub fn Stopwatch.toggled(self, now: Int) -> Stopwatch {
   }
 }
 
+pub fn Stopwatch.set_to(self, reading: Int, now: Int) -> Stopwatch {
+  claim result.reading(now) == reading
+  claim (result is :paused(_)) == (self is :paused(_))
+
+  if self is :paused(_) { :paused(reading) } else { :running(now - reading) }
+}
+
 expect Stopwatch.running(1000).toggled(4000).toggled(9000).reading(9500) == 3500

@@ -8,19 +8,24 @@ pub var is_muted = false
 live is_cooking = stove.dish is not none
 live signal = stove.cue.signal
 
+// It starts as the signal from before a reload, so that isn't sounded twice.
+var last_signal = @signal
+
 pub fn toggle_sound() { @is_muted = not @is_muted }
 
 task chime {
-  run while @is_cooking
   restart on @signal
 
-  if @is_muted { return }
+  is_new = @signal != @last_signal
+  @last_signal = @signal
+  if @is_muted or not @is_cooking or not is_new { return }
   match @signal {
     :silence => {}
     :countdown(_) => speaker.ring(:pip)
     :pour(_) => speaker.ring(:go)
     :flip => speaker.ring(:flip)
     :done => speaker.ring(:done)
+    :missed => speaker.ring(:missed)
   }
 }
 

@@ -1,7 +1,7 @@
 // The guide's pips and chimes.
 import browser
 
-pub type Chime = pip | go | flip | done
+pub type Chime = pip | go | flip | done | missed
 
 // A test can't hear the browser, so this has only bare calls, and every decision is made outside
 // it.
@@ -25,10 +25,11 @@ pub fn ring(chime: Chime) {
 }
 
 table pitches(chime: Chime) -> List<F64> {
-  :pip  => [660.0]
-  :go   => [990.0]
-  :flip => [784.0, 988.0, 1175.0, 1568.0, 1175.0, 1568.0]
-  :done => [1175.0, 988.0, 784.0]
+  :pip    => [660.0]
+  :go     => [990.0]
+  :flip   => [784.0, 988.0, 1175.0, 1568.0, 1175.0, 1568.0]
+  :done   => [1175.0, 988.0, 784.0]
+  :missed => [523.0, 370.0]
 }
 
 pub data WebAudio {}

@@ -6,6 +6,7 @@ import ../rules/cue
 import ../rules/drawing { Drawing }
 import ../rules/griddle { Griddle }
 import ../rules/plan
+import ../rules/run { Phase, Run, lead_in }
 import ../rules/settings { Settings }
 import ../rules/stages
 import ../rules/stopwatch { Stopwatch }
@@ -19,14 +20,27 @@ import ./wall_clock
 pub type Dish = portrait(drawing: Drawing, settings: Settings) | test_strip
 Dish is Json
 
-data Stove is Json { dish: Dish? = none, watch: Stopwatch = :paused(0) }
+// An earlier release didn't count its calls, so `called` is none in a run that it began.
+data Stove is Json {
+  dish: Dish? = none,
+  watch: Stopwatch = :paused(0),
+  called: Size? = none,
+  phase: Phase = :under_way,
+}
+
+// A timer doesn't run while the device sleeps. This is short enough that a device which wakes just
+// before a pour still calls it.
+const longest_sleep = 250
 
 live saved = storage.slot("stove", Stove {}, area: :tab)
-var now = wall_clock.now()
+
+// When the guide last looked at the clock. It changes too often to be saved with the drawing.
+live last_look = storage.slot("last-look", 0, area: :tab, shows_notice: false)
+var now = @last_look.found else wall_clock.now()
 
 pub live dish = @saved.value.dish
 pub live is_paused = @saved.value.watch is :paused(_)
-pub live time = @saved.value.watch.reading(@now)
+live time = @saved.value.watch.reading(@now)
 
 pub live timeline = match @dish {
   some(:portrait(drawing, settings)) => plan.schedule(drawing, settings)
@@ -35,9 +49,17 @@ pub live timeline = match @dish {
 }
 
 pub live stages = stages.of(@timeline)
-pub live cue = cue.at(@timeline, @time)
-pub live is_flipped = @time >= @timeline.flip_at
-pub live is_ticking = @dish is not none and not @is_paused and @cue.signal != :done
+
+pub live run = if @saved.value.called is some(called) {
+  Run { time: @time, called, phase: @saved.value.phase }
+} else {
+  Run.on_time(@timeline, @time)
+}
+
+pub live cue = cue.of(@timeline, @run)
+pub live is_flipped = @run.is_flipped(@timeline)
+live is_unfinished = @dish is not none and @run.phase != :spoiled and @cue.signal != :done
+pub live is_ticking = @is_unfinished and not @is_paused
 
 // What the cook should find on the other side.
 pub live pancake = Frozen.of(Pancake.of(@timeline, Griddle.of(@timeline), @heat))
@@ -50,13 +72,21 @@ live heat = if @dish is some(:portrait(_, settings)) {
 
 pub fn start(dish: Dish) {
   speaker.prepare()
-  @now = wall_clock.now()
-  @saved.set(Stove { dish, watch: :running(@now + cue.lead_in) })
+  read_the_clock()
+  @saved.set(Stove { dish, watch: :running(@now + lead_in), called: 0 })
 }
 
+// A press of Pause can land just after a pour was missed, and the guide then waits for Carry on.
 pub fn pause_or_resume() {
-  @now = wall_clock.now()
-  @saved.set(Stove { dish: @dish, watch: @saved.value.watch.toggled(@now) })
+  catch_up()
+  if not @run.is_held() {
+    @saved.set(Stove { ..@saved.value, watch: @saved.value.watch.toggled(@now) })
+  }
+}
+
+pub fn carry_on() {
+  catch_up()
+  keep(@run.carried_on(@timeline))
 }
 
 pub fn stop() {
@@ -64,12 +94,32 @@ pub fn stop() {
   @saved.set(Stove {})
 }
 
+fn read_the_clock() {
+  @now = wall_clock.now()
+  @last_look.set(@now)
+}
+
+fn catch_up() {
+  before = @run
+  read_the_clock()
+  keep(before.after(max(@time - before.time, 0), @timeline, @dish == :test_strip))
+}
+
+// It saves nothing if only the time has gone by.
+fn keep(run: Run) {
+  watch = @saved.value.watch.set_to(run.time, @now)
+  if (watch, some(run.called), run.phase)
+      != (@saved.value.watch, @saved.value.called, @saved.value.phase) {
+    @saved.set(Stove { dish: @dish, watch, called: run.called, phase: run.phase })
+  }
+}
+
 // It uses a timer and not frames, which a hidden tab doesn't get.
 task tick {
-  run while @is_ticking
+  restart on @is_ticking
 
-  loop {
-    await sleep(Duration.from_ms(@cue.lasts))
-    @now = wall_clock.now()
+  while @is_ticking {
+    catch_up()
+    await sleep(Duration.from_ms(min(@cue.lasts, longest_sleep)))
   }
 }

@@ -1,6 +1,6 @@
 // What to have ready before the guide starts.
 import icons { Icon }
-import ../rules/cue
+import ../rules/run { lead_in }
 import ../rules/wording { clock }
 import ../state/kitchen
 import ../state/screens
@@ -12,7 +12,7 @@ import ./pattern { Pattern }
 pub view CookScreen() {
   <div class="spread">
     <section>
-      <Pattern timeline={kitchen.timeline} stages={kitchen.stages} time={-cue.lead_in}/>
+      <Pattern timeline={kitchen.timeline} stages={kitchen.stages} time={-lead_in}/>
     </section>
     <section>
       <h2>"Ready at the stove?"</h2>

@@ -7,6 +7,8 @@ import ../state/stove
 import ./pattern { Pattern }
 import ./plate { Plate }
 
+live drawn_at = stove.run.drawn_at(stove.timeline)
+
 pub view Guide() {
   <main class="guide dark" class.flipped={stove.is_flipped}>
     if stove.is_flipped {
@@ -16,7 +18,7 @@ pub view Guide() {
         is_in_pan={stove.cue.signal == :flip}
       />
     } else {
-      <Pattern timeline={stove.timeline} stages={stove.stages} time={stove.time}/>
+      <Pattern timeline={stove.timeline} stages={stove.stages} time={@drawn_at}/>
     }
     <section>
       <h1 aria-live="assertive">
@@ -38,28 +40,37 @@ pub view Guide() {
 
 view Progress() {
   live flip_at = stove.timeline.flip_at
-  live time = stove.time.clamp(0, @flip_at)
+  live time =
+    (if stove.run.phase == :under_way { stove.run.time } else { @drawn_at }).clamp(0, @flip_at)
 
   <progress aria-label="Time until the flip" max={@flip_at} value={@time}></progress>
   <p class="outlook">
     <span>{stove.cue.next}</span>
-    if not stove.is_flipped { <span>"Flip in {clock(@flip_at - @time)}"</span> }
+    if not stove.is_flipped and not stove.run.is_held() {
+      <span>"Flip in {clock(@flip_at - @time)}"</span>
+    }
   </p>
 }
 
 view Controls() {
   <div class="controls">
     // A press of Pause can land just after the flip.
-    if stove.is_flipped and not stove.is_paused {
+    if stove.run.phase == :spoiled or (stove.is_flipped and not stove.is_paused) {
       <button class="primary large" autofocus on.click={stove.stop()}>"Finish"</button>
     } else {
-      <button class="primary large" autofocus on.click={stove.pause_or_resume()}>
-        if stove.is_paused {
-          <Icon name={icons.play}/>"Resume"
-        } else {
-          <Icon name={icons.pause}/>"Pause"
-        }
-      </button>
+      if stove.run.phase == :missed {
+        <button class="primary large" autofocus on.click={stove.carry_on()}>
+          <Icon name={icons.play}/>"Carry on"
+        </button>
+      } else {
+        <button class="primary large" autofocus on.click={stove.pause_or_resume()}>
+          if stove.is_paused {
+            <Icon name={icons.play}/>"Resume"
+          } else {
+            <Icon name={icons.pause}/>"Pause"
+          }
+        </button>
+      }
       <button class="large" on.click={ask_to_stop()}>"Stop"</button>
     }
     <button
