@@ -37,6 +37,7 @@ live saved = storage.slot("stove", Stove {}, area: :tab)
 // When the guide last looked at the clock. It changes too often to be saved with the drawing.
 live last_look = storage.slot("last-look", 0, area: :tab, shows_notice: false)
 var now = @last_look.found else wall_clock.now()
+var steady_now = Clock.monotonic()
 
 pub live dish = @saved.value.dish
 pub live is_paused = @saved.value.watch is :paused(_)
@@ -95,14 +96,15 @@ pub fn stop() {
 }
 
 fn read_the_clock() {
-  @now = wall_clock.now()
+  (@now, @steady_now) = (wall_clock.now(), Clock.monotonic())
   @last_look.set(@now)
 }
 
 fn catch_up() {
-  before = @run
+  (before, then, steady_then) = (@run, @now, @steady_now)
   read_the_clock()
-  keep(before.after(max(@time - before.time, 0), @timeline, @dish == :test_strip))
+  elapsed = stopwatch.elapsed(@now - then, (@steady_now - steady_then).ms())
+  keep(before.after(if @is_paused { 0 } else { elapsed }, @timeline, @dish == :test_strip))
 }
 
 // It saves nothing if only the time has gone by.
