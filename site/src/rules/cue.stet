@@ -23,7 +23,21 @@ pub data Cue {
 
 const animation_interval = 25
 
+// Only a run that's under way calls anything, and it calls what the plan has at its time.
+pub spec fn is_signal_of(signal: Signal, timeline: Timeline, run: Run) -> Bool {
+  (is_under_way, since_flip) = (run.phase == :under_way, run.time - timeline.flip_at)
+  (signal == :missed) == (run.phase is :missed | :spoiled)
+    and (signal == :flip) == (is_under_way and 0 <= since_flip < 45_000)
+    and (signal == :done) == (is_under_way and 45_000 <= since_flip)
+    and (if signal is :pour(i) { 0 <= i < timeline.steps.size })
+    and every i, step in timeline.steps {
+      (signal == :pour(i)) == (is_under_way and step.start <= run.time < step.end)
+    }
+}
+
 pub fn of(timeline: Timeline, run: Run) -> Cue {
+  claim is_signal_of(result.signal, timeline, run)
+
   match run.phase {
     :under_way => at(timeline, run.time)
     :counting_in => getting_ready(stage_from(timeline, run.called), run.time)

@@ -25,7 +25,7 @@ pub data Order { pour: Pour, cook_time: Int } where cook_time > 0
 pub data Step { pour: Pour, start: Int, end: Int } where end - start >= shortest_squeeze
 
 pub type Timeline { pub readonly steps: List<Step>, pub readonly flip_at: Int }
-  claim is_one_at_a_time(@steps)
+  claim is_one_at_a_time(@steps) and @flip_at >= 0
   claim every step in @steps { 0 <= step.start and step.end < @flip_at }
 
 // The cook has one bottle, and has a second and a half to get it from one pour to the next.
