@@ -1,5 +1,5 @@
-import test_tabs { wait }
-import ../helpers { FakeBacklight, FakeSpeaker, start_cooking }
+import test_tabs { BrowserTab, wait }
+import ../helpers { FakeBacklight, FakeSpeaker, chimes, start_cooking }
 import ./backlight { Backlight }
 import ./speaker { Speaker }
 
@@ -20,6 +20,27 @@ test "no note is played while the browser keeps the page silent, nor saved up fo
   tab.press("a")
   wait(1500ms)
   expect notes() == [990.0]
+}
+
+const plea = "Touch the screen or press a key for sound"
+
+fn is_sound_on(tab: BrowserTab) -> Bool { tab.attribute("Sound", "aria-pressed") == "true" }
+
+test "after a reload the guide says that it's silent, and one press of Sound brings it back" {
+  set_time_limit(120s)
+  tab = start_cooking()
+  wait(20s)
+  expect not tab.is_visible(plea)
+  Speaker.is_allowed = false
+  tab.reload()
+  expect tab.is_visible(plea)
+
+  tab.click("Sound")
+  expect not tab.is_visible(plea) and is_sound_on(tab)
+  wait(128s)
+  expect chimes().count(chime => chime == :go) == 2
+  tab.click("Sound")
+  expect not tab.is_visible(plea) and not is_sound_on(tab)
 }
 
 test "the screen is kept on from the start, again when the tab comes back, and let go at Stop" {
