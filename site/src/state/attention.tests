@@ -1,5 +1,5 @@
-import test_tabs { BrowserTab, wait }
-import ../helpers { FakeBacklight, FakeSpeaker, chimes, start_cooking }
+import test_tabs { BrowserTab, role, wait }
+import ../helpers { FakeBacklight, FakeSpeaker, chimes, pan, start_cooking }
 import ./backlight { Backlight }
 import ./speaker { Speaker }
 
@@ -41,6 +41,59 @@ test "after a reload the guide says that it's silent, and one press of Sound bri
   expect chimes().count(chime => chime == :go) == 2
   tab.click("Sound")
   expect not tab.is_visible(plea) and not is_sound_on(tab)
+}
+
+type Touch = mouse(target: Text) | finger(target: Text) | key(name: Text)
+
+// Each is held for long enough that the sound can come back before it's let go.
+fn make(tab: BrowserTab, touch: Touch) {
+  match touch {
+    :mouse(target) => {
+      tab.hover(target)
+      tab.pointer_down()
+      wait(300ms)
+      tab.pointer_up()
+    }
+    :finger(target) => tab.tap(target)
+    :key(name) => {
+      tab.focus("Sound")
+      tab.key_down(name)
+      wait(300ms)
+      if name == "space" { tab.key_repeat(name) }
+      tab.key_up(name)
+    }
+  }
+}
+
+// What the cook would take the sound to be, and what it is.
+fn sound_of(tab: BrowserTab) -> Text {
+  shown = if not is_sound_on(tab) { "off" } else if tab.is_visible(plea) { "silent" } else { "on" }
+  "{shown}/{if Speaker.is_allowed { "on" } else { "silent" }}"
+}
+
+test "however the page is silenced, the guide says so until the first touch or key, and no longer" {
+  set_time_limit(240s)
+  tab = start_cooking()
+  if each(false, true) { tab.click("Pause") }
+  touches = ["Sound", pan, role(:timer)].flat_map(target => [Touch.mouse(target), :finger(target)])
+    + ["a", "enter", "space"].map(name => Touch.key(name))
+  for touch in touches {
+    for is_reloaded in [true, false] {
+      Speaker.is_allowed = false
+      if is_reloaded { tab.reload() } else { wait(250ms) }
+      before = sound_of(tab)
+      make(tab, touch)
+      expect (touch, before, sound_of(tab)) == (touch, "silent/silent", "on/on")
+    }
+  }
+
+  // A cook who has turned the sound off isn't asked to bring it back.
+  tab.click("Sound")
+  Speaker.is_allowed = false
+  wait(250ms)
+  expect not is_sound_on(tab) and not tab.is_visible(plea)
+  tab.click("Sound")
+  expect sound_of(tab) == "on/on"
 }
 
 test "the screen is kept on from the start, again when the tab comes back, and let go at Stop" {
