@@ -20,13 +20,7 @@ with Speaker = WebAudio {}, Backlight = ScreenLock {}, Jumps = NoJumps {}
 view Page() {
   live is_cooking = stove.dish is not none
 
-  // After a reload, a browser may keep the guide silent until there's a touch or a key press.
-  <div
-    on.pointerup={if @is_cooking { speaker.prepare() }}
-    on.keydown={
-      if @is_cooking { speaker.prepare() } else if screens.shown == :draw { keys.press(event) }
-    }
-  >
+  <div on.keydown={if not @is_cooking and screens.shown == :draw { keys.press(event) }}>
     if @is_cooking { <Guide/> } else { <Workshop/> }
     <dialog.ConfirmDialog/>
     <toasts.ToastList/>

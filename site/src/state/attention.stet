@@ -1,4 +1,5 @@
 // The cook's eyes are on the pan and both hands are busy, so the guide chimes and stays lit.
+import browser
 import ./backlight { Backlight }
 import ./speaker
 import ./stove
@@ -11,7 +12,32 @@ live signal = stove.cue.signal
 // It starts as the signal from before a reload, so that isn't sounded twice.
 var last_signal = @signal
 
-pub fn toggle_sound() { @is_muted = not @is_muted }
+// Sound is on, but the browser keeps the page silent.
+pub live is_silenced = not @is_muted and not speaker.is_allowed
+
+// Any press brings the sound back, and may have done so by the time that it's a click.
+var was_silenced = false
+
+pub fn begin_press_of_sound() { @was_silenced = @is_silenced }
+
+pub fn press_sound() {
+  if not @was_silenced and not @is_silenced { @is_muted = not @is_muted }
+  @was_silenced = false
+  speaker.prepare()
+}
+
+// A browser keeps the page silent after a reload, and can silence it at any time, as for a phone
+// call. These listeners also hear the keys in a dialog, which never bubble out of it.
+task watch_the_speaker {
+  run while @is_cooking
+
+  document.on_pointerup(_ => speaker.prepare(), capture: true)
+  document.on_keydown(_ => speaker.prepare(), capture: true)
+  loop {
+    speaker.check()
+    await sleep(250ms)
+  }
+}
 
 task chime {
   restart on @signal

@@ -96,6 +96,15 @@ test "however the page is silenced, the guide says so until the first touch or k
   expect sound_of(tab) == "on/on"
 }
 
+test "a touch or a key in the dialog of Stop brings the sound back too" {
+  tab = start_cooking()
+  tab.click("Stop")
+  Speaker.is_allowed = false
+  wait(250ms)
+  if each(true, false) { tab.press("a") } else { tab.tap("Keep cooking") }
+  expect Speaker.is_allowed
+}
+
 test "the screen is kept on from the start, again when the tab comes back, and let go at Stop" {
   tab = start_cooking()
   expect Backlight.is_kept_on and Backlight.keep_on.calls.size == 1

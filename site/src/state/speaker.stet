@@ -11,11 +11,17 @@ pub port Speaker {
   play_note(pitch: F64, delay: F64)
 }
 
+// Whether the browser was letting the page be heard at the last check.
+pub var is_allowed = false
+
+pub fn check() { @is_allowed = Speaker.state() == :running }
+
 // A browser only allows sound that was prepared during a click or a key press.
 pub action prepare() {
   overlap if running
 
   _ = await Speaker.resume()
+  check()
 }
 
 pub fn ring(chime: Chime) {

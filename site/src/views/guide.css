@@ -31,6 +31,22 @@ progress { width: 100% }
 .controls { display: flex; gap: 0.6rem; margin-top: 0.5rem }
 .controls .primary { flex: 1; background: #ffb45e; color: #2b1405 }
 
+/* It's out of the flow, so that no button moves under the finger that removes it. */
+.silence { position: fixed; inset: 0 0 auto; pointer-events: none }
+
+/* It fades in, since a speaker that's allowed still takes a moment to start. */
+.silence p {
+  padding: 0.4rem;
+  background: #ffb45e;
+  color: #2b1405;
+  font-size: clamp(0.95rem, 3vmin, 1.4rem);
+  font-weight: 700;
+  text-align: center;
+  animation: fade-in 0.2s 0.3s backwards;
+}
+
+@keyframes fade-in { from { opacity: 0 } }
+
 @media (orientation: portrait) {
   .guide { grid-template-columns: minmax(0, min(100%, 58dvh)); padding: 0.5rem 0.75rem 1rem }
   section { text-align: center }

@@ -35,6 +35,9 @@ pub view Guide() {
       <Progress/>
       <Controls/>
     </section>
+    <div class="silence" role="status">
+      if attention.is_silenced { <p>"Touch the screen or press a key for sound"</p> }
+    </div>
   </main>
 }
 
@@ -77,7 +80,9 @@ view Controls() {
       class="large"
       aria-label="Sound"
       aria-pressed={not attention.is_muted}
-      on.click={attention.toggle_sound()}
+      on.pointerdown={attention.begin_press_of_sound()}
+      on.keydown={if not event.repeat { attention.begin_press_of_sound() }}
+      on.click={attention.press_sound()}
     >
       if attention.is_muted { <Icon name={icons.volume_x}/> } else { <Icon name={icons.volume_2}/> }
     </button>

@@ -1,4 +1,4 @@
-import test_tabs { BrowserTab, css, open_tab, role, wait }
+import test_tabs { BrowserTab, becomes_true, css, open_tab, role, wait }
 import ../helpers {
   FakeSpeaker, chimes, draw, mark_at, open_blank_page, open_two_lines, pan, pixel_at, said,
   shade_at, start_cooking,
@@ -339,4 +339,17 @@ test "a test strip's ten bars are called, and then it's flipped to show the bars
   expect chimes().count(chime => chime == :go) == 10
   expect [1, 3, 5, 7].map(bar => shade_at(tab, helpers.plate, bar * 19 - 105, 0))
     == ["pale", "golden", "brown", "dark"]
+}
+
+// The browser wakes its speaker in real time, so this can't say exactly when.
+test "with the browser's own speaker, a reload is silent until there's a touch" {
+  set_time_limit(120s)
+  plea = "Touch the screen or press a key for sound"
+  tab = start_cooking()
+  tab.reload()
+  wait(1s)
+  expect tab.is_visible(plea)
+  tab.click("Sound")
+  expect becomes_true(4m, () => not tab.is_visible(plea))
+  expect tab.attribute("Sound", "aria-pressed") == "true"
 }
