@@ -2,7 +2,8 @@
 import random
 import test_tabs { BrowserTab, css, open_tab, wait }
 import ./helpers {
-  FakeBacklight, FakeSpeaker, chimes, draw, mark_at, open_blank_page, said, start_cooking,
+  FakeBacklight, FakeSpeaker, chimes, draw, mark_at, open_blank_page, open_two_lines, said,
+  start_cooking,
 }
 import ./state/backlight { Backlight }
 import ./state/speaker { Speaker }
@@ -240,6 +241,48 @@ test "a strip's flip can be up to 15 seconds late" {
   wait(285s)
   sleep_for(asleep)
   expect tab.texts(css("h1")) == [headline]
+}
+
+// The guide's headline, and whether the browser then asks before a reload.
+fn try_reload(tab: BrowserTab) -> (Text, Bool) {
+  (headline, before) = (tab.texts(css("h1")).join(""), tab.browser_messages().size)
+  tab.reload()
+  (headline, tab.browser_messages().size > before)
+}
+
+test "the browser asks before a reload, from the start of a timer until it's done" {
+  set_time_limit(120s)
+  tab = start_cooking()
+  expect try_reload(tab) == ("Get ready", true)
+  wait(20s)
+  expect try_reload(tab) == ("Wait", true)
+  tab.click("Pause")
+  expect try_reload(tab) == ("Paused", true)
+  tab.click("Resume")
+  sleep_for(3m)
+  expect try_reload(tab) == ("Missed a pour", true)
+  tab.click("Carry on")
+  wait(5100ms)
+  expect try_reload(tab) == ("Pour the golden strokes", true)
+  sleep_for(3m)
+  expect try_reload(tab) == ("Flip!", true)
+  sleep_for(45s)
+  expect try_reload(tab) == ("Done", false) and try_reload(tab) == ("Done", false)
+}
+
+test "it doesn't ask before a timer starts, or once one is stopped or spoiled" {
+  tab = open_two_lines()
+  expect try_reload(tab) == ("Pancake Portrait Timer", false)
+  tab.click("Cook")
+  tab.click("Start the timer")
+  tab.click("Stop")
+  tab.click("Stop it")
+  expect try_reload(tab) == ("Pancake Portrait Timer", false)
+
+  other = start_a_strip()
+  expect try_reload(other) == ("Get ready", true)
+  sleep_for(1m)
+  expect try_reload(other) == ("This strip is spoiled", false)
 }
 
 // Every line takes at least a second to pour, and the dark ones cook for a minute.

@@ -1,5 +1,6 @@
 // The timed guide's run. It's kept for this tab, so that a reload doesn't cost the cook a pancake.
 import json { Json }
+import router
 import storage
 import ../paint/pancake { Pancake }
 import ../rules/cue
@@ -124,4 +125,11 @@ task tick {
     catch_up()
     await sleep(Duration.from_ms(min(@cue.lasts, longest_sleep)))
   }
+}
+
+// Closing the tab ends the timer, and a reload silences it.
+task ask_before_leaving {
+  run while @is_unfinished
+
+  await router.ask_before_leaving("Leave the timer?")
 }
