@@ -42,7 +42,7 @@ So the guide goes by these rules:
 - A flip that's over a second late, with no pour missed, is called at once. The back's 45 seconds
   count from then.
 - A test strip's times can't move. After a missed bar, or a flip over 15 seconds late, the guide
-  says "This strip is spoiled", and offers Finish.
+  chimes once, says "This strip is spoiled", and offers Finish.
 - If the clock is set back, the timer goes on from where it was.
 - A sleep in which nothing fell due changes nothing.
 - While sound is on but the browser keeps it silent, the guide says "Touch the screen or press a key
@@ -50,8 +50,17 @@ So the guide goes by these rules:
 - The browser asks before the tab is closed or reloaded, from the start of a timer until it's done,
   spoiled or stopped.
 
-The likely pancake is still the plan's. It doesn't show the extra browning from a missed pour or a
-late flip.
+These are their limits:
+
+- The likely pancake is still the plan's. It doesn't show the extra browning from a missed pour or a
+  late flip.
+- **A page can't tell a clock that's set forward from a sleep,** so it counts that time as cooking.
+  No pour is skipped, but the flip can then come early by as much. Nor can it measure a clock that's
+  set back while it's asleep or unloaded, so it then loses up to that time, and is late.
+- The guide looks at the clock and the speaker four times a second. A browser slows that in a hidden
+  tab, where a short pour can be missed.
+- A browser only asks before leaving a page that has had a touch or a key since it loaded, and a
+  phone may not ask at all.
 
 ## The rules that it keeps
 
@@ -79,11 +88,19 @@ rules/, and don't say that the code never panics.
   of its pours starts early enough to reach a darker shade, or to cook half as long again as dark
   needs. A stroke is counted as hidden just when darker pours cover its middle all the way along
   (advice.stet).
-- **The guide calls the pour that's due.** At any time on its clock, it calls just the pour that the
-  plan has under way, and it calls the flip for the 45 seconds from the planned moment. It can't
-  sleep through a pour unless its timer is over a third of a second late. The list of stages leaves
-  out no pour and no time, and the nozzle only moves forward along a pour (cue.stet, stages.stet).
-  Keeping that clock, and showing and sounding each call, are only tested.
+- **The guide calls the pour that's due.** Unless it has stopped or is counting in, it calls just
+  the pour that the plan has under way at the time on its clock, and it calls the flip for the 45
+  seconds from the planned moment. It doesn't miss a pour unless its timer is over a third of a
+  second late. The list of stages leaves out no pour and no time, and the nozzle only moves forward
+  along a pour (cue.stet, stages.stet).
+- **No pour and no flip is skipped or repeated.** Through any sleeps, pauses and presses of Carry
+  on, the calls are each pour once, in order, and then the flip, and the guide isn't done before
+  that. The flip comes only when every pour has had its shade's time since its own call, if the time
+  between looks at the clock is never overstated (hearing.stet). A pour is missed, a late flip is
+  called, a strip is spoiled and Carry on counts in by just the rules above, and the pattern is
+  drawn at a time when only the pours that were called have begun (run.stet). A clock that's set
+  back costs at most a fifth of a second of what the steady clock measured (stopwatch.stet). Reading
+  the clocks, saving the count, and showing and sounding each call, are only tested.
 
 These are **only tested.** On generated drawings:
 
@@ -95,8 +112,16 @@ These are **only tested.** On generated drawings:
 - Away from edges, the plate has the color that the darkest stroke there should have by the flip.
 - The eraser takes the stroke that shows, or a line that it only just misses.
 
+On drawn runs of the page, with sleeps, reloads and a clock that's set back at any moment:
+
+- Each pour is chimed and shown once and in order, and has its time before the flip.
+
 And on chosen examples:
 
+- What the guide says and offers after a sleep, and that it outlasts a reload.
+- The guide says when it's silent, each kind of touch and key brings the sound back, and notes are
+  played only while the browser allows them.
+- When the page asks to keep the screen on, and when it has the browser ask before leaving.
 - A running timer keeps its own drawing and settings, whatever another tab does.
 - Just when batter reaches a cell during a pour, and that a narrow line looks like its shade.
 - The test strip, the shape of a backing, and the guide's words, countdowns and chimes.
@@ -109,11 +134,15 @@ And on chosen examples:
 
 Saved data is **checked as it's read,** and gives way to the defaults if it breaks its types' rules.
 Those allow two things that only a hand edit can make: a point off the round paper, which is poured
-outside the pan, and a timer so far from today that its tab shows an error.
+outside the pan, and a timer that's so far from today or from its plan that its tab shows an error.
 
-No test kills a browser, or checks the sound itself or that the screen stays on. **None of it has
-been tried on a real stove.** The browning is a simple model of an even heat, and the times are a
-guess until you've made a test strip.
+No test can hear the browser's notes or see its wake lock. So those parts are bare calls, which
+decide nothing: `WebAudio` in speaker.stet and `ScreenLock` in backlight.stet. Tests stand in for
+them, and they were checked by hand in Chromium. No test kills a browser or really puts a device to
+sleep: one makes the clock jump, through wall_clock.stet.
+
+**None of it has been tried on a real stove.** The browning is a simple model of an even heat, and
+the times are a guess until you've made a test strip.
 
 ## What the brief left open
 
@@ -131,7 +160,7 @@ guess until you've made a test strip.
 - The drawing and the settings are saved, and every tab shares them. A photo and Undo aren't saved,
   so the page asks before a sample or a blank page replaces a drawing of your own.
 - A running timer belongs to its tab, and keeps the drawing and the settings that it started with.
-  It goes by the wall clock, and outlasts a reload.
+  It goes on counting while the device sleeps, and outlasts a reload.
 
 ## The code
 
