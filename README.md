@@ -57,6 +57,7 @@ These are their limits:
 - **A page can't tell a clock that's set forward from a sleep,** so it counts that time as cooking.
   No pour is skipped, but the flip can then come early by as much. Nor can it measure a clock that's
   set back while it's asleep or unloaded, so it then loses up to that time, and is late.
+- Pause still holds a test strip's timer, and a backing still isn't drawn until it's the next job.
 - The guide looks at the clock and the speaker four times a second. A browser slows that in a hidden
   tab, where a short pour can be missed.
 - A browser only asks before leaving a page that has had a touch or a key since it loaded, and a

@@ -38,6 +38,11 @@ pub spec fn is_signal_of(signal: Signal, timeline: Timeline, run: Run) -> Bool {
 pub fn of(timeline: Timeline, run: Run) -> Cue {
   claim is_signal_of(result.signal, timeline, run)
 
+  // A count-in wakes in time for its pour, as any other wait does.
+  claim if run.phase == :counting_in and run.fits(timeline) {
+    run.time + result.lasts <= timeline.steps[run.called].start
+  }
+
   match run.phase {
     :under_way => at(timeline, run.time)
     :counting_in => getting_ready(stage_from(timeline, run.called), run.time)
