@@ -8,6 +8,7 @@ bottle of pancake batter. What's poured first browns most, so the darkest lines 
 2. **Rehearse** on a simulated griddle, where the batter spreads, browns and is flipped.
 3. Cook a **test strip**, and pick its first cooked bar and its first dark one. That sets the times.
 4. **Cook.** Follow the ring round a mirrored pattern, with chimes for each pour and for the flip.
+   The guide either keeps time or waits for you, and then shows the pancake that you really poured.
 
 The keys are 1 to 4 for shades, L, P and E for tools, Ctrl+Z and Ctrl+Shift+Z, and Escape to drop a
 stroke. To draw with the keyboard, Tab to the paper: the arrows move a ring, further with Shift,
@@ -20,6 +21,52 @@ It's written in Stet, whose pages are experimental, and it has only been tried i
     stet test           # runs the tests, some of them in Chromium
     stet release        # writes the site to site/dist
 
+## Keep time, or Wait for me
+
+The Cook screen offers both, and Keep time is the default. The choice is saved, and a running timer
+keeps its own. It changes no plan, rehearsal or test strip. These must always hold:
+
+- With Wait for me, the guide never leaves a pour until you've said that it's poured. It calls the
+  flip once every pour has had its shade's time since its press, never sooner, and no later unless
+  the device sleeps.
+- With either choice, each pour is called exactly once, in the plan's order, and then the flip.
+- On the guide's pancake, the first pour decides the shade, and no batter reaches the next shade
+  without a warning.
+
+With Wait for me:
+
+- A pour is called and its ring runs at the plan's speed. The guide stays on it until you press
+  **Poured** or touch the pattern, which may be before the ring finishes.
+- Poured is the largest button, starts with the focus, and keeps its place and the focus.
+- A press does nothing between pours, in a pour's first 0.4 seconds, or while paused. A held key
+  counts once. When the guide asks for a touch or key for sound, the first one isn't a press.
+- Your **lag** is the median of how much longer than its ring each finished pour took, from call to
+  press. It's the smaller of two middle values, is kept between 0 and 5 seconds, and starts at 0.
+- After each press, the remaining pours are timed back from the flip as the plan's are, each
+  lengthened by your lag. The flip is the earliest that gives every finished pour its shade's time
+  since its press, and leaves at least 1.5 seconds before the next call.
+- "Flip in" expects the current pour to take its ring's time plus your lag, or to end now if that
+  has passed.
+- No pour is ever missed. One that fell due in a sleep is called on waking, with its ring at the
+  start.
+
+For a portrait, with either choice:
+
+- From the flip on, the guide's likely pancake shows the real times. A pour goes down evenly from
+  its call to its press, or with its ring under Keep time. Time lost to a missed pour or a late flip
+  browns what's in the pan. The other screens still show the plan.
+- Whenever the real times and those now expected take a shade too far, by the same measure as the
+  plan's warning, the guide says "Cooking too far" and names just those shades. During "Missed a
+  pour" it expects Carry on at once. The warning outlasts the flip.
+
+These are their limits:
+
+- **The page knows only your presses.** It can't see the pan, so it takes a pour to begin at its
+  call and end at its press, or under Keep time to follow its ring, whatever you really did.
+- **Paused time counts toward nothing,** as if the pan were off the heat.
+- **A clock that's set forward counts as a sleep,** so that time browns the guide's pancake, and can
+  bring a warning.
+
 ## When the device sleeps, or the page is silent
 
 These must always hold:
@@ -31,8 +78,8 @@ These must always hold:
 
 So the guide goes by these rules:
 
-- A pour is **missed** if it ended, or had been due for over a second, before the guide could call
-  it. A pour that was called counts as poured, even if the device slept partway through.
+- Under Keep time, a pour is **missed** if it ended, or had been due for over a second, before the
+  guide could call it. One that was called counts as poured, even if the device slept partway.
 - The guide stops at the first missed pour, chimes once, and says "Missed a pour". Its figure counts
   up from when that pour was due, and it warns that what's in the pan will come out darker. The
   pattern shows that pour and all later ones as still to pour. This outlasts a reload, and the
@@ -52,8 +99,6 @@ So the guide goes by these rules:
 
 These are their limits:
 
-- The likely pancake is still the plan's. It doesn't show the extra browning from a missed pour or a
-  late flip.
 - **A page can't tell a clock that's set forward from a sleep,** so it counts that time as cooking.
   No pour is skipped, but the flip can then come early by as much. Nor can it measure a clock that's
   set back while it's asleep or unloaded, so it then loses up to that time, and is late.
