@@ -85,7 +85,7 @@ pub fn at(timeline: Timeline, time: Int) -> Cue {
   match stage.job {
     :flip => flipped(time - stage.start)
     :wait => waiting("Wait", "Leave it to brown.", all_stages[position + 1], time)
-    else => pouring(timeline, stage, all_stages[position + 1], time)
+    else => pouring(timeline, stage, all_stages[position + 1..], time)
   }
 }
 
@@ -134,7 +134,7 @@ fn waiting(headline: Str, hint: Str, next: Stage, time: Int) -> Cue {
   }
 }
 
-fn pouring(timeline: Timeline, stage: Stage, next: Stage, time: Int) -> Cue {
+fn pouring(timeline: Timeline, stage: Stage, later: [Stage], time: Int) -> Cue {
   position = min(stages.step_at(timeline, time), stage.first + stage.count - 1)
   step = timeline.steps[position]
   (first, count) = if stage.job == :test_bar {
@@ -148,7 +148,7 @@ fn pouring(timeline: Timeline, stage: Stage, next: Stage, time: Int) -> Cue {
     headline: stage.job.title(),
     figure: "{position - first + 1} of {count}",
     hint: hint_for(step.pour.source, step.pour.is_fill),
-    next: announce(next),
+    next: if later[0].job == :wait { announce_wait(later[1]) } else { announce(later[0]) },
     signal: if is_squeezing { :pour(position) } else { :silence },
     lasts: animation_interval,
   }
@@ -184,6 +184,8 @@ fn flipped(since: Int) -> Cue {
 }
 
 fn announce(stage: Stage) -> Text { "Next: {stage.job.title().lower_ascii()}" }
+
+fn announce_wait(then: Stage) -> Text { "Next: wait, then {then.job.title().lower_ascii()}" }
 
 // How long a countdown goes on showing the same second.
 fn until_tick(left: Int) -> Int { (left - 1) % second + 1 }

@@ -84,13 +84,13 @@ test "each kind of pour has its own words, and is counted within its batch" {
     .map(cue => { "{cue.headline}, {cue.figure}. {cue.hint} {cue.next}" })
 
   expect said == [
-    "Pour the dark strokes, 1 of 2. Go round the edge, and then fill it in. Next: wait",
-    "Pour the dark strokes, 2 of 2. Follow the ring. Next: wait",
-    "Pour the brown strokes, 1 of 1. Follow the ring. Next: wait",
+    "Pour the dark strokes, 1 of 2. Go round the edge, and then fill it in. Next: wait, then pour the brown strokes",
+    "Pour the dark strokes, 2 of 2. Follow the ring. Next: wait, then pour the brown strokes",
+    "Pour the brown strokes, 1 of 1. Follow the ring. Next: wait, then pour the pale strokes",
     "Pour the pale strokes, 1 of 1. Follow the ring. Next: flood the backing",
     "Flood the backing, 1 of 2. Squeeze hard, and go right over your lines. Next: bridge the gaps",
     "Flood the backing, 2 of 2. Squeeze hard, and go right over your lines. Next: bridge the gaps",
-    "Bridge the gaps, 1 of 1. Squeeze hard, and overlap both sides. Next: wait",
+    "Bridge the gaps, 1 of 1. Squeeze hard, and overlap both sides. Next: wait, then flip!",
     "Flip!, 0:45. Turn it over in one go, and let the back cook. ",
   ]
 }

@@ -157,7 +157,7 @@ test "new settings in another tab move no pour and change no color, even after a
   change_every_setting(open_tab("/"))
   wait(200ms)
   expect glances(tab, 10) == [
-    "Pour the dark strokes, 1 of 1, Next: wait, Flip in 4:33",
+    "Pour the dark strokes, 1 of 1, Next: wait, then pour the golden strokes, Flip in 4:33",
     "Wait, 2:17, Next: pour the golden strokes, Flip in 4:28",
   ]
 
@@ -166,7 +166,7 @@ test "new settings in another tab move no pour and change no color, even after a
   tab.reload()
   wait(132s)
   expect glances(tab, 10) == [
-    "Pour the golden strokes, 1 of 1, Next: wait, Flip in 2:11",
+    "Pour the golden strokes, 1 of 1, Next: wait, then flip!, Flip in 2:11",
     "Wait, 2:06, Next: flip!, Flip in 2:06",
   ]
 
