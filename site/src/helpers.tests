@@ -3,6 +3,9 @@ import browser
 import test_tabs { BrowserTab, css, open_tab, role, wait }
 import ./state/backlight { Backlight }
 import ./state/speaker { Chime, Speaker }
+import ./state/wall_clock { Jumps }
+
+with Jumps = FakeJumps {}
 
 pub const paper = role(:img, "Your drawing")
 pub const pan = role(:img, "The pattern to pour")
@@ -53,6 +56,13 @@ pub fn shade_at(tab: BrowserTab, picture: Str, x: Int, y: Int) -> Text {
     195..=235 => "pale"
     else => "raw"
   }
+}
+
+// Green falls steadily as batter browns, so this tells apart two places of one shade.
+pub fn green_at(tab: BrowserTab, x: Int, y: Int) -> Int {
+  wait(50ms)
+  (across, down) = pixel_at(tab, plate, x, y)
+  tab.color_at(plate, across, down).g
 }
 
 // A dark line of 125 mm on the right, and a golden one of 25 mm that hangs from it. At a steady
@@ -111,6 +121,11 @@ pub fn chimes() -> List<Chime> {
     .map(call => chime_at(call.args.pitch.to_int_clamped()))
 }
 
+// The chimes other than pips.
+pub fn calls() -> List<Text> {
+  chimes().filter(chime => chime != :pip).map(chime => "{chime.name}")
+}
+
 table chime_at(pitch: Int) -> Chime {
   660  => :pip
   990  => :go
@@ -132,4 +147,17 @@ pub FakeBacklight is Backlight {
     @is_kept_on = false
     :ok
   }
+}
+
+pub shared type FakeJumps { pub so_far: Duration = 0s }
+
+pub FakeJumps is Jumps {
+  fn total(self) -> Duration { @so_far }
+}
+
+// While a device sleeps, its clock goes on and its timers don't. The page then gets a quarter of a
+// second to notice.
+pub fn sleep_for(time: Duration) {
+  Jumps.so_far += time
+  wait(250ms)
 }

@@ -2,32 +2,14 @@
 import random
 import test_tabs { BrowserTab, css, open_tab, wait }
 import ./helpers {
-  FakeBacklight, FakeSpeaker, chimes, draw, mark_at, open_blank_page, open_two_lines, said,
-  start_cooking,
+  FakeBacklight, FakeJumps, FakeSpeaker, calls, chimes, draw, mark_at, open_blank_page, open_two_lines, said,
+  sleep_for, start_cooking,
 }
 import ./state/backlight { Backlight }
 import ./state/speaker { Speaker }
 import ./state/wall_clock { Jumps }
 
 with test_tabs, Speaker = FakeSpeaker {}, Backlight = FakeBacklight {}, Jumps = FakeJumps {}
-
-shared type FakeJumps { so_far: Duration = 0s }
-
-FakeJumps is Jumps {
-  fn total(self) -> Duration { @so_far }
-}
-
-// While a device sleeps, its clock goes on and its timers don't. The page then gets a quarter of a
-// second to notice.
-fn sleep_for(time: Duration) {
-  Jumps.so_far += time
-  wait(250ms)
-}
-
-// The chimes other than pips.
-fn calls() -> List<Text> {
-  chimes().filter(chime => chime != :pip).map(chime => "{chime.name}")
-}
 
 test "a pour that was slept through stops the guide, and is called after Carry on" {
   set_time_limit(120s)

@@ -2,7 +2,7 @@
 // guide counts its calls, and never goes past one that it hasn't made.
 import json { Json }
 import ./heat { second }
-import ./timeline { Timeline }
+import ./timeline { Delay, Timeline }
 
 pub const lead_in = 5 * second
 
@@ -13,8 +13,15 @@ const allowed_delay_of_a_strips_flip = 15 * second
 pub type Phase = under_way | missed | counting_in | spoiled
 pub Phase is Json
 
-// `time` is on the timeline. The calls are the pours in their order, and then the flip.
-pub data Run { time: Int = -lead_in, called: Size = 0, phase: Phase = :under_way }
+// The calls are the pours in their order, and then the flip.
+pub data Run {
+  // It's on the timeline, so it goes back for a call that's made late.
+  time: Int = -lead_in,
+  called: Size = 0,
+  phase: Phase = :under_way,
+  // Each time that it went back, which the pan didn't.
+  delays: List<Delay> = [],
+}
 
 // A run that has made every call that was due by this time.
 pub fn Run.on_time(timeline: Timeline, time: Int) -> Run {
@@ -81,7 +88,10 @@ pub fn Run.after(self, elapsed: Size, timeline: Timeline, is_strip: Bool) -> Run
   late = time - @due(timeline)
   if @is_held() or @is_flipped(timeline) or late < 0 { return Run { ..self, time } }
   if timeline.steps.get(@called) is some(step) {
-    if late <= allowed_delay and time < step.end { return Run { time, called: @called + 1 } }
+    if late <= allowed_delay and time < step.end {
+      return Run { ..self, time, called: @called + 1, phase: :under_way }
+    }
+
     return Run { ..self, time, phase: if is_strip { :spoiled } else { :missed } }
   }
 
@@ -89,7 +99,14 @@ pub fn Run.after(self, elapsed: Size, timeline: Timeline, is_strip: Bool) -> Run
     return Run { ..self, time, phase: :spoiled }
   }
 
-  Run { time: if late > allowed_delay { timeline.flip_at } else { time }, called: @called + 1 }
+  var run = Run { ..self, time, phase: :under_way }
+  if late > allowed_delay { run.go_back_to(timeline.flip_at) }
+  Run { ..run, called: @called + 1 }
+}
+
+fn Run.go_back_to(edit self, time: Int) {
+  @delays.push(Delay { call: @called, lost: @time - time })
+  @time = time
 }
 
 // Goes back to five seconds before the missed pour, so everything later moves by the same amount.
@@ -101,7 +118,9 @@ pub fn Run.carried_on(self, timeline: Timeline) -> Run {
   }
 
   if @phase != :missed { return self }
-  Run { ..self, time: @due(timeline) - lead_in, phase: :counting_in }
+  var run = Run { ..self, phase: :counting_in }
+  run.go_back_to(@due(timeline) - lead_in)
+  run
 }
 
 // The time at which to draw the pattern, so that only what was called shows as poured. It stands

@@ -30,7 +30,10 @@ test "a long pour can be called a second late, and a short one until it ends" {
 
 test "the back is timed from the plan's flip, unless that's called over a second late" {
   expect [273_500, 273_501].map(to => woken(two_lines(), 150_000, to))
-    == [Run { time: 273_500, called: 3 }, Run { time: 272_500, called: 3 }]
+    == [
+      Run { time: 273_500, called: 3 },
+      Run { time: 272_500, called: 3, delays: [Delay { call: 2, lost: 1001 }] },
+    ]
 }
 
 test "a strip's flip can be 15 seconds late, and no more" {
@@ -44,5 +47,15 @@ test "a sleep through a count-in misses the same pour again" {
   timeline = two_lines()
   counting_in = woken(timeline, 15_000, 195_000).carried_on(timeline)
   expect counting_in.after(9000, timeline, false)
-    == Run { time: 146_000, called: 1, phase: :missed }
+    == Run { time: 146_000, called: 1, phase: :missed, delays: [Delay { call: 1, lost: 58_000 }] }
+}
+
+test "the real times have all that was lost to a pour that's missed twice, and to a late flip" {
+  timeline = two_lines()
+  var run = woken(timeline, 15_000, 195_000).carried_on(timeline)
+  run = run.after(9000, timeline, false).carried_on(timeline)
+  run = run.after(5000, timeline, false).after(140_500, timeline, false)
+  real = timeline.delayed(run.delays)
+  expect real.steps.map(step => (step.start, step.end)) == [(0, 2500), (209_000, 209_500)]
+  expect real.flip_at == 349_500
 }

@@ -53,13 +53,7 @@ pub fn Timeline.of(orders: [Order], pace: Pace) -> Timeline {
 
   from_flip = steps_before_flip(orders, pace)
   flip_at = -(from_flip.first()?.start else 0)
-  steps = from_flip.map(step => Step {
-    pour: step.pour,
-    start: step.start + flip_at,
-    end: step.end + flip_at,
-  })
-
-  Timeline { steps, flip_at }
+  Timeline { steps: from_flip.map(step => step.later_by(flip_at)), flip_at }
 }
 
 // The pours are in order, and each gets its cooking time. It only gets more if the next pour
@@ -89,6 +83,50 @@ fn steps_before_flip(orders: [Order], pace: Pace) -> List<Step> {
   }
 
   steps
+}
+
+// Time that the pan went on cooking while a call was held up. The flip is the call after the last
+// pour's.
+pub data Delay is Json { call: Size, lost: Size }
+
+pub spec fn lost_by(call: Int, delays: [Delay]) -> Int {
+  delays.sum(delay => if delay.call <= call { delay.lost } else { 0 })
+}
+
+// Each delay moves its own call and every later one.
+pub fn Timeline.delayed(self, delays: [Delay]) -> Timeline {
+  claim result.is_delayed(self, delays)
+
+  var timeline = self
+  for done, delay in delays {
+    invariant timeline.is_delayed(self, delays[..done])
+
+    timeline = Timeline {
+      steps: List.filled_by(@steps.size, i => {
+        timeline.steps[i].later_by(if delay.call <= i { delay.lost } else { 0 })
+      }),
+      flip_at: timeline.flip_at + delay.lost,
+    }
+  }
+
+  timeline
+}
+
+pub spec fn Timeline.is_delayed(self, before: Timeline, delays: [Delay]) -> Bool {
+  @has_pours_of(before)
+    and @flip_at == before.flip_at + delays.sum(delay => delay.lost)
+    and every i, step in before.steps {
+      @steps[i].start == step.start + lost_by(i, delays)
+        and @steps[i].end == step.end + lost_by(i, delays)
+    }
+}
+
+pub spec fn Timeline.has_pours_of(self, other: Timeline) -> Bool {
+  @steps.size == other.steps.size and every i, step in @steps { step.pour == other.steps[i].pour }
+}
+
+fn Step.later_by(self, time: Int) -> Step {
+  Step { pour: @pour, start: @start + time, end: @end + time }
 }
 
 // Filling in needs less care than drawing a line, so it goes twice as fast.

@@ -12,6 +12,7 @@ import ../rules/settings { Settings }
 import ../rules/stages
 import ../rules/stopwatch { Stopwatch }
 import ../rules/strip
+import ../rules/timeline { Delay }
 import ./kitchen
 import ./screens
 import ./speaker
@@ -27,6 +28,7 @@ data Stove is Json {
   watch: Stopwatch = :paused(0),
   called: Size? = none,
   phase: Phase = :under_way,
+  delays: List<Delay> = [],
 }
 
 // A timer doesn't run while the device sleeps. This is short enough that a device which wakes just
@@ -53,7 +55,7 @@ pub live timeline = match @dish {
 pub live stages = stages.of(@timeline)
 
 pub live run = if @saved.value.called is some(called) {
-  Run { time: @time, called, phase: @saved.value.phase }
+  Run { time: @time, called, phase: @saved.value.phase, delays: @saved.value.delays }
 } else {
   Run.on_time(@timeline, @time)
 }
@@ -63,8 +65,12 @@ pub live is_flipped = @run.is_flipped(@timeline)
 live is_unfinished = @dish is not none and @run.phase != :spoiled and @cue.signal != :done
 pub live is_ticking = @is_unfinished and not @is_paused
 
+// A portrait's real times so far, and those that are expected if the cook carries on at once.
+live delays = if @dish == :test_strip { [] } else { @run.carried_on(@timeline).delays }
+live real = @timeline.delayed(@delays)
+
 // What the cook should find on the other side.
-pub live pancake = Frozen.of(Pancake.of(@timeline, Griddle.of(@timeline), @heat))
+pub live pancake = Frozen.of(Pancake.of(@real, Griddle.of(@real), @heat))
 
 live heat = if @dish is some(:portrait(_, settings)) {
   settings.heat
@@ -113,7 +119,7 @@ fn keep(run: Run) {
   watch = @saved.value.watch.set_to(run.time, @now)
   if (watch, some(run.called), run.phase)
       != (@saved.value.watch, @saved.value.called, @saved.value.phase) {
-    @saved.set(Stove { dish: @dish, watch, called: run.called, phase: run.phase })
+    @saved.set(Stove { dish: @dish, watch, called: run.called, phase: run.phase, delays: run.delays })
   }
 }
 
