@@ -1,6 +1,9 @@
 // The pancake that was really poured, under Keep time. The first pour is 5 seconds after Start.
-import test_tabs { BrowserTab, wait }
-import ./helpers { FakeJumps, green_at, plate, said, shade_at, sleep_for, start_cooking }
+import test_tabs { BrowserTab, open_tab, wait }
+import ./helpers {
+  FakeJumps, draw, green_at, open_blank_page, plate, said, shade_at, sleep_for, start_cooking,
+  warning,
+}
 import ./state/wall_clock { Jumps }
 
 with test_tabs, Jumps = FakeJumps {}
@@ -16,8 +19,9 @@ test "a late flip browns the guide's pancake, even after a reload, and not the p
   wait(155s)
   sleep_for(195s)
   expect said(tab) == "Flip!, 0:45" and shades(tab) == ["dark", "brown"]
+  expect warning(tab) == "Cooking too far: golden"
   tab.reload()
-  expect shades(tab) == ["dark", "brown"]
+  expect shades(tab) == ["dark", "brown"] and warning(tab) == "Cooking too far: golden"
   tab.click("Finish")
   tab.click("Draw")
   expect shades(tab) == ["dark", "golden"]
@@ -31,8 +35,10 @@ test "a missed pour browns only what was in the pan" {
   tab = start_cooking()
   wait(20s)
   sleep_for(285s)
+  expect said(tab) == "Missed a pour, 2:38" and warning(tab) == "Cooking too far: dark"
   tab.click("Carry on")
   wait(136s)
+  expect said(tab) == "Flip!, 0:45" and warning(tab) == "Cooking too far: dark"
   real = greens(tab)
   tab.click("Finish")
   tab.click("Draw")
@@ -44,8 +50,47 @@ test "with no sleep, the guide's pancake is the plan's" {
   set_time_limit(120s)
   tab = start_cooking()
   wait(278s)
+  expect said(tab) == "Flip!, 0:45" and warning(tab) == ""
   real = greens(tab)
   tab.click("Finish")
   tab.click("Draw")
   expect (real[0] - greens(tab)[0]).abs() <= 1 and (real[1] - greens(tab)[1]).abs() <= 3
+}
+
+// Dark goes too far at 405 seconds, which is 132.5 past the plan's flip. The count-in takes 5.
+test "a missed pour is warned of from the moment that Carry on would be too late" {
+  tab = start_cooking()
+  wait(20s)
+  sleep_for(253s)
+  wait(1s)
+  expect said(tab) == "Missed a pour, 2:07" and warning(tab) == ""
+  wait(500ms)
+  expect warning(tab) == "Cooking too far: dark"
+}
+
+test "a pause takes nothing too far" {
+  tab = start_cooking()
+  wait(150s)
+  tab.click("Pause")
+  sleep_for(1h)
+  tab.click("Resume")
+  expect said(tab) == "Wait, 2:08" and warning(tab) == ""
+}
+
+test "a plan that cooks too far is warned of from the start, by the timer's own heat" {
+  tab = open_blank_page()
+  tab.click("Lace")
+  tab.click("Patch")
+  draw(tab, "Brown", [(-30, -30), (30, -30), (30, 30), (-30, 30)])
+  tab.click("Test strip")
+  tab.click("Dark bar 2")
+  tab.click("Cook")
+  tab.click("Start the timer")
+  other = open_tab("/")
+  other.click("Test strip")
+  other.click("Dark bar 9")
+  expect warning(tab) == "Cooking too far: brown"
+
+  other.click("Time a test strip")
+  expect said(other) == "Get ready, 0:05" and warning(other) == ""
 }

@@ -84,6 +84,8 @@ pub fn start_cooking() -> BrowserTab {
 
 pub fn said(tab: BrowserTab) -> Text { tab.texts(css("h1, [role=timer]")).join(", ") }
 
+pub fn warning(tab: BrowserTab) -> Text { tab.texts(css(".too-far p")).join("") }
+
 pub fn mark_at(tab: BrowserTab, x: Int, y: Int) -> Text {
   (across, down) = pixel_at(tab, pan, x, y)
   color = tab.color_at(pan, across, down)

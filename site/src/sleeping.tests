@@ -2,8 +2,8 @@
 import random
 import test_tabs { BrowserTab, css, open_tab, wait }
 import ./helpers {
-  FakeBacklight, FakeJumps, FakeSpeaker, calls, chimes, draw, mark_at, open_blank_page, open_two_lines, said,
-  sleep_for, start_cooking,
+  FakeBacklight, FakeJumps, FakeSpeaker, calls, chimes, draw, mark_at, open_blank_page,
+  open_two_lines, said, sleep_for, start_cooking,
 }
 import ./state/backlight { Backlight }
 import ./state/speaker { Speaker }

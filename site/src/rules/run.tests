@@ -29,11 +29,10 @@ test "a long pour can be called a second late, and a short one until it ends" {
 }
 
 test "the back is timed from the plan's flip, unless that's called over a second late" {
-  expect [273_500, 273_501].map(to => woken(two_lines(), 150_000, to))
-    == [
-      Run { time: 273_500, called: 3 },
-      Run { time: 272_500, called: 3, delays: [Delay { call: 2, lost: 1001 }] },
-    ]
+  expect [273_500, 273_501].map(to => woken(two_lines(), 150_000, to)) == [
+    Run { time: 273_500, called: 3 },
+    Run { time: 272_500, called: 3, delays: [Delay { call: 2, lost: 1001 }] },
+  ]
 }
 
 test "a strip's flip can be 15 seconds late, and no more" {

@@ -3,6 +3,7 @@ import json { Json }
 import router
 import storage
 import ../paint/pancake { Pancake }
+import ../rules/advice
 import ../rules/cue
 import ../rules/drawing { Drawing }
 import ../rules/griddle { Griddle }
@@ -69,6 +70,9 @@ pub live is_ticking = @is_unfinished and not @is_paused
 live delays = if @dish == :test_strip { [] } else { @run.carried_on(@timeline).delays }
 live real = @timeline.delayed(@delays)
 
+// A strip's bars are all pale batter, and are meant to go further.
+pub live overcooked = if @dish == :test_strip { [] } else { advice.overcooked(@real, @heat) }
+
 // What the cook should find on the other side.
 pub live pancake = Frozen.of(Pancake.of(@real, Griddle.of(@real), @heat))
 
@@ -119,7 +123,13 @@ fn keep(run: Run) {
   watch = @saved.value.watch.set_to(run.time, @now)
   if (watch, some(run.called), run.phase)
       != (@saved.value.watch, @saved.value.called, @saved.value.phase) {
-    @saved.set(Stove { dish: @dish, watch, called: run.called, phase: run.phase, delays: run.delays })
+    @saved.set(Stove {
+      dish: @dish,
+      watch,
+      called: run.called,
+      phase: run.phase,
+      delays: run.delays,
+    })
   }
 }
 

@@ -12,7 +12,7 @@
 }
 
 .flipped { background: #7a3410 }
-section { display: grid; gap: 0.75rem }
+section { display: flex; flex-direction: column; gap: 0.75rem }
 h1, p { margin: 0 }
 h1 { font-size: clamp(1.6rem, 5.5vmin, 2.7rem) }
 .flipped h1 { font-size: clamp(2.5rem, 11vmin, 5.5rem) }
@@ -25,9 +25,15 @@ h1 { font-size: clamp(1.6rem, 5.5vmin, 2.7rem) }
   line-height: 1;
 }
 
-.hint { min-height: 2lh; font-size: clamp(1rem, 3vmin, 1.4rem); line-height: 1.3 }
+.hint { flex: 1; min-height: 2lh; font-size: clamp(1rem, 3vmin, 1.4rem); line-height: 1.3 }
+
+/* Its line is kept for it, so that no button moves when it arrives. */
+.too-far { min-height: 1lh; font-size: clamp(0.85rem, 3.6vmin, 1.15rem); font-weight: 700; line-height: 1.7 }
+.too-far p { border-radius: 0.5rem; background: #ffd9cf; color: #7d1500; text-align: center }
+
 progress { width: 100% }
 .outlook { display: flex; gap: 1rem; justify-content: space-between; min-height: 1lh; color: #d9c8b0 }
+.outlook span + span { flex: none }
 .controls { display: flex; gap: 0.6rem; margin-top: 0.5rem }
 .controls .primary { flex: 1; background: #ffb45e; color: #2b1405 }
 
@@ -47,7 +53,15 @@ progress { width: 100% }
 
 @keyframes fade-in { from { opacity: 0 } }
 
+/* The words have room to wrap without moving the buttons, and the picture takes what's left. */
 @media (orientation: portrait) {
-  .guide { grid-template-columns: minmax(0, min(100%, 58dvh)); padding: 0.5rem 0.75rem 1rem }
-  section { text-align: center }
+  .guide {
+    --words: max(19.5rem, 60vmin);
+    grid-template-columns: minmax(0, min(100%, 58dvh));
+    padding: 0.5rem 0.75rem 1rem;
+  }
+
+  .picture { width: min(100%, max(10rem, 100dvh - var(--words) - 1.5rem)); margin-inline: auto }
+  section { gap: 0.4rem; min-height: var(--words); text-align: center }
+  .outlook { text-align: start }
 }

@@ -1,7 +1,7 @@
 // The timed guide, which fills the window and can be read from across a stove.
 import icons { Icon }
 import widgets/dialog
-import ../rules/wording { clock }
+import ../rules/wording { clock, listed }
 import ../state/attention
 import ../state/stove
 import ./pattern { Pattern }
@@ -11,15 +11,17 @@ live drawn_at = stove.run.drawn_at(stove.timeline)
 
 pub view Guide() {
   <main class="guide dark" class.flipped={stove.is_flipped}>
-    if stove.is_flipped {
-      <Plate
-        label="The likely pancake"
-        pancake={stove.pancake}
-        is_in_pan={stove.cue.signal == :flip}
-      />
-    } else {
-      <Pattern timeline={stove.timeline} stages={stove.stages} time={@drawn_at}/>
-    }
+    <div class="picture">
+      if stove.is_flipped {
+        <Plate
+          label="The likely pancake"
+          pancake={stove.pancake}
+          is_in_pan={stove.cue.signal == :flip}
+        />
+      } else {
+        <Pattern timeline={stove.timeline} stages={stove.stages} time={@drawn_at}/>
+      }
+    </div>
     <section>
       <h1 aria-live="assertive">
         if stove.is_paused { "Paused" } else { {stove.cue.headline} }
@@ -32,6 +34,7 @@ pub view Guide() {
           {stove.cue.hint}
         }
       </p>
+      <Warning/>
       <Progress/>
       <Controls/>
     </section>
@@ -39,6 +42,14 @@ pub view Guide() {
       if attention.is_silenced { <p>"Touch the screen or press a key for sound"</p> }
     </div>
   </main>
+}
+
+view Warning() {
+  live shades = stove.overcooked.map(shade => Text(shade.name))
+
+  <div class="too-far" role="alert">
+    if not @shades.is_empty() { <p>"Cooking too far: {listed(@shades)}"</p> }
+  </div>
 }
 
 view Progress() {
