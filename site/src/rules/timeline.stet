@@ -17,12 +17,14 @@ pub Pace is Json
 pub const lift_time = 1500
 
 // Even a dot takes a moment to squeeze out.
-const shortest_squeeze = 400
+pub const shortest_squeeze = 400
 
 // A pour, and the least time that all of it has to cook.
 pub data Order { pour: Pour, cook_time: Int } where cook_time > 0
 
 pub data Step { pour: Pour, start: Int, end: Int } where end - start >= shortest_squeeze
+
+pub fn Step.length(self) -> Int { @end - @start }
 
 pub type Timeline { pub readonly steps: List<Step>, pub readonly flip_at: Int }
   claim is_one_at_a_time(@steps) and @flip_at >= 0
@@ -51,7 +53,7 @@ pub spec fn Timeline.gives_time_for(self, heat: Heat) -> Bool {
 pub fn Timeline.of(orders: [Order], pace: Pace) -> Timeline {
   claim is_timed_for(result.steps, orders, result.flip_at)
 
-  from_flip = steps_before_flip(orders, pace)
+  from_flip = steps_before_flip(orders, orders.map(order => squeeze_time(order.pour, pace)))
   flip_at = -(from_flip.first()?.start else 0)
   Timeline { steps: from_flip.map(step => step.later_by(flip_at)), flip_at }
 }
@@ -69,20 +71,71 @@ pub spec fn is_timed_for(steps: [Step], orders: [Order], flip_at: Int) -> Bool {
 }
 
 // Works backward from a flip at time zero, so every time is negative.
-fn steps_before_flip(orders: [Order], pace: Pace) -> List<Step> {
+fn steps_before_flip(orders: [Order], lengths: [Int]) -> List<Step> {
+  require lengths.size == orders.size
   claim is_timed_for(result, orders, 0) and is_one_at_a_time(result)
+  claim every i, step in result { step.length() == lengths[i] }
 
   var steps = List<Step>()
   for done, order in reverse orders {
     // The steps so far are a right timing of the last orders by themselves.
     invariant is_timed_for(steps, orders[done..], 0) and is_one_at_a_time(steps)
+    invariant every i, step in steps { step.length() == lengths[done + i] }
 
     next_start = steps.first()?.start else lift_time
     end = min(-order.cook_time, next_start - lift_time)
-    steps.insert(0, Step { pour: order.pour, start: end - squeeze_time(order.pour, pace), end })
+    steps.insert(0, Step { pour: order.pour, start: end - lengths[done], end })
   }
 
   steps
+}
+
+// When a pour was called, and when it was over.
+pub data Span is Json { start: Int, end: Int } where start >= 0 and end - start >= shortest_squeeze
+
+pub type Spans = List<Span> where every i in 1..it.size { it[i - 1].end + lift_time <= it[i].start }
+
+// The first pours have the times in `begun`, and each of the rest takes `lag` longer than it did.
+pub fn Timeline.retimed(self, begun: Spans, lag: Size, heat: Heat) -> Timeline {
+  require begun.size <= @steps.size
+  claim result.is_retimed(self, begun.size, lag, heat)
+  claim every i, span in begun {
+    result.steps[i].start == span.start and result.steps[i].end == span.end
+  }
+
+  rest = @steps[begun.size..]
+  orders = rest.map(step => Order { pour: step.pour, cook_time: heat.cook_time(step.pour.shade) })
+  from_flip = steps_before_flip(orders, rest.map(step => step.length() + lag))
+  ready_at = if begun.last() is some(last) { last.end + lift_time } else { 0 }
+  var flip_at = if from_flip.first() is some(next) { ready_at - next.start } else { 0 }
+  var steps = List<Step>()
+  for i, span in begun {
+    steps.push(Step { pour: @steps[i].pour, start: span.start, end: span.end })
+    flip_at = max(flip_at, span.end + heat.cook_time(@steps[i].pour.shade))
+  }
+
+  Timeline { steps: steps + from_flip.map(step => step.later_by(flip_at)), flip_at }
+}
+
+// The pours after the first `begun` are timed back from the flip as a plan's are. The flip can't be
+// any earlier, since a pour that has begun has only just had its time, or the next call is as soon
+// as it can be.
+pub spec fn Timeline.is_retimed(self, plan: Timeline, begun: Int, lag: Int, heat: Heat) -> Bool {
+  ready_at = if 0 < begun <= @steps.size { @steps[begun - 1].end + 1500 } else { 0 }
+  @has_pours_of(plan)
+    and @gives_time_for(heat)
+    and (every i, step in @steps {
+      if i >= begun {
+        step.length() == plan.steps[i].length() + lag
+          and (@has_just_its_time(step, heat) or @steps.get(i + 1)?.start == step.end + 1500)
+      }
+    })
+    and ((@steps.get(begun)?.start else @flip_at) == ready_at
+      or any i, step in @steps { i < begun and @has_just_its_time(step, heat) })
+}
+
+spec fn Timeline.has_just_its_time(self, step: Step, heat: Heat) -> Bool {
+  @flip_at - step.end == heat.cook_time(step.pour.shade)
 }
 
 // Time that the pan went on cooking while a call was held up. The flip is the call after the last

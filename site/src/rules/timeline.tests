@@ -1,4 +1,7 @@
-import ./helpers { at, line }
+import ./drawing { Drawing }
+import ./helpers { at, line, scribbles }
+import ./plan
+import ./settings { Settings }
 
 fn order(length: Int, cook_seconds: Int) -> Order {
   pour = Pour.of_stroke(0, line(:dark, at(0, 0), at(length, 0)), 4)
@@ -27,3 +30,45 @@ test "a dot takes a moment, and filling in is quick" {
 }
 
 expect Timeline.of([], :quick).flip_at == 0
+
+// Two dark lines of 2.5 seconds, and two golden ones of half a second.
+fn retimed_after(begun: [(Int, Int)], lag: Size) -> (List<(Int, Int)>, Int) {
+  strokes = [
+    line(:dark, at(40, -62), at(40, 63)),
+    line(:dark, at(-62, 0), at(63, 0)),
+    line(:golden, at(40, 30), at(65, 30)),
+    line(:golden, at(40, -30), at(65, -30)),
+  ]
+  timeline = plan.schedule(Drawing { strokes }, Settings { backing: :lace })
+    .retimed(begun.map(((start, end)) => Span { start, end }), lag, Heat {})
+  (times(timeline)[begun.size..].list(), timeline.flip_at)
+}
+
+test "the rest of the pours are timed back from the earliest flip, each longer by the lag" {
+  begun = [(0, 5500), (7000, 10_500), (146_000, 150_500), (152_000, 154_000)]
+  expect retimed_after(begun[..1], 3000)
+    == ([(7000, 12_500), (144_000, 147_500), (149_000, 152_500)], 282_500)
+  expect retimed_after(begun[..2], 1000) == ([(146_000, 147_500), (149_000, 150_500)], 280_500)
+  expect retimed_after(begun[..3], 3000) == ([(152_000, 155_500)], 285_500)
+  expect retimed_after(begun, 1500) == ([], 284_000)
+}
+
+test "a quick lighter pour doesn't bring the flip forward on a darker one" {
+  begun = [(0, 2500), (4000, 6500), (144_000, 144_400)]
+  expect retimed_after(begun, 0) == ([(146_000, 146_500)], 276_500)
+}
+
+test "a cook who keeps exactly to a plan is left with that plan" (
+  seed: u32,
+  settings: Settings,
+  begun: u8,
+) {
+  set_time_limit(120s)
+  planned = plan.schedule(Drawing { strokes: scribbles(seed) }, settings)
+  spans = planned.steps[..Int(begun) % (planned.steps.size + 1)].map(step => Span {
+    start: step.start,
+    end: step.end,
+  })
+
+  expect planned.retimed(spans, 0, settings.heat) == planned
+}
