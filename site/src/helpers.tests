@@ -82,6 +82,15 @@ pub fn start_cooking() -> BrowserTab {
   tab
 }
 
+// Starts the timer with Wait for me, and waits for the first call.
+pub fn start_waiting(tab: BrowserTab) -> BrowserTab {
+  tab.click("Cook")
+  tab.click("Wait for me")
+  tab.click("Start the timer")
+  wait(5s)
+  tab
+}
+
 pub fn said(tab: BrowserTab) -> Text { tab.texts(css("h1, [role=timer]")).join(", ") }
 
 pub fn warning(tab: BrowserTab) -> Text { tab.texts(css(".too-far p")).join("") }

@@ -23,7 +23,8 @@ pub data Cue {
 
 const animation_interval = 25
 
-// Only a run that's under way calls anything, and it calls what the plan has at its time.
+// A run that's under way calls what the timeline has at its time, and one that's waiting for a
+// press stays on its pour. No other calls anything.
 pub spec fn is_signal_of(signal: Signal, timeline: Timeline, run: Run) -> Bool {
   (is_under_way, since_flip) = (run.phase == :under_way, run.time - timeline.flip_at)
   (signal == :missed) == (run.phase is :missed | :spoiled)
@@ -31,7 +32,12 @@ pub spec fn is_signal_of(signal: Signal, timeline: Timeline, run: Run) -> Bool {
     and (signal == :done) == (is_under_way and 45_000 <= since_flip)
     and (if signal is :pour(i) { 0 <= i < timeline.steps.size })
     and every i, step in timeline.steps {
-      (signal == :pour(i)) == (is_under_way and step.start <= run.time < step.end)
+      (signal == :pour(i))
+        == if run.phase is :pouring(_) {
+          i == run.called - 1
+        } else {
+          is_under_way and step.start <= run.time < step.end
+        }
     }
 }
 
@@ -45,6 +51,7 @@ pub fn of(timeline: Timeline, run: Run) -> Cue {
 
   match run.phase {
     :under_way => at(timeline, run.time)
+    :pouring(_) => staying_on(timeline.steps[run.called - 1], timeline, run.time)
     :counting_in => getting_ready(stage_from(timeline, run.called), run.time)
     :missed => missed(stage_from(timeline, run.called), run.time)
     :spoiled => Cue {
@@ -95,6 +102,11 @@ pub proof fn no_pour_is_slept_through(timeline: Timeline, time: Int, step: Step)
   claim if at(timeline, time) returns cue { time + cue.lasts + 333 < step.end }
 }
 
+// Once the pour is overdue its ring has stopped, and nothing moves until the press.
+fn staying_on(step: Step, timeline: Timeline, time: Int) -> Cue {
+  Cue { ..at(timeline, step.start), lasts: if time < step.end { animation_interval } else { second } }
+}
+
 // A missed pour may be in the middle of its batch, so it gets a stage of its own.
 fn stage_from(timeline: Timeline, position: Int) -> Stage {
   step = timeline.steps[position]
@@ -137,16 +149,14 @@ fn waiting(headline: Str, hint: Str, next: Stage, time: Int) -> Cue {
 fn pouring(timeline: Timeline, stage: Stage, later: [Stage], time: Int) -> Cue {
   position = min(stages.step_at(timeline, time), stage.first + stage.count - 1)
   step = timeline.steps[position]
-  (first, count) = if stage.job == :test_bar {
-    (0, timeline.steps.size)
-  } else {
-    (stage.first, stage.count)
-  }
 
+  // A job's pours are counted together, even if there are waits between them.
+  number = timeline.steps[..position + 1].count(it => job_of(it.pour) == stage.job)
+  count = timeline.steps.count(it => job_of(it.pour) == stage.job)
   is_squeezing = step.start <= time < step.end
   Cue {
     headline: stage.job.title(),
-    figure: "{position - first + 1} of {count}",
+    figure: "{number} of {count}",
     hint: hint_for(step.pour.source, step.pour.is_fill),
     next: if later[0].job == :wait { announce_wait(later[1]) } else { announce(later[0]) },
     signal: if is_squeezing { :pour(position) } else { :silence },

@@ -1,9 +1,12 @@
 import ./drawing { Drawing, Stroke }
+import ./heat { Heat }
 import ./helpers { line, scribbles }
 import ./plan
 import ./run { lead_in }
 import ./samples { Sample }
 import ./settings { Settings }
+import ./shade { Shade }
+import ./timeline { Span }
 
 // The dark lines are poured from 0 to 1 and from 2.5 to 3.5 seconds, and the flip is at 273.5.
 fn cue_at(time: Int) -> Cue {
@@ -93,4 +96,14 @@ test "each kind of pour has its own words, and is counted within its batch" {
     "Bridge the gaps, 1 of 1. Squeeze hard, and overlap both sides. Next: wait, then flip!",
     "Flip!, 0:45. Turn it over in one go, and let the back cook. ",
   ]
+}
+
+test "a pour keeps its number when a quick cook leaves a wait before it" {
+  corner = helpers.at(0, 0)
+  strokes = [Shade.dark, :golden, :golden].map(shade => line(shade, corner, helpers.at(100, 0)))
+  begun = [Span { start: 0, end: 2000 }, Span { start: 136_500, end: 137_000 }]
+  timeline =
+    plan.schedule(Drawing { strokes }, Settings { backing: :lace }).retimed(begun, 0, Heat {})
+  expect [136_500, 137_000, 140_000].map(time => at(timeline, time).figure)
+    == ["1 of 2", "0:03", "2 of 2"]
 }

@@ -2,7 +2,7 @@
 // drives the guide's rules as the page does, to claim what must always hold.
 import ./cue { Signal }
 import ./heat { Heat }
-import ./run { Run }
+import ./run { Mode, Run }
 import ./timeline { Timeline }
 
 // The guide can look at the clock after any length of time. `uncounted` is time that the timer
@@ -14,7 +14,8 @@ pub data Call { signal: Signal, time: Int }
 
 pub data Heard { calls: List<Call>, is_done: Bool }
 
-pub fn over(events: [Event], timeline: Timeline, heat: Heat, is_strip: Bool) -> Heard {
+pub fn over(events: [Event], timeline: Timeline, heat: Heat, mode: Mode) -> Heard {
+  require mode != :portrait(:wait_for_me)
   spec pours = timeline.steps.size
 
   // Each pour is called once and in order, and then the flip. It isn't done until they all are.
@@ -43,7 +44,7 @@ pub fn over(events: [Event], timeline: Timeline, heat: Heat, is_strip: Bool) -> 
     }
 
     match event {
-      :look(elapsed) => (run, now) = (run.after(elapsed, timeline, is_strip), now + elapsed)
+      :look(elapsed) => (run, now) = (run.after(elapsed, timeline, mode), now + elapsed)
       :uncounted(time) => now += time
       :carry_on => run = run.carried_on(timeline)
     }

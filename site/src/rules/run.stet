@@ -1,16 +1,27 @@
 // How far the guide has got through a timeline. The clock can jump when a device sleeps, so the
 // guide counts its calls, and never goes past one that it hasn't made.
 import json { Json }
-import ./heat { second }
-import ./timeline { Delay, Timeline }
+import ./heat { Heat, second }
+import ./lag
+import ./timeline { Delay, Span, Spans, Timeline, shortest_squeeze }
 
 pub const lead_in = 5 * second
 
 const allowed_delay = second
 const allowed_delay_of_a_strips_flip = 15 * second
 
-// After a missed pour it waits for the cook, and then counts in to that pour.
-pub type Phase = under_way | missed | counting_in | spoiled
+pub table Guidance | label: Str    | hint: Str {
+  keep_time        | "Keep time"   | "The guide runs on by itself."
+  wait_for_me      | "Wait for me" | "The guide stays on each pour until you press Poured."
+}
+
+pub Guidance is Json
+
+pub type Mode = portrait(Guidance) | test_strip
+
+// After a missed pour it waits for the cook, and then counts in to that pour. With Wait for me,
+// it's `pouring` from each call until its press.
+pub type Phase = under_way | missed | counting_in | spoiled | pouring(since: Int)
 pub Phase is Json
 
 // The calls are the pours in their order, and then the flip.
@@ -21,6 +32,8 @@ pub data Run {
   phase: Phase = :under_way,
   // Each time that it went back, which the pan didn't.
   delays: List<Delay> = [],
+  // With Wait for me, each finished pour from its call to its press.
+  poured: Spans = [],
 }
 
 // A run that has made every call that was due by this time.
@@ -51,24 +64,30 @@ pub spec fn Run.fits(self, timeline: Timeline) -> Bool {
     :missed => @called < pours and timeline.steps[@called].start <= @time
     :counting_in => @called < pours and @time < timeline.steps[@called].start
     :spoiled => @called <= pours
+    :pouring(_) => 0 < @called <= pours and timeline.steps[@called - 1].start <= @time
   }
 }
 
 // The run when the guide next looks at the clock.
-pub fn Run.after(self, elapsed: Size, timeline: Timeline, is_strip: Bool) -> Run {
+pub fn Run.after(self, elapsed: Size, timeline: Timeline, mode: Mode) -> Run {
   spec reached = @time + elapsed
+  spec is_stopped = @phase is :missed | :spoiled | :pouring(_)
   claim if @fits(timeline) { result.fits(timeline) }
-  claim if @is_held() or @called > timeline.steps.size {
+  claim if is_stopped or @called > timeline.steps.size {
     (result.time, result.called, result.phase) == (reached, @called, @phase)
   }
 
-  // A pour is missed if it has ended, or has been due for over a second. Nothing moves.
-  claim if not @is_held() and timeline.steps.get(@called) is some(step) {
+  // With Wait for me, a pour begins when it's called, however late. Otherwise it's missed if it has
+  // ended, or has been due for over a second. Nothing moves.
+  claim if not is_stopped and timeline.steps.get(@called) is some(step) {
     result.time == reached
       and if reached < step.start {
         (result.called, result.phase) == (@called, @phase)
+      } else if mode == :portrait(:wait_for_me) {
+        result.called == @called + 1 and result.phase is :pouring(since) and since == reached
       } else if reached >= step.end or reached > step.start + 1000 {
-        result.called == @called and result.phase == if is_strip { :spoiled } else { :missed }
+        result.called == @called
+          and result.phase == if mode == :test_strip { :spoiled } else { :missed }
       } else {
         result.called == @called + 1 and result.phase == :under_way
       }
@@ -78,30 +97,30 @@ pub fn Run.after(self, elapsed: Size, timeline: Timeline, is_strip: Bool) -> Run
   // strip.
   claim if @phase == :under_way and @called == timeline.steps.size {
     late = reached - timeline.flip_at
-    (result.phase == :spoiled) == (is_strip and late > 15_000)
+    (result.phase == :spoiled) == (mode == :test_strip and late > 15_000)
       and (result.called > @called) == (late >= 0 and result.phase != :spoiled)
       and result.time
         == if result.called > @called and late > 1000 { timeline.flip_at } else { reached }
   }
 
-  time = @time + elapsed
-  late = time - @due(timeline)
-  if @is_held() or @is_flipped(timeline) or late < 0 { return Run { ..self, time } }
+  var run = Run { ..copy self, time: @time + elapsed }
+  (late, is_strip) = (run.time - @due(timeline), mode == :test_strip)
+  if @is_held() or @phase is :pouring(_) or @is_flipped(timeline) or late < 0 { return run }
   if timeline.steps.get(@called) is some(step) {
-    if late <= allowed_delay and time < step.end {
-      return Run { ..self, time, called: @called + 1, phase: :under_way }
+    if mode == :portrait(:wait_for_me) {
+      return Run { ..run, called: @called + 1, phase: :pouring(run.time) }
     }
 
-    return Run { ..self, time, phase: if is_strip { :spoiled } else { :missed } }
+    if late <= allowed_delay and run.time < step.end {
+      return Run { ..run, called: @called + 1, phase: :under_way }
+    }
+
+    return Run { ..run, phase: if is_strip { :spoiled } else { :missed } }
   }
 
-  if is_strip and late > allowed_delay_of_a_strips_flip {
-    return Run { ..self, time, phase: :spoiled }
-  }
-
-  var run = Run { ..self, time, phase: :under_way }
+  if is_strip and late > allowed_delay_of_a_strips_flip { return Run { ..run, phase: :spoiled } }
   if late > allowed_delay { run.go_back_to(timeline.flip_at) }
-  Run { ..run, called: @called + 1 }
+  Run { ..run, called: @called + 1, phase: :under_way }
 }
 
 fn Run.go_back_to(edit self, time: Int) {
@@ -118,18 +137,59 @@ pub fn Run.carried_on(self, timeline: Timeline) -> Run {
   }
 
   if @phase != :missed { return self }
-  var run = Run { ..self, phase: :counting_in }
+  var run = Run { ..copy self, phase: :counting_in }
   run.go_back_to(@due(timeline) - lead_in)
   run
 }
 
-// The time at which to draw the pattern, so that only what was called shows as poured. It stands
-// still between pours.
-pub fn Run.drawn_at(self, timeline: Timeline) -> Int {
-  claim if @fits(timeline) {
-    every i, step in timeline.steps { (step.start <= result) == (i < @called) }
+// A press just after a call was meant for the pour before.
+pub fn Run.takes_press(self) -> Bool {
+  @phase is :pouring(since) and @time - since >= shortest_squeeze
+}
+
+pub fn Run.pressed(self) -> Run {
+  claim if @phase is :pouring(since) and @time - since >= 400 {
+    result == Run { ..self, phase: :under_way, poured: result.poured }
+      and result.poured == @poured + [Span { start: since, end: @time }]
+  } else {
+    result == self
   }
 
-  is_pouring = @phase == :under_way and timeline.steps.any(step => step.start <= @time < step.end)
-  if is_pouring { @time } else { @due(timeline) - 1 }
+  :pouring(since) = @phase else return self
+  if not @takes_press() { return self }
+  Run { ..self, phase: :under_way, poured: @poured + [Span { start: since, end: @time }] }
+}
+
+// The timeline that Wait for me goes by. It has the real times so far, and expects a pour that's
+// under way to take its ring's time and the lag, or to end now if that has passed.
+pub fn Run.expected(self, plan: Timeline, heat: Heat) -> Timeline {
+  extra = lag.of(plan, @poured)
+  :pouring(since) = @phase else return plan.retimed(@poured, extra, heat)
+  end = max(since + plan.steps[@poured.size].length() + extra, @time)
+  plan.retimed(@poured + [Span { start: since, end }], extra, heat)
+}
+
+// The time in the plan at which to draw the pattern, so that only what was called shows as poured.
+// It stands still between pours, and at the end of a pour that's waiting for its press.
+pub fn Run.drawn_at(self, timeline: Timeline, plan: Timeline) -> Int {
+  claim if @fits(timeline) and timeline.steps.size == plan.steps.size {
+    every i, step in plan.steps { (step.start <= result) == (i < @called) }
+  }
+
+  // A ring starts at its call, and keeps the plan's speed.
+  claim if @phase is :pouring(_) and plan.steps.get(@called - 1) is some(ring) {
+    result == min(ring.start + @time - timeline.steps[@called - 1].start, ring.end - 1)
+  }
+
+  position = @current_pour(timeline) else return @due(plan) - 1
+  ring = plan.steps[position]
+  min(ring.start + @time - timeline.steps[position].start, ring.end - 1)
+}
+
+fn Run.current_pour(self, timeline: Timeline) -> Int? {
+  match @phase {
+    :pouring(_) => @called - 1
+    :under_way => Int(try timeline.steps.find_where(step => step.start <= @time < step.end))
+    else => none
+  }
 }

@@ -8,12 +8,12 @@ import ../rules/cue
 import ../rules/drawing { Drawing }
 import ../rules/griddle { Griddle }
 import ../rules/plan
-import ../rules/run { Phase, Run, lead_in }
+import ../rules/run { Mode, Phase, Run, lead_in }
 import ../rules/settings { Settings }
 import ../rules/stages
 import ../rules/stopwatch { Stopwatch }
 import ../rules/strip
-import ../rules/timeline { Delay }
+import ../rules/timeline { Delay, Spans }
 import ./kitchen
 import ./screens
 import ./speaker
@@ -30,6 +30,7 @@ data Stove is Json {
   called: Size? = none,
   phase: Phase = :under_way,
   delays: List<Delay> = [],
+  poured: Spans = [],
 }
 
 // A timer doesn't run while the device sleeps. This is short enough that a device which wakes just
@@ -47,20 +48,30 @@ pub live dish = @saved.value.dish
 pub live is_paused = @saved.value.watch is :paused(_)
 live time = @saved.value.watch.reading(@now)
 
-pub live timeline = match @dish {
+live mode: Mode = if @dish is some(:portrait(_, settings)) {
+  :portrait(settings.guidance)
+} else {
+  :test_strip
+}
+
+pub live waits_for_cook = @mode == :portrait(:wait_for_me)
+
+pub live planned = match @dish {
   some(:portrait(drawing, settings)) => plan.schedule(drawing, settings)
   some(:test_strip) => strip.schedule()
   none => plan.schedule(Drawing {}, Settings {})
 }
 
-pub live stages = stages.of(@timeline)
+pub live stages = stages.of(@planned)
 
 pub live run = if @saved.value.called is some(called) {
-  Run { time: @time, called, phase: @saved.value.phase, delays: @saved.value.delays }
+  stove = @saved.value
+  Run { time: @time, called, phase: stove.phase, delays: stove.delays, poured: stove.poured }
 } else {
-  Run.on_time(@timeline, @time)
+  Run.on_time(@planned, @time)
 }
 
+pub live timeline = if @waits_for_cook { @run.expected(@planned, @heat) } else { @planned }
 pub live cue = cue.of(@timeline, @run)
 pub live is_flipped = @run.is_flipped(@timeline)
 live is_unfinished = @dish is not none and @run.phase != :spoiled and @cue.signal != :done
@@ -101,6 +112,11 @@ pub fn carry_on() {
   keep(@run.carried_on(@timeline))
 }
 
+pub fn press() {
+  catch_up()
+  if not @is_paused { keep(@run.pressed()) }
+}
+
 pub fn stop() {
   screens.move_on_to(if @dish == :test_strip { :strip } else { :cook })
   @saved.set(Stove {})
@@ -115,7 +131,7 @@ fn catch_up() {
   (before, then, steady_then) = (@run, @now, @steady_now)
   read_the_clock()
   elapsed = stopwatch.elapsed(@now - then, (@steady_now - steady_then).ms())
-  keep(before.after(if @is_paused { 0 } else { elapsed }, @timeline, @dish == :test_strip))
+  keep(before.after(if @is_paused { 0 } else { elapsed }, @timeline, @mode))
 }
 
 // It saves nothing if only the time has gone by.
@@ -129,6 +145,7 @@ fn keep(run: Run) {
       called: run.called,
       phase: run.phase,
       delays: run.delays,
+      poured: run.poured,
     })
   }
 }

@@ -1,6 +1,6 @@
 // What to have ready before the guide starts.
 import icons { Icon }
-import ../rules/run { lead_in }
+import ../rules/run { Guidance, lead_in }
 import ../rules/wording { clock }
 import ../state/kitchen
 import ../state/screens
@@ -35,6 +35,7 @@ pub view CookScreen() {
       </p>
       <forecast.Figures/>
       <forecast.Warnings/>
+      <GuidanceChoice/>
       <button
         class="primary large"
         on.click={stove.start(:portrait(sketchbook.drawing, kitchen.settings))}
@@ -43,4 +44,18 @@ pub view CookScreen() {
       </button>
     </section>
   </div>
+}
+
+view GuidanceChoice() {
+  <div class="segmented" role="group" aria-label="How the guide runs">
+    for guidance in Guidance.all {
+      <button
+        aria-pressed={kitchen.settings.guidance == guidance}
+        on.click={kitchen.adjust(it => it.guidance = guidance)}
+      >
+        {guidance.label}
+      </button>
+    }
+  </div>
+  <p class="muted">{kitchen.settings.guidance.hint}</p>
 }

@@ -35,7 +35,14 @@ progress { width: 100% }
 .outlook { display: flex; gap: 1rem; justify-content: space-between; min-height: 1lh; color: #d9c8b0 }
 .outlook span + span { flex: none }
 .controls { display: flex; gap: 0.6rem; margin-top: 0.5rem }
-.controls .primary { flex: 1; background: #ffb45e; color: #2b1405 }
+.controls :is(.primary, .pause) { flex: 1 }
+.primary { background: #ffb45e; color: #2b1405 }
+
+#poured { flex: none; height: clamp(3.5rem, 10dvh, 6rem); font-size: 1.7rem; font-weight: 700 }
+#poured.idle { background: #54402e; color: #d9c8b0 }
+
+/* Its height is set, so that Poured keeps its place however the words above it wrap. */
+.waits section { min-height: min(100dvh - 1rem, 36rem) }
 
 /* It's out of the flow, so that no button moves under the finger that removes it. */
 .silence { position: fixed; inset: 0 0 auto; pointer-events: none }
@@ -62,6 +69,7 @@ progress { width: 100% }
   }
 
   .picture { width: min(100%, max(10rem, 100dvh - var(--words) - 1.5rem)); margin-inline: auto }
-  section { gap: 0.4rem; min-height: var(--words); text-align: center }
+  .guide.waits { --words: calc(max(19.5rem, 60vmin) + 10dvh) }
+  section, .waits section { gap: 0.4rem; min-height: var(--words); text-align: center }
   .outlook { text-align: start }
 }

@@ -7,10 +7,11 @@ import ../state/stove
 import ./pattern { Pattern }
 import ./plate { Plate }
 
-live drawn_at = stove.run.drawn_at(stove.timeline)
+live drawn_at = stove.run.drawn_at(stove.timeline, stove.planned)
+live has_poured_button = stove.waits_for_cook and not stove.is_flipped
 
 pub view Guide() {
-  <main class="guide dark" class.flipped={stove.is_flipped}>
+  <main class="guide dark" class.flipped={stove.is_flipped} class.waits={@has_poured_button}>
     <div class="picture">
       if stove.is_flipped {
         <Plate
@@ -19,7 +20,7 @@ pub view Guide() {
           is_in_pan={stove.cue.signal == :flip}
         />
       } else {
-        <Pattern timeline={stove.timeline} stages={stove.stages} time={@drawn_at}/>
+        <Pattern timeline={stove.planned} stages={stove.stages} time={@drawn_at}/>
       }
     </div>
     <section>
@@ -36,6 +37,7 @@ pub view Guide() {
       </p>
       <Warning/>
       <Progress/>
+      if @has_poured_button { <Poured/> }
       <Controls/>
     </section>
     <div class="silence" role="status">
@@ -54,8 +56,11 @@ view Warning() {
 
 view Progress() {
   live flip_at = stove.timeline.flip_at
-  live time =
-    (if stove.run.phase == :under_way { stove.run.time } else { @drawn_at }).clamp(0, @flip_at)
+  live time = (if stove.run.phase is :under_way | :pouring(_) {
+    stove.run.time
+  } else {
+    @drawn_at
+  }).clamp(0, @flip_at)
 
   <progress aria-label="Time until the flip" max={@flip_at} value={@time}></progress>
   <p class="outlook">
@@ -66,7 +71,22 @@ view Progress() {
   </p>
 }
 
+// It's dimmed and not disabled between pours, since that would lose it the focus.
+view Poured() {
+  <button
+    id="poured"
+    class="primary"
+    class.idle={stove.is_paused or not stove.run.takes_press()}
+    autofocus={not stove.is_paused}
+    on.click={stove.press()}
+  >
+    <Icon name={icons.check}/>"Poured"
+  </button>
+}
+
 view Controls() {
+  live is_pause_first = stove.is_paused or not @has_poured_button
+
   <div class="controls">
     // A press of Pause can land just after the flip.
     if stove.run.phase == :spoiled or (stove.is_flipped and not stove.is_paused) {
@@ -77,7 +97,12 @@ view Controls() {
           <Icon name={icons.play}/>"Carry on"
         </button>
       } else {
-        <button class="primary large" autofocus on.click={stove.pause_or_resume()}>
+        <button
+          class="large pause"
+          class.primary={@is_pause_first}
+          autofocus={@is_pause_first}
+          on.click={stove.pause_or_resume()}
+        >
           if stove.is_paused {
             <Icon name={icons.play}/>"Resume"
           } else {
