@@ -59,6 +59,7 @@ test "with no sleep, the guide's pancake is the plan's" {
 
 // Dark goes too far at 405 seconds, which is 132.5 past the plan's flip. The count-in takes 5.
 test "a missed pour is warned of from the moment that Carry on would be too late" {
+  set_time_limit(120s)
   tab = start_cooking()
   wait(20s)
   sleep_for(253s)
@@ -69,6 +70,7 @@ test "a missed pour is warned of from the moment that Carry on would be too late
 }
 
 test "a pause takes nothing too far" {
+  set_time_limit(120s)
   tab = start_cooking()
   wait(150s)
   tab.click("Pause")
@@ -78,6 +80,7 @@ test "a pause takes nothing too far" {
 }
 
 test "a plan that cooks too far is warned of from the start, by the timer's own heat" {
+  set_time_limit(120s)
   tab = open_blank_page()
   tab.click("Lace")
   tab.click("Patch")

@@ -109,8 +109,8 @@ pub fn mark_at(tab: BrowserTab, x: Int, y: Int) -> Text {
   }
 }
 
-// Like a browser's, it's silent until it's resumed.
-pub shared type FakeSpeaker { pub is_allowed: Bool = false }
+// Like a browser's, it's silent until it's resumed. One that's broken stays so.
+pub shared type FakeSpeaker { pub is_allowed: Bool = false, pub is_broken: Bool = false }
 
 pub FakeSpeaker is Speaker {
   fn state(self) -> AudioContextState? {
@@ -118,7 +118,7 @@ pub FakeSpeaker is Speaker {
   }
 
   fn resume(edit self) -> Speaker.resume {
-    @is_allowed = true
+    @is_allowed = not @is_broken
     :ok
   }
 

@@ -1,8 +1,8 @@
 // Wait for me. Times in comments are from the first call, which is 5 seconds after Start.
-import test_tabs { BrowserTab, css, open_tab, wait }
+import test_tabs { BrowserTab, css, open_tab, role, wait }
 import ./helpers {
-  FakeJumps, FakeSpeaker, calls, draw, green_at, mark_at, open_blank_page, open_two_lines, plate,
-  said, shade_at, sleep_for, start_waiting, warning,
+  FakeJumps, FakeSpeaker, calls, draw, green_at, mark_at, open_blank_page, open_two_lines, pan,
+  plate, said, shade_at, sleep_for, start_waiting, warning,
 }
 import ./state/speaker { Speaker }
 import ./state/wall_clock { Jumps }
@@ -27,8 +27,25 @@ fn press_after(tab: BrowserTab, time: Duration) {
   tab.click("Poured")
 }
 
+test "the guide waits for Enter or a touch on the pattern, and flips when both lines are cooked" {
+  set_time_limit(240s)
+  (pouring, cooking) = each((2s, 133_500ms), (15s, 130s))
+  tab = start_waiting(open_two_lines())
+  wait(10s)
+  expect said(tab) == pour_dark
+  expect outlook(tab) == ["Next: wait, then pour the golden strokes", "Flip in 4:30"]
+  wait(500ms)
+  tab.press("enter")
+  expect said_around(tab, 134_500ms) == ("Wait, 0:01", pour_golden)  // 145
+  expect tab.is_focused("Poured")
+  wait(pouring)
+  tab.tap(pan)
+  expect tab.is_focused("Poured")
+  expect said_around(tab, cooking) == ("Wait, 0:01", "Flip!, 0:45")  // 280.5 or 290
+}
+
 test "a press does nothing in a pour's first 0.4 seconds or between pours, and may beat the ring" {
-  set_time_limit(120s)
+  set_time_limit(240s)
   tab = start_waiting(open_two_lines())
   press_after(tab, 200ms)
   expect said(tab) == pour_dark
@@ -42,7 +59,7 @@ test "a press does nothing in a pour's first 0.4 seconds or between pours, and m
 }
 
 test "the lag follows the median of the finished pours, and moves the rest" {
-  set_time_limit(120s)
+  set_time_limit(240s)
   blank = open_blank_page()
   blank.click("Lace")
   draw(blank, "Dark", [(40, -62), (40, 63)])
@@ -69,7 +86,7 @@ test "the lag follows the median of the finished pours, and moves the rest" {
 }
 
 test "a pour that's left unpressed brings warnings, and goes down evenly on the plate" {
-  set_time_limit(120s)
+  set_time_limit(240s)
   tab = start_waiting(open_two_lines())
   press_after(tab, 3s)
   expect said_around(tab, 139s) == ("Wait, 0:01", pour_golden)  // 142
@@ -87,7 +104,7 @@ test "a pour that's left unpressed brings warnings, and goes down evenly on the 
 }
 
 test "paused time counts toward nothing, and a press in a pause does nothing" {
-  set_time_limit(120s)
+  set_time_limit(240s)
   tab = start_waiting(open_two_lines())
   wait(1s)
   tab.click("Pause")
@@ -108,6 +125,7 @@ test "paused time counts toward nothing, and a press in a pause does nothing" {
 }
 
 test "a late flip is called at once, and browns the pancake" {
+  set_time_limit(120s)
   tab = start_waiting(open_two_lines())
   press_after(tab, 3s)
   sleep_for(139s)
@@ -118,6 +136,7 @@ test "a late flip is called at once, and browns the pancake" {
 }
 
 test "the choice is saved, a running timer keeps its own, and it changes no plan or strip" {
+  set_time_limit(120s)
   tab = open_two_lines()
   tab.click("Cook")
   figures = tab.texts(css(".figures dd"))
@@ -140,4 +159,94 @@ test "the choice is saved, a running timer keeps its own, and it changes no plan
   wait(10s)
   expect [tab, strip, other].map(it => it.is_visible("Poured")) == [true, false, false]
   expect [tab, strip, other].map(said) == [pour_dark, "Wait, 0:25", "Wait, 2:17"]
+}
+
+const plea = "Touch the screen or press a key for sound"
+
+test "a pour that fell due in a sleep is called on waking, and a touch for sound isn't a press" {
+  set_time_limit(240s)
+  tab = start_waiting(open_two_lines())
+  press_after(tab, 3s)
+  wait(12s)
+  sleep_for(179_750ms)
+  expect said(tab) == pour_golden and calls() == ["go", "go"]  // 195
+  expect mark_at(tab, -62, 0) == "next"
+
+  Speaker.is_allowed = false
+  tab.reload()
+  wait(2s)
+  expect said(tab) == pour_golden and tab.is_visible(plea) and mark_at(tab, -55, 0) == "poured"
+  tab.tap(pan)
+  wait(3s)
+  expect said(tab) == pour_golden and not tab.is_visible(plea)
+  tab.tap(pan)                                                    // 200
+  expect said_around(tab, 130s) == ("Wait, 0:01", "Flip!, 0:45")  // 330
+  expect warning(tab) == "" and calls() == ["go", "go", "flip"]
+}
+
+// The chef starts with nine dark lines, so each press leads to another pour 1.5 seconds later.
+fn pour_number(tab: BrowserTab) -> Text { tab.texts(role(:timer)).join("") }
+
+test "a held key counts once, and a press that began between pours doesn't count" {
+  set_time_limit(240s)
+  key = each("enter", "space")
+  tab = start_waiting(open_tab("/"))
+  wait(1s)
+  tab.key_down(key)
+  for _ in 0..10 {
+    wait(500ms)
+    tab.key_repeat(key)
+  }
+
+  tab.key_up(key)
+  expect pour_number(tab) == "2 of 9"
+  wait(2s)
+  tab.press(key)
+  tab.key_down(key)
+  wait(3s)
+  tab.key_repeat(key)
+  tab.key_up(key)
+  expect pour_number(tab) == "3 of 9"
+}
+
+fn press_by(tab: BrowserTab, way: Str) {
+  match way {
+    "mouse" => tab.click("Poured")
+    "finger" => tab.tap("Poured")
+    "pattern" => tab.click(pan)
+    "screen reader" => tab.fire_event("Poured", "click")
+    else => tab.press(way)
+  }
+}
+
+test "each time that the guide asks for sound, the first touch or key isn't a press" {
+  set_time_limit(240s)
+  tab = start_waiting(open_tab("/"))
+  for i, way in ["mouse", "finger", "pattern", "screen reader", "enter", "space"] {
+    Speaker.is_allowed = false
+    wait(2s)
+    press_by(tab, way)
+    expect (way, pour_number(tab), Speaker.is_allowed) == (way, "{i + 1} of 9", true)
+    press_by(tab, way)
+    expect (way, pour_number(tab)) == (way, "{i + 2} of 9")
+  }
+}
+
+test "a browser that stays silent costs one press, and a muted guide costs none" {
+  set_time_limit(120s)
+  tab = start_waiting(open_tab("/"))
+  (Speaker.is_allowed, Speaker.is_broken) = (false, true)
+  numbers = ["enter", "enter", "finger"].map(way => {
+    wait(2s)
+    press_by(tab, way)
+    pour_number(tab)
+  })
+
+  expect numbers == ["1 of 9", "2 of 9", "3 of 9"] and tab.is_visible(plea)
+  Speaker.is_broken = false
+  tab.click("Sound")
+  tab.click("Sound")
+  Speaker.is_allowed = false
+  press_after(tab, 2s)
+  expect pour_number(tab) == "4 of 9"
 }

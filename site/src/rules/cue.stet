@@ -104,7 +104,10 @@ pub proof fn no_pour_is_slept_through(timeline: Timeline, time: Int, step: Step)
 
 // Once the pour is overdue its ring has stopped, and nothing moves until the press.
 fn staying_on(step: Step, timeline: Timeline, time: Int) -> Cue {
-  Cue { ..at(timeline, step.start), lasts: if time < step.end { animation_interval } else { second } }
+  Cue {
+    ..at(timeline, step.start),
+    lasts: if time < step.end { animation_interval } else { second },
+  }
 }
 
 // A missed pour may be in the middle of its batch, so it gets a stage of its own.

@@ -39,6 +39,7 @@ progress { width: 100% }
 .primary { background: #ffb45e; color: #2b1405 }
 
 #poured { flex: none; height: clamp(3.5rem, 10dvh, 6rem); font-size: 1.7rem; font-weight: 700 }
+.waits :is(.picture, #poured) { cursor: pointer; touch-action: manipulation; user-select: none }
 #poured.idle { background: #54402e; color: #d9c8b0 }
 
 /* Its height is set, so that Poured keeps its place however the words above it wrap. */

@@ -3,6 +3,7 @@ import icons { Icon }
 import widgets/dialog
 import ../rules/wording { clock, listed }
 import ../state/attention
+import ../state/pressing
 import ../state/stove
 import ./pattern { Pattern }
 import ./plate { Plate }
@@ -12,7 +13,7 @@ live has_poured_button = stove.waits_for_cook and not stove.is_flipped
 
 pub view Guide() {
   <main class="guide dark" class.flipped={stove.is_flipped} class.waits={@has_poured_button}>
-    <div class="picture">
+    <div class="picture" role="presentation" on.click={touch_the_picture()}>
       if stove.is_flipped {
         <Plate
           label="The likely pancake"
@@ -46,6 +47,12 @@ pub view Guide() {
   </main>
 }
 
+fn touch_the_picture() {
+  if not @has_poured_button { return }
+  pressing.finish()
+  Window.focus("poured")
+}
+
 view Warning() {
   live shades = stove.overcooked.map(shade => Text(shade.name))
 
@@ -76,9 +83,10 @@ view Poured() {
   <button
     id="poured"
     class="primary"
-    class.idle={stove.is_paused or not stove.run.takes_press()}
+    class.idle={not pressing.is_open}
     autofocus={not stove.is_paused}
-    on.click={stove.press()}
+    on.keydown={if event.repeat and event.key == "Enter" { event.prevent_default() }}
+    on.click={pressing.finish()}
   >
     <Icon name={icons.check}/>"Poured"
   </button>
