@@ -1,5 +1,5 @@
 // Wait for me. Times in comments are from the first call, which is 5 seconds after Start.
-import test_tabs { BrowserTab, css, open_tab, role, wait }
+import test_tabs { BoundingBox, BrowserTab, css, open_tab, role, wait }
 import ./helpers {
   FakeJumps, FakeSpeaker, calls, draw, green_at, mark_at, open_blank_page, open_two_lines, pan,
   plate, said, shade_at, sleep_for, start_waiting, warning,
@@ -249,4 +249,35 @@ test "a browser that stays silent costs one press, and a muted guide costs none"
   Speaker.is_allowed = false
   press_after(tab, 2s)
   expect pour_number(tab) == "4 of 9"
+}
+
+fn is_on_screen(box: BoundingBox, width: Int, height: Int) -> Bool {
+  box.x >= 0.0
+    and box.y >= 0.0
+    and box.x + box.width <= F64(width)
+    and box.y + box.height <= F64(height)
+}
+
+test "all of the guide fits the screen, and Poured is the largest button and never moves" {
+  set_time_limit(240s)
+  (width, height) = each((390, 800), (360, 640), (800, 390), (1280, 800))
+  tab = start_waiting(open_two_lines())
+  tab.resize(width, height)
+  place = tab.bounding_box("Poured")
+  for step in ["wait", "Poured", "sleep", "sleep", "Pause", "Resume", "Poured"] {
+    match step {
+      "wait" => wait(3s)
+      "sleep" => sleep_for(140s)
+      else => tab.click(step)
+    }
+
+    expect (step, tab.bounding_box("Poured")) == (step, place)
+    expect tab.bounding_boxes(css("canvas, h1, p, button"))
+      .all(box => is_on_screen(box, width, height))
+    expect tab.bounding_box(css("main")).height <= F64(height)
+  }
+
+  expect warning(tab) == "Cooking too far: dark and golden"
+  expect tab.bounding_boxes(css(".controls button"))
+    .all(box => box.width < place.width and box.height < place.height)
 }

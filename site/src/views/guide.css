@@ -12,7 +12,7 @@
 }
 
 .flipped { background: #7a3410 }
-section { display: flex; flex-direction: column; gap: 0.75rem }
+section { display: flex; flex-direction: column; gap: min(1.5dvh, 0.75rem) }
 h1, p { margin: 0 }
 h1 { font-size: clamp(1.6rem, 5.5vmin, 2.7rem) }
 .flipped h1 { font-size: clamp(2.5rem, 11vmin, 5.5rem) }
