@@ -1,6 +1,6 @@
 // The ways in which a pancake will fall short of its drawing.
 import ./grid { Cell }
-import ./griddle { Griddle, covers }
+import ./griddle { Griddle, covers, is_first_pour }
 import ./heat { Heat }
 import ./pour { Pour }
 import ./shade { Shade }
@@ -58,6 +58,19 @@ pub proof fn each_cell_reaches_its_shade(
     cooked > heat.cook_time(shade) - 1000
       and if is_too_far(shade, cooked, heat) { overcooked(timeline, heat).has(shade) }
   }
+}
+
+// That goes for the guide's pancake too, whatever its times: a cell belongs to the first of the
+// plan's pours that covers it, and darker batter still gets there first.
+pub proof fn real_times_keep_the_shades(
+  plan: Timeline,
+  real: Timeline,
+  griddle: Griddle,
+  cell: Cell,
+) {
+  require real.has_pours_of(plan) and griddle.is_poured_from(real)
+  claim is_first_pour(griddle.owner(cell), plan.steps, cell)
+  claim if plan.is_darkest_first() { real.is_darkest_first() }
 }
 
 // How many strokes land on darker batter all along their length.

@@ -12,7 +12,33 @@ pub fn of(plan: Timeline, poured: [Span]) -> Lag {
   claim if poured.is_empty() { result == 0 } else { is_median(result, overruns(plan, poured)) }
 
   if poured.is_empty() { return 0 }
-  overruns(plan, poured).sorted()[(poured.size - 1) / 2].clamp(0, longest)
+  sorted = overruns(plan, poured).sorted()
+  middle = (poured.size - 1) / 2
+  lag = sorted[middle].clamp(0, longest)
+  proof counts_in_order(sorted, middle, lag)
+  lag
+}
+
+proof fn counts_in_order(values: [Int], middle: Int, lag: Int) {
+  require 0 <= middle < values.size
+  require every i, value in values {
+    if i <= middle { value <= values[middle] }
+  }
+
+  require every i, value in values {
+    if i >= middle { value >= values[middle] }
+  }
+
+  claim if lag >= values[middle] { values.count(value => value <= lag) > middle }
+  claim if lag <= values[middle] { values.count(value => value >= lag) >= values.size - middle }
+
+  prove if lag >= values[middle] {
+    values[..middle + 1].count(value => value <= lag) == middle + 1
+  }
+
+  prove if lag <= values[middle] {
+    values[middle..].count(value => value >= lag) == values.size - middle
+  }
 }
 
 // Unless it's at a limit, at least half of the values are no more, and over half are no less.

@@ -68,6 +68,16 @@ pub spec fn Run.fits(self, timeline: Timeline) -> Bool {
   }
 }
 
+// With Wait for me, each call but the last has had its press.
+pub spec fn Run.is_waiting(self, plan: Timeline) -> Bool {
+  pours = plan.steps.size
+  match @phase {
+    :under_way => @poured.size == min(@called, pours)
+    :pouring(since) => @poured.size + 1 == @called and @called <= pours and since <= @time
+    else => false
+  }
+}
+
 // The run when the guide next looks at the clock.
 pub fn Run.after(self, elapsed: Size, timeline: Timeline, mode: Mode) -> Run {
   spec reached = @time + elapsed
@@ -91,6 +101,17 @@ pub fn Run.after(self, elapsed: Size, timeline: Timeline, mode: Mode) -> Run {
       } else {
         result.called == @called + 1 and result.phase == :under_way
       }
+  }
+
+  // The time that goes back is recorded as lost, and no other record changes.
+  claim result.poured == @poured
+  claim if result.time == reached {
+    result.delays == @delays
+  } else {
+    result.delays.size == @delays.size + 1
+      and result.delays[..@delays.size] == @delays
+      and result.delays[@delays.size].call == @called
+      and result.delays[@delays.size].lost == reached - result.time
   }
 
   // A late flip is called at once and the back is timed from then, unless it's too late for a
@@ -157,16 +178,47 @@ pub fn Run.pressed(self) -> Run {
 
   :pouring(since) = @phase else return self
   if not @takes_press() { return self }
-  Run { ..self, phase: :under_way, poured: @poured + [Span { start: since, end: @time }] }
+  var run = Run { ..copy self, phase: :under_way }
+  run.poured = run.poured + [Span { start: since, end: @time }]
+  run
 }
 
 // The timeline that Wait for me goes by. It has the real times so far, and expects a pour that's
 // under way to take its ring's time and the lag, or to end now if that has passed.
 pub fn Run.expected(self, plan: Timeline, heat: Heat) -> Timeline {
+  spec done = @poured.size
+  spec usual = lag.of(plan, @poured)
+  claim result.is_retimed(plan, if @phase is :pouring(_) { done + 1 } else { done }, usual, heat)
+  claim every i, span in @poured {
+    result.steps[i].start == span.start and result.steps[i].end == span.end
+  }
+
+  claim if @phase is :pouring(since) {
+    result.steps[done].start == since
+      and result.steps[done].end == max(since + plan.steps[done].length() + usual, @time)
+  }
+
+  // No other call is due during a pour, or at its press.
+  claim if @is_waiting(plan)
+      and (@phase is :pouring(_) or (@called == done and @poured.last()?.end == @time)) {
+    @fits(result)
+  }
+
   extra = lag.of(plan, @poured)
   :pouring(since) = @phase else return plan.retimed(@poured, extra, heat)
   end = max(since + plan.steps[@poured.size].length() + extra, @time)
   plan.retimed(@poured + [Span { start: since, end }], extra, heat)
+}
+
+// Between pours, the time that goes by moves nothing.
+pub proof fn only_a_pour_moves_the_times(a: Run, b: Run, plan: Timeline, heat: Heat) {
+  claim if a.phase == :under_way
+      and b.phase == :under_way
+      and a.poured == b.poured
+      and a.expected(plan, heat) returns before
+      and b.expected(plan, heat) returns after {
+    identical(before, after)
+  }
 }
 
 // The time in the plan at which to draw the pattern, so that only what was called shows as poured.

@@ -30,7 +30,7 @@ pub fn job_of(pour: Pour) -> Job {
 }
 
 // When a step starts. After the last one comes the flip.
-spec fn start_of(timeline: Timeline, position: Int) -> Int {
+pub spec fn start_of(timeline: Timeline, position: Int) -> Int {
   if 0 <= position < timeline.steps.size {
     timeline.steps[position].start
   } else {

@@ -107,9 +107,20 @@ pub fn Timeline.retimed(self, begun: Spans, lag: Size, heat: Heat) -> Timeline {
   orders = rest.map(step => Order { pour: step.pour, cook_time: heat.cook_time(step.pour.shade) })
   from_flip = steps_before_flip(orders, rest.map(step => step.length() + lag))
   ready_at = if begun.last() is some(last) { last.end + lift_time } else { 0 }
-  var flip_at = if from_flip.first() is some(next) { ready_at - next.start } else { 0 }
-  var steps = List<Step>()
+  soonest = if from_flip.first() is some(next) { ready_at - next.start } else { 0 }
+  var flip_at = soonest, steps = List<Step>()
   for i, span in begun {
+    invariant steps.size == i and is_one_at_a_time(steps) and flip_at >= soonest
+    invariant every j, step in steps {
+      step.pour == @steps[j].pour
+        and step.start == begun[j].start
+        and step.end == begun[j].end
+        and flip_at - step.end >= heat.cook_time(step.pour.shade)
+    }
+
+    invariant flip_at == soonest
+      or any step in steps { flip_at - step.end == heat.cook_time(step.pour.shade) }
+
     steps.push(Step { pour: @steps[i].pour, start: span.start, end: span.end })
     flip_at = max(flip_at, span.end + heat.cook_time(@steps[i].pour.shade))
   }
