@@ -59,6 +59,7 @@ pub fn over(events: [Event], timeline: Timeline, heat: Heat, mode: Mode) -> Hear
       }
     }
 
+    // The pan is ahead of the run by all that was lost, and a delay moves no earlier call.
     invariant run.phase is not :pouring(_) and pan_time == run.time + lost_by(pours, run.delays)
     invariant every delay in run.delays { delay.call <= min(run.called, pours) }
     invariant every i, call in calls {
@@ -118,6 +119,7 @@ pub fn while_waiting(events: [Event], plan: Timeline, heat: Heat) -> Heard {
   var timeline = run.expected(plan, heat)
   var signal = cue.of(timeline, run).signal
   for event in events {
+    // The run, its timeline and what the cook has counted all tell the same story.
     invariant run.is_waiting(plan) and identical(timeline, run.expected(plan, heat))
     invariant run.fits(timeline) and cue.is_signal_of(signal, timeline, run)
     invariant calls.size == run.called and are_in_order(calls, pours)

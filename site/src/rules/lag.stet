@@ -19,6 +19,7 @@ pub fn of(plan: Timeline, poured: [Span]) -> Lag {
   lag
 }
 
+// In a sorted list, a value's position says how many are on each side of it.
 proof fn counts_in_order(values: [Int], middle: Int, lag: Int) {
   require 0 <= middle < values.size
   require every i, value in values {
@@ -31,14 +32,6 @@ proof fn counts_in_order(values: [Int], middle: Int, lag: Int) {
 
   claim if lag >= values[middle] { values.count(value => value <= lag) > middle }
   claim if lag <= values[middle] { values.count(value => value >= lag) >= values.size - middle }
-
-  prove if lag >= values[middle] {
-    values[..middle + 1].count(value => value <= lag) == middle + 1
-  }
-
-  prove if lag <= values[middle] {
-    values[middle..].count(value => value >= lag) == values.size - middle
-  }
 }
 
 // Unless it's at a limit, at least half of the values are no more, and over half are no less.

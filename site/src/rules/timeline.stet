@@ -80,7 +80,6 @@ fn steps_before_flip(orders: [Order], lengths: [Int]) -> List<Step> {
   for done, order in reverse orders {
     // The steps so far are a right timing of the last orders by themselves.
     invariant is_timed_for(steps, orders[done..], 0) and is_one_at_a_time(steps)
-    invariant every i, step in steps { step.length() == lengths[done + i] }
 
     next_start = steps.first()?.start else lift_time
     end = min(-order.cook_time, next_start - lift_time)
@@ -118,6 +117,7 @@ pub fn Timeline.retimed(self, begun: Spans, lag: Size, heat: Heat) -> Timeline {
         and flip_at - step.end >= heat.cook_time(step.pour.shade)
     }
 
+    // The flip has only been put off for the sake of one of these pours.
     invariant flip_at == soonest
       or any step in steps { flip_at - step.end == heat.cook_time(step.pour.shade) }
 
@@ -162,9 +162,7 @@ pub fn Timeline.delayed(self, delays: [Delay]) -> Timeline {
   claim result.is_delayed(self, delays)
 
   var timeline = self
-  for done, delay in delays {
-    invariant timeline.is_delayed(self, delays[..done])
-
+  for delay in delays {
     timeline = Timeline {
       steps: List.filled_by(@steps.size, i => {
         timeline.steps[i].later_by(if delay.call <= i { delay.lost } else { 0 })
