@@ -66,6 +66,19 @@ These are their limits:
 - **Paused time counts toward nothing,** as if the pan were off the heat.
 - **A clock that's set forward counts as a sleep,** so that time browns the guide's pancake, and can
   bring a warning.
+- A timer that an earlier release began has no record of the time that it had lost by then.
+
+The ticket left these open:
+
+- A press is judged as it begins, so a touch or a key that's held from between pours does nothing.
+- If the browser stays silent after the first touch for sound, later touches count as presses.
+- While paused, Resume has the focus. Resume, or a touch on the pattern, gives it back to Poured.
+- A quick cook can leave more than 1.5 seconds between two pours of one shade. The guide then counts
+  down as for any wait, and the pours keep their numbers.
+- A call that's under a second late under Keep time, or a flip that is with either choice, counts as
+  on time for the pancake and its warning.
+- As in the plan, a spot starts to cook when the front of the line reaches it, which is half a
+  line's width ahead of the nozzle. On a very slow pour, that can be some seconds sooner.
 
 ## When the device sleeps, or the page is silent
 
@@ -135,8 +148,8 @@ rules/, and don't say that the code never panics.
   needs. A stroke is counted as hidden just when darker pours cover its middle all the way along
   (advice.stet).
 - **The guide calls the pour that's due.** Unless it has stopped or is counting in, it calls just
-  the pour that the plan has under way at the time on its clock, and it calls the flip for the 45
-  seconds from the planned moment. It doesn't miss a pour unless its timer is over a third of a
+  the pour that its timeline has under way, or that's waiting for a press, and it calls the flip for
+  the 45 seconds from its moment. It doesn't miss a pour unless its timer is over a third of a
   second late. The list of stages leaves out no pour and no time, and the nozzle only moves forward
   along a pour (cue.stet, stages.stet).
 - **No pour and no flip is skipped or repeated.** Through any sleeps, pauses and presses of Carry
@@ -147,6 +160,17 @@ rules/, and don't say that the code never panics.
   drawn at a time when only the pours that were called have begun (run.stet). A clock that's set
   back costs at most a fifth of a second of what the steady clock measured (stopwatch.stet). Reading
   the clocks, saving the count, and showing and sounding each call, are only tested.
+- **Wait for me waits.** Through any sleeps and presses, the guide stays on each pour until a press
+  at least 0.4 seconds into it, misses none, and makes no call for 1.5 seconds after a press. At
+  each look at the clock, the flip has been called just if every pour has had its shade's time since
+  its press (hearing.stet). The lag, the times of the remaining pours, the expected flip and the
+  ring's speed follow the rules above (lag.stet, timeline.stet, run.stet). Which touches and keys
+  count as presses, and that a pause stops the clock and the presses, are only tested.
+- **The guide's pancake has the real times.** It has the plan's pours, each from its call to its
+  press, or under Keep time with its ring, at most a second before its call. Its flip is at most a
+  second before the flip's call (hearing.stet). On any such times, each cell belongs to the first
+  pour that covers it, and none reaches the next shade unless that shade is among those to warn of
+  (advice.stet). That the page paints and warns by those times is only tested.
 
 These are **only tested.** On generated drawings:
 
@@ -161,12 +185,15 @@ These are **only tested.** On generated drawings:
 On drawn runs of the page, with sleeps, reloads and a clock that's set back at any moment:
 
 - Each pour is chimed and shown once and in order, and has its time before the flip.
+- With Wait for me, each pour shows until its press, and the flip is neither early nor late.
 
 And on chosen examples:
 
 - What the guide says and offers after a sleep, and that it outlasts a reload.
 - The guide says when it's silent, each kind of touch and key brings the sound back, and notes are
   played only while the browser allows them.
+- The warning during a missed pour, and that the guide fits four sizes of screen without moving
+  Poured.
 - When the page asks to keep the screen on, and when it has the browser ask before leaving.
 - A running timer keeps its own drawing and settings, whatever another tab does.
 - Just when batter reaches a cell during a pour, and that a narrow line looks like its shade.
