@@ -44,7 +44,13 @@ test "a stroke in a tab that was asleep is added to what another tab drew meanwh
 }
 
 // One thing that the cook can do to the drawing or the settings.
-type Deed = click(button: Text) | sweep(tool: Text) | press(keys: Text) | widen | pick(bar: Text)
+type Deed =
+  | click(button: Text)
+  | sweep(tool: Text)
+  | press(keys: Text)
+  | widen
+  | pick(bar: Text)
+  | keep_time
 
 // The buttons are read from the page, so that a new one is tried too. These don't stay on it.
 const ways_out = ["Trace a photo", "Save picture", "Watch it cook"]
@@ -53,6 +59,7 @@ fn all_deeds(tab: BrowserTab) -> List<Deed> {
   buttons = tab.texts(css("main button")).filter(label => not ways_out.any(it => it == label))
   others: List<Deed> = [
     :sweep("Line"),
+    :keep_time,
     :sweep("Patch"),
     :sweep("Eraser"),
     :press("ctrl+z"),
@@ -78,6 +85,11 @@ fn perform(tab: BrowserTab, deed: Deed) {
       tab.click(bar)
       tab.click("Draw")
     }
+    :keep_time => {
+      tab.click("Cook")
+      tab.click("Keep time")
+      tab.click("Draw")
+    }
   }
 }
 
@@ -96,8 +108,7 @@ test "whatever the cook does is saved where a killed browser can't lose it" {
   expect tab.stored_keys(:local) == [] and tab.stored_keys(:unsent) == ["drawing", "settings"]
 }
 
-const their_settings =
-  `{"line_width":5,"backing":"lace","pace":"quick","heat":{"pale_bar":1,"dark_bar":5}}`
+const their_settings = `{"line_width":5,"backing":"lace","pace":"quick","heat":{"pale_bar":1,"dark_bar":5},"guidance":"wait_for_me"}`
 
 // The tab has a step to undo and one to redo when it misses a new drawing and new settings.
 fn miss_their_saves(tab: BrowserTab) {
