@@ -4,7 +4,8 @@ Draw in four shades of brown, and this page turns the picture into a timed pouri
 bottle of pancake batter. What's poured first browns most, so the darkest lines go down first.
 
 1. **Draw** lines and filled patches, trace a photo, or start from a sample. The likely pancake is
-   beside you. Choose a cut-out, a round or a lace pancake, your pace, and your bottle's width.
+   beside you. Choose a cut-out, a round or a lace pancake, the backing's shade, your pace, and your
+   bottle's width.
 2. **Rehearse** on a simulated griddle, where the batter spreads, browns and is flipped.
 3. Cook a **test strip**, and pick its first cooked bar and its first dark one. That sets the times.
 4. **Cook.** Follow the ring round a mirrored pattern, with chimes for each pour and for the flip.
@@ -20,6 +21,33 @@ It's written in Stet, whose pages are experimental, and it has only been tried i
     stet prove          # proves the claims
     stet test           # runs the tests, some of them in Chromium
     stet release        # writes the site to site/dist
+
+## The backing's shade
+
+A cut-out or a round pancake has a Pale, Golden or Brown backing. Pale is the default, also for
+settings that were saved before. The choice is saved, and a running timer keeps its own. These must
+always hold:
+
+- The backing has had its shade's time by the flip, and you're warned if it would reach the next
+  shade.
+- With Pale, every plan is just as it was before there was a choice.
+
+So:
+
+- The backing has the same outline and pace in every shade. It cooks for its shade's time, from its
+  end to the flip.
+- The likely pancake, the rehearsal, the pouring order's swatch, the figures, the warnings and both
+  kinds of guide follow the choice. The paper stays white, and the test strip doesn't change.
+- Lace has no backing. With Lace the three buttons are disabled, and the choice is remembered.
+
+The ticket left these open:
+
+- Darker still comes first, so the backing follows the strokes of its own shade, and goes before any
+  lighter ones. Those are still poured, but land on the backing and won't show, and the page warns
+  you. A stroke of the backing's own shade blends in with no warning, as a pale one always has.
+- Bridges are always pale, even between the islands of a darker cut-out.
+- The guide's pattern keeps a poured backing light in every shade, so that your lines stand out. It
+  draws any lighter strokes over it, so that you can follow them.
 
 ## Keep time, or Wait for me
 
@@ -49,6 +77,9 @@ With Wait for me:
   has passed.
 - No pour is ever missed. One that fell due in a sleep is called on waking, with its ring at the
   start.
+- In a wait between two pours of one shade, the guide says "Get ready" and "Hold the bottle over the
+  ring." A backing or a bridge counts as a pour of its shade. A test strip's bars each cook to a
+  different shade, so between them it still says "Wait".
 
 For a portrait, with either choice:
 
@@ -227,8 +258,9 @@ the times are a guess until you've made a test strip.
 - A lighter stroke never shows over a darker one, even on the paper. It's still poured, and the page
   warns you if all of it is hidden. The eraser takes the stroke that shows, or the nearest line
   whose batter it misses by under 2 mm. On a patch, that has to be a darker line.
-- Strokes of one shade are poured in the order that they were drawn. The backing and then the
-  bridges come last. A cut-out treats a gap of about a centimeter in an outline as closed.
+- Strokes of one shade are poured in the order that they were drawn. The backing comes last in its
+  shade, but for the bridges, which come last of all. A cut-out treats a gap of about a centimeter
+  in an outline as closed.
 - Patches and backings are poured at twice the pace of a line. The back cooks for 45 seconds.
 - The drawing and the settings are saved, and every tab shares them. A photo and Undo aren't saved,
   so the page asks before a sample or a blank page replaces a drawing of your own.
