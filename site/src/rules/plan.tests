@@ -1,5 +1,10 @@
+import codec
+import sha256
+import ./backing { Backing }
 import ./helpers { at, line, scribbles }
 import ./pour { Source }
+import ./samples { Sample }
+import ./timeline { Pace }
 
 test "strokes are poured darkest first, and a bridge comes last" {
   strokes = [
@@ -54,3 +59,30 @@ test "a pour takes its length at the cook's pace, and a patch or a backing half 
 }
 
 expect schedule(Drawing {}, Settings {}).steps.is_empty()
+
+// Stands for every pour, dab and time of some plans, at each pace.
+fn fingerprint(drawings: [Drawing], backing: Backing) -> Text {
+  var told = ""
+  for drawing in drawings {
+    for pace in Pace.all {
+      timeline = schedule(drawing, Settings { backing, pace })
+      for step in timeline.steps {
+        told.add("{step.start} {step.end} {step.pour.shade.name} {step.pour.radius}")
+        for dab in step.pour.path.points { told.add(" {dab.x},{dab.y}") }
+      }
+
+      told.add("flip {timeline.flip_at}")
+    }
+  }
+
+  codec.hex(sha256.sha256(told)[..6])
+}
+
+// These were recorded before a backing had a choice of shade.
+test "by default, the samples and some scribbles have the plans that they always had" {
+  set_time_limit(120s)
+  drawings = Sample.all.map(sample => sample.drawing())
+    + List.filled_by(12, seed => Drawing { strokes: scribbles(u32(seed)) })
+  expect Backing.all.map(backing => fingerprint(drawings, backing))
+    == ["7f283e293a27", "dc18e7246f54", "7473715e27c1"]
+}
