@@ -161,6 +161,18 @@ test "the choice is saved, a running timer keeps its own, and it changes no plan
   expect [tab, strip, other].map(said) == [pour_dark, "Wait, 0:25", "Wait, 2:17"]
 }
 
+test "a bar that's picked in another tab moves no call of a timer that waits" {
+  set_time_limit(240s)
+  tab = start_waiting(open_two_lines())
+  press_after(tab, 3s)
+  other = open_tab("/")
+  other.click("Test strip")
+  other.click("Dark bar 5")
+  expect said_around(tab, 139s) == ("Wait, 0:01", pour_golden)  // 142
+  press_after(tab, 1s)
+  expect said_around(tab, 130s) == ("Wait, 0:01", "Flip!, 0:45")  // 273
+}
+
 const plea = "Touch the screen or press a key for sound"
 
 test "a pour that fell due in a sleep is called on waking, and a touch for sound isn't a press" {
