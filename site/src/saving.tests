@@ -108,7 +108,7 @@ test "whatever the cook does is saved where a killed browser can't lose it" {
   expect tab.stored_keys(:local) == [] and tab.stored_keys(:unsent) == ["drawing", "settings"]
 }
 
-const their_settings = `{"line_width":5,"backing":"lace","pace":"quick","heat":{"pale_bar":1,"dark_bar":5},"guidance":"wait_for_me"}`
+const their_settings = `{"line_width":5,"backing":"lace","backing_shade":"brown","pace":"quick","heat":{"pale_bar":1,"dark_bar":5},"guidance":"wait_for_me"}`
 
 // The tab has a step to undo and one to redo when it misses a new drawing and new settings.
 fn miss_their_saves(tab: BrowserTab) {

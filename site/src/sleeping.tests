@@ -366,8 +366,13 @@ test "a run that the last release held at a missed pour still carries on" {
   wait(20s)
   sleep_for(180s)
   saved = tab.stored(:tab, "stove") else ""
-  earlier = saved.replace(`,"guidance":"keep_time"`, "").replace(`,"delays":[],"poured":[]`, "")
-  expect earlier.ends_with(`"called":1,"phase":"missed"}`) and not earlier.contains("guidance")
+  earlier = saved
+    .replace(`,"guidance":"keep_time"`, "")
+    .replace(`,"backing_shade":"pale"`, "")
+    .replace(`,"delays":[],"poured":[]`, "")
+  expect earlier.ends_with(`"called":1,"phase":"missed"}`)
+    and not earlier.contains("guidance")
+    and not earlier.contains("backing_shade")
   tab.store(:tab, "stove", earlier)
   tab.reload()
   tab.click("Carry on")

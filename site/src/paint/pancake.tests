@@ -3,6 +3,7 @@ import ../rules/drawing { Drawing, Stroke }
 import ../rules/geometry { Point }
 import ../rules/helpers { at, distance_to_line, goes_round, line, scribbles }
 import ../rules/plan
+import ../rules/pour { Source }
 import ../rules/settings { Settings }
 import ../rules/shade { Shade }
 
@@ -40,12 +41,21 @@ fn stroke_showing(strokes: [Stroke], spot: Point, settings: Settings) -> Int? {
   none
 }
 
+// A backing gets there before any stroke that's lighter than it.
+fn first_on_the_pan(position: Int, shade: Shade, settings: Settings) -> (Source, Shade) {
+  if settings.backing != :lace and settings.backing_shade.is_darker_than(shade) {
+    (:backing, settings.backing_shade)
+  } else {
+    (:stroke(position), shade)
+  }
+}
+
 // Green falls steadily as batter browns, so it stands for the color.
 fn green_after(cooked: Int, rate: F64, heat: Heat) -> F64 {
   colors.after(F64(cooked) * rate, heat).green
 }
 
-test "on the plate, each stroke has the color of its own time on the pan" (
+test "on the plate, each stroke has the color of its own time on the pan, or a darker backing's" (
   seed: u32,
   settings: Settings,
 ) {
@@ -60,12 +70,13 @@ test "on the plate, each stroke has the color of its own time on the pan" (
     for y in -1100..=1100 by 15 {
       spot = Point { x, y }
       position = stroke_showing(strokes, spot, settings) else continue
-      step = timeline.steps.first_where(it => it.pour.source == :stroke(position))
-        else panic("every stroke is poured")
+      (source, shade) = first_on_the_pan(position, strokes[position].shade, settings)
+      step = timeline.steps.first_where(it => it.pour.source == source)
+        else panic("every stroke is poured, and so is a backing")
       grain = texture.grain(pixel_of(spot.mirrored()))
 
       // Batter takes up to a second to spread, and the palette has a color for each half second.
-      lightest = green_after(heat.cook_time(strokes[position].shade) - 2000, grain, heat)
+      lightest = green_after(heat.cook_time(shade) - 2000, grain, heat)
       darkest = green_after(timeline.flip_at - step.start, grain, heat)
       green = F64(pixels[4 * pixel_of(spot) + 1])
       expect darkest * (1.0 - relief) - 2.0 <= green <= lightest * (1.0 + relief) + 2.0

@@ -1,3 +1,4 @@
+import ./backing { Backing }
 import ./drawing { Drawing, Stroke }
 import ./helpers { at, line, square }
 import ./plan
@@ -51,4 +52,29 @@ test "a stroke is hidden inside a darker patch, but not if it sticks out or is t
   ]
   timeline = plan.schedule(Drawing { strokes }, Settings {})
   expect count_hidden(timeline, Griddle.of(timeline)) == 1
+}
+
+test "a backing that takes too long is warned of by its own shade" {
+  // The backing takes 11.9 seconds, and these pans have 10 and 20 between their shades.
+  drawing = Drawing { strokes: [line(:dark, at(0, -50), at(0, 50))] }
+  for backing_shade in [Shade.pale, :golden, :brown] {
+    warned = [2, 3].map(dark_bar => {
+      heat = Heat { pale_bar: 1, dark_bar }
+      overcooked(plan.schedule(drawing, Settings { backing: :round, backing_shade, heat }), heat)
+    })
+
+    expect warned[0] == [backing_shade] and warned[1] == []
+  }
+}
+
+test "every stroke that's lighter than the backing is counted as hidden" {
+  strokes = Shade.all.map(it => line(it, at(0, 12 * it.darkness), at(50, 12 * it.darkness)))
+  for (backing_shade, hidden) in [(Shade.pale, 0), (:golden, 1), (:brown, 2)] {
+    counts = [Backing.cutout, :round, :lace].map(backing => {
+      timeline = plan.schedule(Drawing { strokes }, Settings { backing, backing_shade })
+      count_hidden(timeline, Griddle.of(timeline))
+    })
+
+    expect counts == [hidden, hidden, 0]
+  }
 }

@@ -1,21 +1,24 @@
-// The pale batter that's flooded over a picture once its lines have browned.
+// The batter that's flooded over a picture, behind its lines.
 import json { Json }
 import math { tau }
 import ./filling
 import ./geometry { Bounds, Point, millimeter }
 import ./pour { Pour, Radius, hard_squeeze }
+import ./shade { Shade }
 import ./silhouette
 
 pub table Backing | label: Str | bridge_radius: Radius | hint: Str {
-  cutout          | "Cut-out"  | hard_squeeze          | "Pale batter fills your outline."
+  cutout          | "Cut-out"  | hard_squeeze          | "The backing fills your outline."
   round           | "Round"    | hard_squeeze          | "The picture is set in a round pancake."
   lace            | "Lace"     | 4 * millimeter        | "Just your lines, and the bridges that hold them."
 }
 
 pub Backing is Json
 
-pub fn Backing.pours_behind(self, strokes: [Pour]) -> List<Pour> {
-  claim every pour in result { pour.source == :backing and pour.shade == :pale }
+pub type BackingShade = Shade where it != :dark
+
+pub fn Backing.pours_behind(self, strokes: [Pour], shade: BackingShade) -> List<Pour> {
+  claim every pour in result { pour.source == :backing and pour.shade == shade }
   claim if self == :lace { result.is_empty() }
 
   points = strokes.flat_map(pour => pour.path.points)
@@ -28,7 +31,7 @@ pub fn Backing.pours_behind(self, strokes: [Pour]) -> List<Pour> {
 
   outlines.map(outline => Pour {
     source: :backing,
-    shade: :pale,
+    shade,
     path: filling.filled(outline, hard_squeeze),
     radius: hard_squeeze,
     is_fill: true,

@@ -3,9 +3,10 @@ import ./grid { cell_count, side }
 import ./griddle { Griddle }
 import ./helpers { at, line, scribbles, square }
 import ./plan
+import ./pour { Source }
+import ./samples { Sample }
 import ./settings { Settings }
-import ./shade { Shade }
-import ./timeline { Order, Timeline }
+import ./timeline { Order, Step, Timeline }
 
 // The shades that come out at some places, which are given as they were drawn.
 fn shades_at(strokes: [Stroke], backing: Backing, places: [Point]) -> List<Text> {
@@ -51,7 +52,7 @@ test "a cut-out has a backing for each island, and a bridge between them" {
 // The strokes' pours at the widest line, and the backing's.
 fn backed(strokes: [Stroke], backing: Backing) -> (List<Pour>, List<Pour>) {
   pours = strokes.map(stroke => Pour.of_stroke(0, stroke, 8))
-  (pours, backing.pours_behind(pours))
+  (pours, backing.pours_behind(pours, :pale))
 }
 
 fn poured_alone(pours: [Pour]) -> Griddle {
@@ -132,4 +133,69 @@ test "any drawing comes out as one pancake, which is inside the pan" (
   }
 
   expect pieces == min(strokes.size, 1)
+}
+
+// A step's start and end, to the nearest tenth of a second.
+fn tenths(step: Step) -> (Int, Int) { ((step.start + 50) / 100, (step.end + 50) / 100) }
+
+test "the chef's golden backing follows his golden strokes, and nothing more is poured" {
+  (pale, golden) = (
+    plan.schedule(Sample.chef.drawing(), Settings {}),
+    plan.schedule(Sample.chef.drawing(), Settings { backing_shade: :golden }),
+  )
+  starts = [pale, golden].filter_map(timeline => {
+    timeline.steps.first_where(step => step.pour.shade == :golden).map(step => tenths(step).0)
+  })
+
+  expect starts == [1538, 1276]
+  expect golden.steps.size == 22 and golden.flip_at == pale.flip_at
+  expect golden.steps[21].pour.source == :backing and tenths(golden.steps[21]) == (1472, 1719)
+}
+
+test "a round backing ends its own shade's time before the flip" {
+  drawing = Drawing { strokes: [line(:dark, at(0, -50), at(0, 50))] }
+  for (backing_shade, start) in [(Shade.pale, 2001), (:golden, 1301), (:brown, 601)] {
+    timeline = plan.schedule(drawing, Settings { backing: :round, backing_shade })
+    expect timeline.steps.map(tenths) == [(0, 20), (start, start + 119)]
+    expect timeline.flip_at == 272_000
+  }
+}
+
+test "a darker backing goes before lighter strokes, and its islands' bridge stays pale" {
+  strokes = [
+    line(:pale, at(-60, 0), at(-60, 20)),
+    line(:golden, at(60, 0), at(60, 20)),
+    line(:brown, at(60, 0), at(70, 0)),
+  ]
+  timeline = plan.schedule(Drawing { strokes }, Settings { backing_shade: :golden })
+  expected: List<(Source, Shade)> = [
+    (:stroke(2), :brown),
+    (:stroke(1), :golden),
+    (:backing, :golden),
+    (:backing, :golden),
+    (:stroke(0), :pale),
+    (:bridge, :pale),
+  ]
+  expect timeline.steps.map(step => (step.pour.source, step.pour.shade)) == expected
+}
+
+test "the shade changes no outline, pace or bridge, and nothing at all in lace" (
+  seed: u32,
+  settings: Settings,
+) {
+  set_time_limit(120s)
+  drawing = Drawing { strokes: scribbles(seed) }
+  chosen = plan.schedule(drawing, settings)
+  pale = plan.schedule(drawing, Settings { ..settings, backing_shade: :pale })
+  for is_backing in [true, false] {
+    [ours, theirs] = [chosen, pale].map(timeline => {
+      timeline.steps
+        .filter(step => (step.pour.source == :backing) == is_backing)
+        .map(step => (Pour { ..step.pour, shade: :pale }, step.length()))
+    }) else panic("there are two plans")
+
+    expect ours == theirs
+  }
+
+  if settings.backing == :lace { expect chosen == pale }
 }

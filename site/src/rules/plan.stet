@@ -9,8 +9,7 @@ import ./timeline { Order, Timeline }
 pub fn schedule(drawing: Drawing, settings: Settings) -> Timeline {
   spec poured = result.steps.map(step => step.pour)
   claim result.is_darkest_first()
-  claim is_poured_once(drawing, poured)
-    and has_only_pale_extras(drawing, settings.line_width, poured)
+  claim is_poured_once(drawing, poured) and are_as_chosen(drawing, settings, poured)
   claim is_one_piece(poured)
   claim keeps_turns(drawing, poured)
 
@@ -34,13 +33,16 @@ spec fn is_poured_once(drawing: Drawing, pours: [Pour]) -> Bool {
   }
 }
 
-// Each pour is either one of the strokes, in its own shade, widened and mirrored, or else is pale.
-spec fn has_only_pale_extras(drawing: Drawing, width: LineWidth, pours: [Pour]) -> Bool {
+// A stroke is poured in its own shade, widened and mirrored. A backing has the shade that was
+// chosen, and lace has none. Anything else is a pale bridge.
+spec fn are_as_chosen(drawing: Drawing, settings: Settings, pours: [Pour]) -> Bool {
   every pour in pours {
-    if pour.source is :stroke(position) {
-      0 <= position < drawing.strokes.size and pour.is_true_to(drawing.strokes[position], width)
-    } else {
-      pour.shade == :pale
+    match pour.source {
+      :stroke(position) => 0 <= position < drawing.strokes.size
+        and pour.is_true_to(drawing.strokes[position], settings.line_width)
+      :backing => pour.shade == settings.backing_shade and settings.backing != :lace
+      :bridge => pour.shade == :pale
+      :test_bar => false
     }
   }
 }
@@ -66,8 +68,7 @@ spec fn turn_of(pour: Pour, drawing: Drawing) -> Int {
 
 // The sort is stable, so strokes of one shade stay in the order that they were drawn.
 fn pouring_order(drawing: Drawing, settings: Settings) -> List<Pour> {
-  claim is_poured_once(drawing, result)
-    and has_only_pale_extras(drawing, settings.line_width, result)
+  claim is_poured_once(drawing, result) and are_as_chosen(drawing, settings, result)
   claim is_one_piece(result)
   claim keeps_turns(drawing, result)
   claim every later in 0..result.size {
@@ -77,7 +78,7 @@ fn pouring_order(drawing: Drawing, settings: Settings) -> List<Pour> {
   }
 
   strokes = stroke_pours(drawing, settings.line_width)
-  backed = strokes + settings.backing.pours_behind(strokes)
+  backed = strokes + settings.backing.pours_behind(strokes, settings.backing_shade)
   joined = backed + joining.bridges_for(backed, settings.backing.bridge_radius)
   prove is_poured_once(drawing, joined)
   spec unsorted = joined
@@ -87,9 +88,11 @@ fn pouring_order(drawing: Drawing, settings: Settings) -> List<Pour> {
 }
 
 fn stroke_pours(drawing: Drawing, width: LineWidth) -> List<Pour> {
-  claim is_poured_once(drawing, result) and has_only_pale_extras(drawing, width, result)
+  claim is_poured_once(drawing, result)
   claim result.size == drawing.strokes.size
-  claim every position, pour in result { pour.source == :stroke(position) }
+  claim every position, pour in result {
+    pour.source == :stroke(position) and pour.is_true_to(drawing.strokes[position], width)
+  }
 
   var pours = List<Pour>()
   for position, stroke in drawing.strokes { pours.push(Pour.of_stroke(position, stroke, width)) }

@@ -1,5 +1,5 @@
 import json { Json }
-import ./backing { Backing }
+import ./backing { Backing, BackingShade }
 import ./heat { Heat }
 import ./pour { LineWidth }
 import ./run { Guidance }
@@ -9,6 +9,7 @@ import ./timeline { Pace }
 pub data Settings is Json {
   line_width: LineWidth = 4,
   backing: Backing = :cutout,
+  backing_shade: BackingShade = :pale,
   pace: Pace = :steady,
   heat: Heat = Heat {},
   guidance: Guidance = :keep_time,
