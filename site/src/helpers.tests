@@ -75,6 +75,16 @@ pub fn open_two_lines() -> BrowserTab {
   tab
 }
 
+// A dark line of 100 mm on a round backing. The line takes 2 seconds, the backing takes 11.9, and
+// the flip is at 272.
+pub fn open_backed_line(shade: Str) -> BrowserTab {
+  tab = open_blank_page()
+  tab.click("Round")
+  tab.click("{shade} backing")
+  draw(tab, "Dark", [(0, -50), (0, 50)])
+  tab
+}
+
 pub fn start_cooking() -> BrowserTab {
   tab = open_two_lines()
   tab.click("Cook")

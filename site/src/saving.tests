@@ -23,6 +23,24 @@ test "a drawing and settings from an earlier release are carried on with" {
   expect tab.is_visible("Line: 7 mm") and tab.attribute("Lace", "aria-pressed") == "true"
 }
 
+test "settings from before the backing had a shade open with Pale, and with all else as it was" {
+  tab = open_tab("/")
+  earlier = `{"line_width":5,"backing":"round","pace":"quick","heat":{"pale_bar":1,"dark_bar":5},"guidance":"wait_for_me"}`
+  tab.store(:unsent, "settings", earlier)
+  tab.reload()
+  expect tab.texts(css(".setting [aria-pressed=true]")) == ["Round", "Pale", "Quick"]
+  tab.click("Golden backing")
+  expect tab.stored(:unsent, "settings")
+    == earlier.replace(`"pace"`, `"backing_shade":"golden","pace"`)
+}
+
+test "a saved backing that's dark gives way to the default" {
+  tab = open_tab("/")
+  tab.store(:unsent, "settings", `{"backing_shade":"dark"}`)
+  tab.reload()
+  expect tab.attribute("Pale backing", "aria-pressed") == "true"
+}
+
 test "a slip onto a sample doesn't cost the cook a portrait, even if the page is then reloaded" {
   tab = open_blank_page()
   drag(tab, [(90, 0), (100, 0)])
@@ -58,6 +76,11 @@ const ways_out = ["Trace a photo", "Save picture", "Watch it cook"]
 fn all_deeds(tab: BrowserTab) -> List<Deed> {
   buttons = tab.texts(css("main button")).filter(label => not ways_out.any(it => it == label))
   others: List<Deed> = [
+    // These three have the same text as the pencil's shades, and Lace disables them.
+    :click("Round"),
+    :click("Pale backing"),
+    :click("Golden backing"),
+    :click("Brown backing"),
     :sweep("Line"),
     :keep_time,
     :sweep("Patch"),
@@ -157,7 +180,7 @@ test "with the browser's storage full, changes still add up, and are saved once 
   tab.reload()
   expect [(-90, 0), (90, 0), (0, 90), (0, -90)].map(((x, y)) => shade_at(tab, paper, x, y))
     == ["dark", "dark", "bare", "dark"]
-  expect tab.texts(css(".setting [aria-pressed=true]")) == ["Lace", "Quick"]
+  expect tab.texts(css(".setting [aria-pressed=true]")) == ["Lace", "Pale", "Quick"]
 }
 
 test "no deed takes a stroke that it didn't touch out of the saved drawing, without asking" {

@@ -17,6 +17,8 @@ pub Backing is Json
 
 pub type BackingShade = Shade where it != :dark
 
+pub const backing_shades: List<BackingShade> = [:pale, :golden, :brown]
+
 pub fn Backing.pours_behind(self, strokes: [Pour], shade: BackingShade) -> List<Pour> {
   claim every pour in result { pour.source == :backing and pour.shade == shade }
   claim if self == :lace { result.is_empty() }

@@ -161,6 +161,12 @@ test "a round backing ends its own shade's time before the flip" {
   }
 }
 
+test "lace has no backing to shade" {
+  strokes = [line(:dark, at(40, -62), at(40, 63)), line(:golden, at(40, 0), at(65, 0))]
+  timeline = plan.schedule(Drawing { strokes }, Settings { backing: :lace, backing_shade: :golden })
+  expect timeline.steps.size == 2 and timeline.flip_at == 272_500
+}
+
 test "a darker backing goes before lighter strokes, and its islands' bridge stays pale" {
   strokes = [
     line(:pale, at(-60, 0), at(-60, 20)),

@@ -9,7 +9,7 @@
 .result h2 { margin: 0; text-align: center }
 
 /* The plate gives way in a short window, so that the choices under it stay in view. */
-.serving { justify-self: center; width: min(100%, max(17rem, 100dvh - 24.5rem)) }
+.serving { justify-self: center; width: min(100%, max(17rem, 100dvh - 27.25rem)) }
 
 .easel {
   justify-self: center;

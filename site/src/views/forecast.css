@@ -1,6 +1,6 @@
 .setting {
   display: grid;
-  grid-template-columns: 5.5rem 1fr;
+  grid-template-columns: 6.25rem 1fr;
   gap: 0.5rem;
   align-items: center;
 

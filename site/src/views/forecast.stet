@@ -1,6 +1,6 @@
 // What the drawing will take to cook, the choices that change that, and any warnings.
 import ../rules/advice
-import ../rules/backing { Backing }
+import ../rules/backing { Backing, backing_shades }
 import ../rules/timeline { Pace }
 import ../rules/wording { clock, listed }
 import ../state/kitchen
@@ -55,6 +55,21 @@ pub view Choices() {
           on.click={kitchen.adjust(it => it.backing = backing)}
         >
           {backing.label}
+        </button>
+      }
+    </div>
+  </div>
+  <div class="setting">
+    <span>"Backing shade"</span>
+    <div class="segmented" role="group" aria-label="Backing shade">
+      for shade in backing_shades {
+        <button
+          aria-label="{shade.label} backing"
+          aria-pressed={@settings.backing_shade == shade}
+          disabled={@settings.backing == :lace}
+          on.click={kitchen.adjust(it => it.backing_shade = shade)}
+        >
+          {shade.label}
         </button>
       }
     </div>

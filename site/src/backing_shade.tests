@@ -1,0 +1,87 @@
+// The choice of the backing's shade, on each screen.
+import test_tabs { BrowserTab, css, open_tab, role, wait }
+import ./helpers { draw, open_backed_line, open_blank_page, paper, plate, shade_at }
+
+with test_tabs
+
+const buttons = ["Pale backing", "Golden backing", "Brown backing"]
+
+fn figures(tab: BrowserTab) -> List<Text> { tab.texts(css(".figures dd")) }
+
+fn chosen(tab: BrowserTab) -> List<Text> { tab.texts(css(".setting [aria-pressed=true]")) }
+
+fn alerts(tab: BrowserTab) -> List<Text> {
+  wait(50ms)
+  tab.texts(css(".alert"))
+}
+
+test "the chef comes out on golden with the same figures, and Brown hides his golden strokes" {
+  set_time_limit(120s)
+  tab = open_tab("/")
+  expect chosen(tab) == ["Cut-out", "Pale", "Steady"] and shade_at(tab, plate, -40, -70) == "pale"
+  tab.click("Golden backing")
+  expect figures(tab) == ["5:02", "22", "0"] and alerts(tab) == []
+  expect shade_at(tab, plate, -40, -70) == "golden" and shade_at(tab, plate, -15, 35) == "dark"
+  expect shade_at(tab, paper, -40, -70) == "bare"
+  tab.click("Brown backing")
+  expect alerts(tab).has("6 strokes will hardly show, since darker batter gets there first.")
+}
+
+test "the plate has the chosen shade behind a dark line" {
+  set_time_limit(120s)
+  shade = each("Pale", "Golden", "Brown")
+  tab = open_backed_line(shade)
+  expect figures(tab) == ["4:32", "2", "0"] and alerts(tab) == []
+  expect [25, 0].map(x => shade_at(tab, plate, x, 0)) == [shade.lower_ascii(), "dark"]
+}
+
+test "a backing that would reach the next shade is warned of before the timer starts" {
+  set_time_limit(120s)
+  tab = open_backed_line("Brown")
+  tab.click("Test strip")
+  tab.click("Dark bar 3")
+  for screen in ["Draw", "Cook"] {
+    tab.click(screen)
+    expect alerts(tab).any(alert => alert.contains("some brown batter will cook too far"))
+  }
+}
+
+test "Lace disables the choice, and remembers it" {
+  set_time_limit(120s)
+  tab = open_blank_page()
+  tab.click("Golden backing")
+  tab.click("Lace")
+  draw(tab, "Dark", [(40, -62), (40, 63)])
+  draw(tab, "Golden", [(40, 0), (65, 0)])
+  expect buttons.all(button => tab.is_disabled(button)) and figures(tab) == ["4:33", "2", "0"]
+  tab.reload()
+  tab.click("Round")
+  expect buttons.all(button => tab.is_enabled(button))
+  expect chosen(tab) == ["Round", "Golden", "Steady"]
+}
+
+test "the buttons are named apart from the pencil's shades, and neither changes the other" {
+  tab = open_tab("/")
+  expect tab.has_text(role(:group, "Backing shade"), "Golden")
+  tab.click(role(:button, "Golden backing"))
+  tab.click(role(:button, "Brown"))
+  expect tab.texts(css(".shades [aria-pressed=true]")) == ["Brown"]
+  expect chosen(tab) == ["Cut-out", "Golden", "Steady"]
+}
+
+test "a laptop shows the plate, the choice and the way on at once, and a phone cuts nothing off" {
+  set_time_limit(120s)
+  tab = open_tab("/")
+  tab.resize(1280, 800)
+  for target in [plate, role(:group, "Backing shade"), "Watch it cook"] {
+    box = tab.bounding_box(target)
+    expect box.y >= 0.0 and box.y + box.height <= 800.0
+  }
+
+  expect tab.bounding_box(css("html")).height <= 800.0
+  tab.resize(390, 800)
+  expect not tab.overflows_horizontally(css("html"))
+  expect not tab.overflows_horizontally(role(:group, "Backing shade"))
+  expect tab.bounding_boxes(css(".setting *"))
+    .all(box => box.x >= 0.0 and box.x + box.width <= 390.0)
+}
