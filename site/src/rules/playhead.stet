@@ -38,7 +38,7 @@ pub fn Playhead.after(self, elapsed: F64, all_stages: [Stage]) -> Playhead {
 
 test "a playhead pours, hurries through the wait, and turns the pancake over" {
   all_stages = [
-    Stage { job: :backing, start: 0, end: 8000, first: 0, count: 1 },
+    Stage { job: :backing(:pale), start: 0, end: 8000, first: 0, count: 1 },
     Stage { job: :wait, start: 8000, end: 40_000, first: 1 },
     Stage { job: :flip, start: 40_000, end: 40_000, first: 1 },
   ]

@@ -4,7 +4,7 @@ import ./pour { Pour }
 import ./shade { Shade }
 import ./timeline { Step, Timeline, lift_time }
 
-pub type Job = strokes(Shade) | backing | bridges | test_bar | wait | flip
+pub type Job = strokes(Shade) | backing(Shade) | bridges | test_bar | wait | flip
 
 // It lasts until the next one starts. Its steps are the `count` of the timeline's from `first` on.
 pub data Stage { job: Job, key start: Int, end: Int, first: Int, count: Int = 0 }
@@ -12,7 +12,7 @@ pub data Stage { job: Job, key start: Int, end: Int, first: Int, count: Int = 0 
 pub fn Job.title(self) -> Text {
   match self {
     :strokes(shade) => "Pour the {shade.name} strokes"
-    :backing => "Flood the backing"
+    :backing(_) => "Flood the backing"
     :bridges => "Bridge the gaps"
     :test_bar => "Pour a bar"
     :wait => "Wait"
@@ -23,7 +23,7 @@ pub fn Job.title(self) -> Text {
 pub fn job_of(pour: Pour) -> Job {
   match pour.source {
     :stroke(_) => :strokes(pour.shade)
-    :backing => :backing
+    :backing => :backing(pour.shade)
     :bridge => :bridges
     :test_bar => :test_bar
   }

@@ -32,8 +32,8 @@ pub view Order(stages: [Stage], current: Int?, on.choose: Stage) {
 
 view JobIcon(job: Job) {
   match job {
-    :strokes(shade) => <Swatch shade={shade}/>
-    :backing | :bridges | :test_bar => <Swatch shade={:pale}/>
+    :strokes(shade) | :backing(shade) => <Swatch shade={shade}/>
+    :bridges | :test_bar => <Swatch shade={:pale}/>
     :wait => <Icon name={icons.hourglass}/>
     :flip => <Icon name={icons.refresh_ccw}/>
   }

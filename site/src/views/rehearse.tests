@@ -1,5 +1,5 @@
 import test_tabs { becomes_true, css, role, wait }
-import ../helpers { open_blank_page, open_two_lines, shade_at }
+import ../helpers { open_backed_line, open_blank_page, open_two_lines, shade_at }
 
 with test_tabs
 
@@ -27,6 +27,22 @@ test "the batter is poured in mirror image, browns, and is flipped the right way
   tab.click(css("li strong", text: "Flip!"))
   expect shade_at(tab, pan, 40, 30) == "dark" and shade_at(tab, pan, 55, 0) == "golden"
   expect shade_at(tab, pan, -40, 30) == "bare"
+}
+
+test "the backing has its shade's swatch and start in the order, and browns to it on the griddle" {
+  set_time_limit(120s)
+  (shade, start, color) = each(
+    ("Pale", "3:21", "247, 224, 168"),
+    ("Golden", "2:11", "226, 165, 76"),
+    ("Brown", "1:01", "168, 95, 35"),
+  )
+  tab = open_backed_line(shade)
+  tab.click("Rehearse")
+  expect tab.texts(css("li strong"))[2] == "Flood the backing"
+  expect tab.texts(css("li time"))[2] == start
+  expect (tab.attribute(css("li:nth-child(3) .swatch"), "style") else "").contains(color)
+  tab.click(css("li strong", text: "Flip!"))
+  expect [25, 0].map(x => shade_at(tab, pan, x, 0)) == [shade.lower_ascii(), "dark"]
 }
 
 test "it plays by itself to the flip, and can be paused and replayed" {
