@@ -1,6 +1,6 @@
 // The choice of the backing's shade, on each screen.
 import test_tabs { BrowserTab, css, open_tab, role, wait }
-import ./helpers { draw, open_backed_line, open_blank_page, paper, plate, shade_at }
+import ./helpers { draw, open_backed_line, open_blank_page, paper, plate, said, shade_at }
 
 with test_tabs
 
@@ -58,6 +58,36 @@ test "Lace disables the choice, and remembers it" {
   tab.click("Round")
   expect buttons.all(button => tab.is_enabled(button))
   expect chosen(tab) == ["Round", "Golden", "Steady"]
+}
+
+test "a running timer keeps its own shade, with or without a reload" {
+  set_time_limit(240s)
+  tab = open_backed_line("Golden")
+  tab.click("Cook")
+  tab.click("Start the timer")
+  open_tab("/").click("Brown backing")
+  if each(false, true) { tab.reload() }
+
+  // The first call is 5 seconds after Start, and the backing's is 130.1 after that.
+  wait(135_050ms)
+  expect said(tab) == "Wait, 0:01"
+  wait(100ms)
+  expect said(tab) == "Flood the backing, 1 of 1"
+  wait(142s)
+  expect said(tab) == "Flip!, 0:45" and shade_at(tab, plate, 25, 0) == "golden"
+}
+
+test "a test strip has the same times and shades with a brown backing" {
+  set_time_limit(240s)
+  tab = open_tab("/")
+  tab.click("Brown backing")
+  tab.click("Test strip")
+  tab.click("Time a test strip")
+  wait(306_500ms)
+  expect said(tab) == "Wait, 0:01"
+  wait(500ms)
+  expect said(tab) == "Flip!, 0:45"
+  expect [2, 9].map(bar => shade_at(tab, plate, bar * 19 - 105, 0)) == ["pale", "dark"]
 }
 
 test "the buttons are named apart from the pencil's shades, and neither changes the other" {

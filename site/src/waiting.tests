@@ -1,8 +1,8 @@
 // Wait for me. Times in comments are from the first call, which is 5 seconds after Start.
 import test_tabs { BoundingBox, BrowserTab, css, open_tab, role, wait }
 import ./helpers {
-  FakeJumps, FakeSpeaker, calls, draw, green_at, mark_at, open_blank_page, open_two_lines, pan,
-  plate, said, shade_at, sleep_for, start_waiting, warning,
+  FakeJumps, FakeSpeaker, calls, draw, green_at, mark_at, open_backed_line, open_blank_page,
+  open_two_lines, pan, plate, said, shade_at, sleep_for, start_waiting, warning,
 }
 import ./state/speaker { Speaker }
 import ./state/wall_clock { Jumps }
@@ -101,6 +101,34 @@ test "a pour that's left unpressed brings warnings, and goes down evenly on the 
   wait(45s)
   expect said(tab) == "Done, 0:00" and warning(tab) == "Cooking too far: dark and golden"
   expect [50, 63].map(x => shade_at(tab, plate, x, 0)) == ["brown", "golden"]
+}
+
+// The dark line is pressed at 10 seconds, and this waits until 133.15.
+fn call_a_golden_backing() -> BrowserTab {
+  tab = start_waiting(open_backed_line("Golden"))
+  press_after(tab, 10s)
+  wait(123_050ms)
+  expect said(tab) == "Wait, 0:01"
+  wait(100ms)
+  expect said(tab) == "Flood the backing, 1 of 1"
+  tab
+}
+
+test "a golden backing has golden's time from its press" {
+  set_time_limit(240s)
+  tab = call_a_golden_backing()
+  press_after(tab, 26_850ms)                                      // 160
+  expect said_around(tab, 130s) == ("Wait, 0:01", "Flip!, 0:45")  // 290
+  expect warning(tab) == "" and shade_at(tab, plate, 25, 0) == "golden"
+}
+
+test "a golden backing that's left unpressed is warned of as golden" {
+  set_time_limit(240s)
+  tab = call_a_golden_backing()
+  wait(66_850ms)
+  expect warning(tab) == ""  // 200
+  wait(5s)
+  expect warning(tab) == "Cooking too far: golden"  // 205
 }
 
 test "paused time counts toward nothing, and a press in a pause does nothing" {
