@@ -15,6 +15,10 @@ pub fn paint(pen: Pen, timeline: Timeline, all_stages: [Stage], time: Int) {
   batch = all_stages.first_where(stage => position < stage.first + stage.count)
   batch_end = if batch is some(stage) { stage.first + stage.count } else { position }
 
+  for step in timeline.steps[..position] {
+    if is_underlay(step) { paint_dabs(pen, step, size_of(step), poured) }
+  }
+
   // A backing would hide the picture, so it isn't shown until it's due.
   for step in timeline.steps[batch_end..] {
     if step.pour.source != :backing { paint_dabs(pen, step, size_of(step), later) }
@@ -29,11 +33,15 @@ pub fn paint(pen: Pen, timeline: Timeline, all_stages: [Stage], time: Int) {
 
   // As on the griddle, the first pour is the one that shows.
   for step in reverse timeline.steps[..position] {
+    if is_underlay(step) { continue }
     paint_dabs(pen, step, size_of(step), if step.pour.shade == :pale { poured } else { settled })
   }
 
   if current is some(step) { paint_ring(pen, step, time) }
 }
+
+// A darker backing can have strokes after it, which the cook has to see in order to follow them.
+fn is_underlay(step: Step) -> Bool { step.pour.source == :backing and step.pour.shade != :pale }
 
 fn size_of(step: Step) -> Int { step.pour.path.points.size }
 

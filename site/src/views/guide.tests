@@ -1,7 +1,7 @@
 import test_tabs { BrowserTab, becomes_true, css, open_tab, role, wait }
 import ../helpers {
-  FakeSpeaker, chimes, draw, mark_at, open_blank_page, open_two_lines, pan, pixel_at, said,
-  shade_at, start_cooking,
+  FakeSpeaker, chimes, draw, mark_at, open_backed_line, open_blank_page, open_two_lines, pan,
+  pixel_at, said, shade_at, start_cooking,
 }
 import ../state/speaker { Chime, Speaker }
 
@@ -44,6 +44,24 @@ test "the pattern has the width of the cook's own bottle" {
   tab.click("Start the timer")
   wait(10s)
   expect [40, 43, 46].map(x => mark_at(tab, -x, 30)) == ["poured", "poured", "bare"]
+}
+
+fn green_in_the_pan(tab: BrowserTab, x: Int, y: Int) -> Int {
+  (across, down) = pixel_at(tab, pan, x, y)
+  tab.color_at(pan, across, down).g
+}
+
+test "a brown backing in the pattern hides neither the picture nor the strokes that follow it" {
+  set_time_limit(120s)
+  tab = open_backed_line("Brown")
+  draw(tab, "Golden", [(10, 20), (40, 20)])
+  draw(tab, "Pale", [(10, -20), (40, -20)])
+  tab.click("Cook")
+  tab.click("Start the timer")
+  wait(85s)
+  expect tab.is_visible("Next: pour the golden strokes")
+  expect [20, -20, 0].map(y => mark_at(tab, -30, y)) == ["next", "later", "poured"]
+  expect green_in_the_pan(tab, 0, 0) < green_in_the_pan(tab, -30, 0) - 30
 }
 
 // The ring is the only blue in the pan, and passes 6 mm to each side of the nozzle.
