@@ -105,7 +105,7 @@ The ticket left these open:
 - If the browser stays silent after the first touch for sound, later touches count as presses.
 - While paused, Resume has the focus. Resume, or a touch on the pattern, gives it back to Poured.
 - A quick cook can leave more than 1.5 seconds between two pours of one shade. The guide then counts
-  down as for any wait, and the pours keep their numbers.
+  down and chimes as for any wait, and the pours keep their numbers.
 - A call that's under a second late under Keep time, or a flip that is with either choice, counts as
   on time for the pancake and its warning.
 - As in the plan, a spot starts to cook when the front of the line reaches it, which is half a

@@ -1,7 +1,7 @@
 // Wait for me. Times in comments are from the first call, which is 5 seconds after Start.
 import test_tabs { BoundingBox, BrowserTab, css, open_tab, role, wait }
 import ./helpers {
-  FakeJumps, FakeSpeaker, calls, draw, green_at, mark_at, open_backed_line, open_blank_page,
+  FakeJumps, FakeSpeaker, calls, chimes, draw, green_at, mark_at, open_backed_line, open_blank_page,
   open_two_lines, pan, plate, said, shade_at, sleep_for, start_waiting, warning,
 }
 import ./state/speaker { Speaker }
@@ -58,16 +58,19 @@ test "a press does nothing in a pour's first 0.4 seconds or between pours, and m
   expect calls() == ["go", "go", "flip"] and tab.is_focused("Finish")
 }
 
+fn open_four_lines() -> BrowserTab {
+  tab = open_blank_page()
+  tab.click("Lace")
+  draw(tab, "Dark", [(40, -62), (40, 63)])
+  draw(tab, "Dark", [(-62, 0), (63, 0)])
+  draw(tab, "Golden", [(40, 30), (65, 30)])
+  draw(tab, "Golden", [(40, -30), (65, -30)])
+  tab
+}
+
 test "the lag follows the median of the finished pours, and moves the rest" {
   set_time_limit(240s)
-  blank = open_blank_page()
-  blank.click("Lace")
-  draw(blank, "Dark", [(40, -62), (40, 63)])
-  draw(blank, "Dark", [(-62, 0), (63, 0)])
-  draw(blank, "Golden", [(40, 30), (65, 30)])
-  draw(blank, "Golden", [(40, -30), (65, -30)])
-  tab = start_waiting(blank)
-
+  tab = start_waiting(open_four_lines())
   press_after(tab, 5500ms)
   wait(1490ms)
   expect calls() == ["go"]
@@ -83,6 +86,22 @@ test "the lag follows the median of the finished pours, and moves the rest" {
   expect calls().size == 4 and said(tab) == "Pour the golden strokes, 2 of 2"  // 152
   press_after(tab, 2s)
   expect said_around(tab, 130s) == ("Wait, 0:01", "Flip!, 0:45")  // 284
+}
+
+test "a cook who's early is told to get ready for the next stroke of that shade, and not to wait" {
+  set_time_limit(240s)
+  tab = start_waiting(open_four_lines())
+  press_after(tab, 4500ms)
+  press_after(tab, 6s)
+  wait(89_500ms)
+  expect said(tab) == "Wait, 0:44" and tab.is_visible("Leave it to brown.")          // 100
+  expect said_around(tab, 44s) == ("Wait, 0:01", "Pour the golden strokes, 1 of 2")  // 144
+  before = chimes().size
+  press_after(tab, 1s)
+  wait(500ms)
+  expect said(tab) == "Get ready, 0:03" and tab.is_visible("Hold the bottle over the ring.")
+  expect said_around(tab, 2500ms) == ("Get ready, 0:01", "Pour the golden strokes, 2 of 2")  // 148
+  expect chimes()[before..] == [:pip, :pip, :pip, :go]
 }
 
 test "a pour that's left unpressed brings warnings, and goes down evenly on the plate" {

@@ -91,9 +91,16 @@ pub fn at(timeline: Timeline, time: Int) -> Cue {
   stage = all_stages[position]
   match stage.job {
     :flip => flipped(time - stage.start)
+    :wait if is_within_a_shade(stage, timeline) => getting_ready(all_stages[position + 1], time)
     :wait => waiting("Wait", "Leave it to brown.", all_stages[position + 1], time)
     else => pouring(timeline, stage, all_stages[position + 1..], time)
   }
+}
+
+// A strip's bars are all pale batter, but each is cooked to a different shade.
+fn is_within_a_shade(wait: Stage, timeline: Timeline) -> Bool {
+  next = timeline.steps.get(wait.first) else return false
+  next.pour.source != :test_bar and next.pour.shade == timeline.steps[wait.first - 1].pour.shade
 }
 
 // Even if its timer is a third of a second late, the guide doesn't sleep through a pour.

@@ -6,6 +6,7 @@ import ./run { lead_in }
 import ./samples { Sample }
 import ./settings { Settings }
 import ./shade { Shade }
+import ./strip
 import ./timeline { Span }
 
 // The dark lines are poured from 0 to 1 and from 2.5 to 3.5 seconds, and the flip is at 273.5.
@@ -106,4 +107,36 @@ test "a pour keeps its number when a quick cook leaves a wait before it" {
     plan.schedule(Drawing { strokes }, Settings { backing: :lace }).retimed(begun, 0, Heat {})
   expect [136_500, 137_000, 140_000].map(time => at(timeline, time).figure)
     == ["1 of 2", "0:03", "2 of 2"]
+}
+
+// What the guide says just after each pour, for a cook who takes the least time over every one.
+fn said_after_quick_pours(planned: Timeline) -> List<Text> {
+  var begun = List<Span>(), timeline = planned
+  List.filled_by(planned.steps.size, i => {
+    start = timeline.steps[i].start
+    begun.push(Span { start, end: start + 400 })
+    timeline = planned.retimed(begun, 0, Heat {})
+    cue = at(timeline, start + 400)
+    "{cue.headline}. {cue.hint}"
+  })
+}
+
+const wait = "Wait. Leave it to brown."
+const get_ready = "Get ready. Hold the bottle over the ring."
+
+test "a quick cook gets ready between pours of one shade, even for a backing or a bridge" {
+  strokes = [
+    line(:golden, helpers.at(-60, 0), helpers.at(-60, 50)),
+    line(:pale, helpers.at(60, 0), helpers.at(60, 50)),
+    line(:dark, helpers.at(60, 0), helpers.at(80, 0)),
+  ]
+
+  // The pours are dark, golden, two backings, pale and a bridge.
+  planned = plan.schedule(Drawing { strokes }, Settings { backing_shade: :golden })
+  expect said_after_quick_pours(planned) == [wait, get_ready, get_ready, wait, get_ready, wait]
+}
+
+test "the guide still says Wait between the bars of a test strip" {
+  timeline = strip.schedule()
+  expect timeline.steps.all(step => at(timeline, step.end).headline == "Wait")
 }
