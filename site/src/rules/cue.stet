@@ -78,6 +78,18 @@ pub fn at(timeline: Timeline, time: Int) -> Cue {
   claim (result.signal == :flip) == (timeline.flip_at <= time < timeline.flip_at + 45_000)
   claim (result.signal == :done) == (timeline.flip_at + 45_000 <= time)
 
+  // In a wait between two pours, the cook keeps hold of the bottle just if they're of one shade.
+  claim every i in 1..timeline.steps.size {
+    (last, next) = (timeline.steps[i - 1], timeline.steps[i])
+    if last.end <= time < next.start and next.start - last.end > 1500 {
+      if next.pour.shade == last.pour.shade and next.pour.source != :test_bar {
+        result.headline == "Get ready" and result.hint == "Hold the bottle over the ring."
+      } else {
+        result.headline == "Wait"
+      }
+    }
+  }
+
   // The guide sleeps for `lasts`, and has to wake within 25 milliseconds of a pour or the flip.
   claim 0 < result.lasts <= 1000
   claim every step in timeline.steps {

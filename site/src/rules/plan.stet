@@ -1,10 +1,11 @@
 // Turns a drawing into a pouring order. The claims here are the page's promises.
+import ./advice { is_too_far, overcooked }
 import ./drawing { Drawing }
 import ./joining
 import ./piece { is_one_piece, order_is_ignored }
 import ./pour { LineWidth, Pour }
 import ./settings { Settings }
-import ./timeline { Order, Timeline }
+import ./timeline { Order, Step, Timeline }
 
 pub fn schedule(drawing: Drawing, settings: Settings) -> Timeline {
   spec poured = result.steps.map(step => step.pour)
@@ -25,6 +26,25 @@ pub fn schedule(drawing: Drawing, settings: Settings) -> Timeline {
   pours = pouring_order(drawing, settings)
   orders = pours.map(pour => Order { pour, cook_time: settings.heat.cook_time(pour.shade) })
   Timeline.of(orders, settings.pace)
+}
+
+// The backing has had the chosen shade's time by the flip, and goes no further without a warning.
+// It never buries a stroke that's as dark as it is.
+pub proof fn a_backing_has_its_shade(drawing: Drawing, settings: Settings, step: Step) {
+  spec shade = settings.backing_shade
+  claim if schedule(drawing, settings) returns timeline
+      and timeline.steps.has(step)
+      and step.pour.source == :backing {
+    timeline.flip_at - step.end >= settings.heat.cook_time(shade)
+      and (if is_too_far(shade, timeline.flip_at - step.start, settings.heat) {
+        overcooked(timeline, settings.heat).has(shade)
+      })
+      and every other in timeline.steps {
+        if other.pour.source is :stroke(_) and not shade.is_darker_than(other.pour.shade) {
+          other.end < step.start
+        }
+      }
+  }
 }
 
 spec fn is_poured_once(drawing: Drawing, pours: [Pour]) -> Bool {

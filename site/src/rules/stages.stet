@@ -38,7 +38,7 @@ pub spec fn start_of(timeline: Timeline, position: Int) -> Int {
   }
 }
 
-// A batch has only pours of its own job, and a wait has no pour in it.
+// A batch has only pours of its own job and hides no wait, and a wait has no pour in it.
 spec fn Stage.is_true_to(self, timeline: Timeline) -> Bool {
   (steps, next) = (timeline.steps, @first + @count)
   0 <= @first <= next <= steps.size and match @job {
@@ -50,6 +50,8 @@ spec fn Stage.is_true_to(self, timeline: Timeline) -> Bool {
     else => @count > 0
       and @start == steps[@first].start
       and steps[next - 1].end <= @end <= start_of(timeline, next)
+      and (@end == steps[next - 1].end or start_of(timeline, next) - steps[next - 1].end <= 1500)
+      and (every i in @first + 1..next { steps[i].start - steps[i - 1].end <= 1500 })
       and every i in @first..next { job_of(steps[i].pour) == @job }
   }
 }
