@@ -162,8 +162,12 @@ rules/, and don't say that the code never panics.
   were drawn, then the backing, and then the bridges (plan.stet, timeline.stet).
 - **Each stroke is poured exactly once,** in its own shade, at the bottle's width and mirrored. A
   line goes straight from each drawn point to the next, once, and nowhere else. A patch starts by
-  going once round its edge in the same way, but filling it is only tested. Any other pour is pale
-  (plan.stet, pour.stet, path.stet).
+  going once round its edge in the same way, but filling it is only tested. Any other pour is a
+  backing or a pale bridge (plan.stet, pour.stet, path.stet).
+- **A backing has the chosen shade.** In the plan, it has that shade's time from its end to the
+  flip, and if it would reach the next shade, its own is among those to warn of. Every stroke that's
+  as dark or darker is poured before it, and lace has none (plan.stet). That a cut-out or a round
+  pancake gets a backing at all is only tested.
 - **The first pour decides the shade.** Each half-millimeter cell of the simulated griddle belongs
   to the first pour that covers it, and starts to cook during that pour or within a second of it. So
   no line is lost under a lighter one, and a darker cell always cooks longer (griddle.stet). Turning
@@ -182,7 +186,8 @@ rules/, and don't say that the code never panics.
   the pour that its timeline has under way, or that's waiting for a press, and it calls the flip for
   the 45 seconds from its moment. It doesn't miss a pour unless its timer is over a third of a
   second late. The list of stages leaves out no pour and no time, and the nozzle only moves forward
-  along a pour (cue.stet, stages.stet).
+  along a pour. In a wait between two pours it says "Get ready" if they're of one shade and aren't a
+  strip's bars, and otherwise "Wait" (cue.stet, stages.stet).
 - **No pour and no flip is skipped or repeated.** Through any sleeps, pauses and presses of Carry
   on, the calls are each pour once, in order, and then the flip, and the guide isn't done before
   that. The flip comes only when every pour has had its shade's time since its own call, if the time
@@ -210,7 +215,9 @@ These are **only tested.** On generated drawings:
 - A round backing or a cut-out goes behind the whole picture, the bridges are as few and as short as
   they can be, and the batter stays in the pan.
 - A pour takes the time that its length and the pace give it.
-- Away from edges, the plate has the color that the darkest stroke there should have by the flip.
+- The backing's shade changes no outline, pace or bridge, and nothing at all in lace.
+- Away from edges, the plate has the color that the darkest stroke there should have by the flip, or
+  the backing's if that's darker.
 - The eraser takes the stroke that shows, or a line that it only just misses.
 
 On drawn runs of the page, with sleeps, reloads and a clock that's set back at any moment:
@@ -227,6 +234,10 @@ And on chosen examples:
   Poured.
 - When the page asks to keep the screen on, and when it has the browser ask before leaving.
 - A running timer keeps its own drawing and settings, whatever another tab does.
+- With Pale, fifteen drawings have the plans that were recorded before there was a choice, dab for
+  dab, with each backing and pace.
+- Each screen follows the backing's shade, the strokes that it hides are warned of, and the Draw
+  screen fits a laptop and a phone.
 - Just when batter reaches a cell during a pour, and that a narrow line looks like its shade.
 - The test strip, the shape of a backing, and the guide's words, countdowns and chimes.
 - No control on the Draw screen, and no bar of the strip, loses what another tab has saved, even in
