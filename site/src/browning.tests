@@ -27,7 +27,6 @@ test "a late flip browns the guide's pancake, even after a reload, and not the p
   expect shades(tab) == ["dark", "golden"]
 }
 
-// The two screens' plates differ in size, so a place's pixel can differ by a little of the grain.
 fn greens(tab: BrowserTab) -> List<Int> { [green_at(tab, 40, 30), green_at(tab, 55, 0)] }
 
 test "a missed pour browns only what was in the pan" {
@@ -43,7 +42,7 @@ test "a missed pour browns only what was in the pan" {
   tab.click("Finish")
   tab.click("Draw")
   planned = greens(tab)
-  expect real[0] < planned[0] - 8 and (real[1] - planned[1]).abs() <= 3
+  expect real[0] < planned[0] - 8 and real[1] == planned[1]
 }
 
 test "with no sleep, the guide's pancake is the plan's" {
@@ -54,7 +53,7 @@ test "with no sleep, the guide's pancake is the plan's" {
   real = greens(tab)
   tab.click("Finish")
   tab.click("Draw")
-  expect (real[0] - greens(tab)[0]).abs() <= 1 and (real[1] - greens(tab)[1]).abs() <= 3
+  expect real == greens(tab)
 }
 
 // Dark goes too far at 405 seconds, which is 132.5 past the plan's flip. The count-in takes 5.

@@ -62,7 +62,10 @@ pub fn shade_at(tab: BrowserTab, picture: Str, x: Int, y: Int) -> Text {
 pub fn green_at(tab: BrowserTab, x: Int, y: Int) -> Int {
   wait(50ms)
   (across, down) = pixel_at(tab, plate, x, y)
-  tab.color_at(plate, across, down).g
+
+  // A place is on a corner of the canvas's 840 pixels. A pixel's middle is the same at any size.
+  half_a_pixel = tab.bounding_box(plate).width / 840.0 / 2.0
+  tab.color_at(plate, across + half_a_pixel, down + half_a_pixel).g
 }
 
 // A dark line of 125 mm on the right, and a golden one of 25 mm that hangs from it. At a steady
