@@ -154,59 +154,68 @@ These are their limits:
 
 ## The rules that it keeps
 
-These are **proved** for every drawing and every setting. The proofs are about the functions in
-rules/, and don't say that the code never panics.
+The rules below are **proved** for every drawing and every setting, with these limits:
+
+- The proofs are about the functions in rules/, and don't say that the code never panics. That the
+  page uses them rightly, and what it shows, sounds and saves, is only tested.
+- Rules about a whole run are proved of a stand-in for the page's timer (hearing.stet). The page's
+  own timer calls the same functions, but is only tested, as are its clocks, Pause, and which
+  touches and keys count as presses.
+- A shade here means a cooking time. Turning that into a color is only tested. Batter that's just
+  short of the next shade's time can look like that shade, and brings no warning.
+
+Of the plan:
 
 - **Darker comes first.** Every darker pour is over before any lighter one starts, and there's at
-  least a second and a half between any two pours. Within a shade, strokes go in the order that they
-  were drawn, then the backing, and then the bridges (plan.stet, timeline.stet).
+  least a second and a half between pours. Within a shade, strokes go in the order that they were
+  drawn, then the backing, and then the bridges (plan.stet, timeline.stet).
 - **Each stroke is poured exactly once,** in its own shade, at the bottle's width and mirrored. A
-  line goes straight from each drawn point to the next, once, and nowhere else. A patch starts by
-  going once round its edge in the same way, but filling it is only tested. Any other pour is a
-  backing or a pale bridge (plan.stet, pour.stet, path.stet).
-- **A backing has the chosen shade.** In the plan, it has that shade's time from its end to the
-  flip, and if it would reach the next shade, its own is among those to warn of. Every stroke that's
-  as dark or darker is poured before it, and lace has none (plan.stet). That a cut-out or a round
-  pancake gets a backing at all is only tested.
-- **The first pour decides the shade.** Each half-millimeter cell of the simulated griddle belongs
-  to the first pour that covers it, and starts to cook during that pour or within a second of it. So
-  no line is lost under a lighter one, and a darker cell always cooks longer (griddle.stet). Turning
-  that time into a color is only tested.
-- **The pancake is one piece.** However its pours are split into two groups, one from each overlaps
-  the other by at least 1.5 mm, and no pour has a gap in it (piece.stet, plan.stet).
-- **Nothing is flipped too soon.** From its end, every pour cooks for its shade's time, or for
-  longer if the next pour follows straight on. No cell falls a second short of that time. Pale and
-  dark take the times of the bars that were picked, and a darker shade always takes longer
-  (plan.stet, advice.stet, heat.stet).
-- **The plan takes no batter to the next shade without a warning.** A shade is named just when one
-  of its pours starts early enough to reach a darker shade, or to cook half as long again as dark
-  needs. A stroke is counted as hidden just when darker pours cover its middle all the way along
-  (advice.stet).
-- **The guide calls the pour that's due.** Unless it has stopped or is counting in, it calls just
-  the pour that its timeline has under way, or that's waiting for a press, and it calls the flip for
-  the 45 seconds from its moment. It doesn't miss a pour unless its timer is over a third of a
-  second late. The list of stages leaves out no pour and no time, and the nozzle only moves forward
-  along a pour. In a wait between two pours it says "Get ready" if they're of one shade and aren't a
-  strip's bars, and otherwise "Wait" (cue.stet, stages.stet).
-- **No pour and no flip is skipped or repeated.** Through any sleeps, pauses and presses of Carry
-  on, the calls are each pour once, in order, and then the flip, and the guide isn't done before
-  that. The flip comes only when every pour has had its shade's time since its own call, if the time
-  between looks at the clock is never overstated (hearing.stet). A pour is missed, a late flip is
-  called, a strip is spoiled and Carry on counts in by just the rules above, and the pattern is
-  drawn at a time when only the pours that were called have begun (run.stet). A clock that's set
-  back costs at most a fifth of a second of what the steady clock measured (stopwatch.stet). Reading
-  the clocks, saving the count, and showing and sounding each call, are only tested.
-- **Wait for me waits.** Through any sleeps and presses, the guide stays on each pour until a press
-  at least 0.4 seconds into it, misses none, and makes no call for 1.5 seconds after a press. At
-  each look at the clock, the flip has been called just if every pour has had its shade's time since
-  its press (hearing.stet). The lag, the times of the remaining pours, the expected flip and the
-  ring's speed follow the rules above (lag.stet, timeline.stet, run.stet). Which touches and keys
-  count as presses, and that a pause stops the clock and the presses, are only tested.
-- **The guide's pancake has the real times.** It has the plan's pours, each from its call to its
-  press, or under Keep time with its ring, at most a second before its call. Its flip is at most a
-  second before the flip's call (hearing.stet). On any such times, each cell belongs to the first
-  pour that covers it, and none reaches the next shade unless that shade is among those to warn of
-  (advice.stet). That the page paints and warns by those times is only tested.
+  line follows what you drew, and goes nowhere else. A patch starts by going once round its edge,
+  but filling it is only tested. Any other pour is a backing or a pale bridge (plan.stet, pour.stet,
+  path.stet).
+- **A backing is poured in the chosen shade,** after every stroke that's as dark or darker. Lace has
+  none (plan.stet). That a cut-out or a round pancake gets one, and what it covers, are only tested.
+- **The first pour decides the shade.** Each spot on the simulated griddle belongs to the first pour
+  that covers it, and starts to cook during that pour or within a second after. So no line is lost
+  under a lighter one, and a darker spot always cooks longer (griddle.stet).
+- **The pancake is one piece.** No pour has a gap in it, and each is joined to all the rest by
+  batter that overlaps by at least 1.5 mm (piece.stet, plan.stet).
+- **Nothing is flipped too soon.** From its end, every pour cooks for its shade's time, a backing
+  too. It cooks for longer only if the next pour follows straight on. No spot falls a second short
+  (plan.stet, advice.stet).
+- **The times come from the bars that you picked.** Pale and dark take 30 seconds for each bar, and
+  a darker shade always takes longer (heat.stet). The test strip's own timing is only tested.
+- **No batter reaches the next shade without a warning,** a backing included. A shade is named if
+  one of its pours starts early enough to reach a darker shade's time, and not otherwise. For dark,
+  the limit is one and a half times its own time (advice.stet, plan.stet).
+- **A stroke that's wholly hidden is warned of.** That means that darker batter covers its middle
+  all the way along. One that's only mostly hidden, or that blends into its own shade, brings no
+  warning (advice.stet).
+
+Of the guide:
+
+- **It calls the pour that's due,** or the one that's waiting for your press, and then the flip for
+  45 seconds. It misses a pour only if a sleep or the browser holds it up for over a third of a
+  second. The pouring order leaves out no pour and no wait, and the ring only moves forward along a
+  pour (cue.stet, stages.stet).
+- **It says "Get ready" between two pours of one shade,** and "Wait" between two shades or a test
+  strip's bars, whenever the gap is over a second and a half (cue.stet).
+- **No call is skipped or repeated.** Through any sleeps, pauses and presses of Carry on, it calls
+  each pour once, in order, and then the flip, and doesn't say "Done" before that. A spoiled strip
+  stops early. The pattern shows no pour as begun until it has been called (hearing.stet, run.stet).
+- **The flip isn't called early.** Every pour has had its shade's time since its call, unless the
+  clock was set forward (hearing.stet).
+- **A sleep is handled by the rules above,** for a missed pour, Carry on, a late flip and a spoiled
+  strip (run.stet). Setting the clock back while the page is awake costs at most a fifth of a second
+  (stopwatch.stet).
+- **Wait for me waits.** It misses no pour, and stays on each until a press at least 0.4 seconds
+  into it. It then calls nothing for a second and a half. It calls the flip as soon as it sees that
+  every pour has had its shade's time since its press, and no sooner (hearing.stet). Your lag, the
+  remaining times and the ring's speed follow the rules above (lag.stet, timeline.stet, run.stet).
+- **Its pancake goes by the real calls and presses.** With Wait for me, a pour lasts from its call
+  to its press. Under Keep time it lasts as long as its ring. That ring and the flip are placed at
+  most a second before their calls (hearing.stet). On those times too, the first pour decides the
+  shade, and no batter reaches the next shade without a warning (advice.stet).
 
 These are **only tested.** On generated drawings:
 
