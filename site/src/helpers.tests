@@ -11,6 +11,10 @@ pub const paper = role(:img, "Your drawing")
 pub const pan = role(:img, "The pattern to pour")
 pub const plate = role(:img, "The likely pancake")
 
+pub const plea = "Touch the screen or press a key for sound"
+pub const pour_dark = "Pour the dark strokes, 1 of 1"
+pub const pour_golden = "Pour the golden strokes, 1 of 1"
+
 pub fn open_blank_page() -> BrowserTab {
   tab = open_tab("/")
   tab.click("Blank page")
@@ -105,6 +109,19 @@ pub fn start_waiting(tab: BrowserTab) -> BrowserTab {
 }
 
 pub fn said(tab: BrowserTab) -> Text { tab.texts(css("h1, [role=timer]")).join(", ") }
+
+// What the guide says a hundredth of a second before `time` from now, and then at that time.
+pub fn said_around(tab: BrowserTab, time: Duration) -> (Text, Text) {
+  wait(time - 10ms)
+  before = said(tab)
+  wait(10ms)
+  (before, said(tab))
+}
+
+pub fn press_after(tab: BrowserTab, time: Duration) {
+  wait(time)
+  tab.click("Poured")
+}
 
 pub fn warning(tab: BrowserTab) -> Text { tab.texts(css(".too-far p")).join("") }
 

@@ -2,30 +2,14 @@
 import test_tabs { BoundingBox, BrowserTab, css, open_tab, role, wait }
 import ./helpers {
   FakeJumps, FakeSpeaker, calls, chimes, draw, green_at, mark_at, open_backed_line, open_blank_page,
-  open_two_lines, pan, plate, said, shade_at, sleep_for, start_waiting, warning,
+  open_two_lines, pan, plate, plea, pour_dark, pour_golden, press_after, said, said_around, shade_at, sleep_for, start_waiting, warning,
 }
 import ./state/speaker { Speaker }
 import ./state/wall_clock { Jumps }
 
 with test_tabs, Speaker = FakeSpeaker {}, Jumps = FakeJumps {}
 
-const pour_dark = "Pour the dark strokes, 1 of 1"
-const pour_golden = "Pour the golden strokes, 1 of 1"
-
 fn outlook(tab: BrowserTab) -> List<Text> { tab.texts(css(".outlook span")) }
-
-// What the guide says a hundredth of a second before `time` from now, and then at that time.
-fn said_around(tab: BrowserTab, time: Duration) -> (Text, Text) {
-  wait(time - 10ms)
-  before = said(tab)
-  wait(10ms)
-  (before, said(tab))
-}
-
-fn press_after(tab: BrowserTab, time: Duration) {
-  wait(time)
-  tab.click("Poured")
-}
 
 test "the guide waits for Enter or a touch on the pattern, and flips when both lines are cooked" {
   set_time_limit(240s)
@@ -219,8 +203,6 @@ test "a bar that's picked in another tab moves no call of a timer that waits" {
   press_after(tab, 1s)
   expect said_around(tab, 130s) == ("Wait, 0:01", "Flip!, 0:45")  // 273
 }
-
-const plea = "Touch the screen or press a key for sound"
 
 test "a pour that fell due in a sleep is called on waking, and a touch for sound isn't a press" {
   set_time_limit(240s)

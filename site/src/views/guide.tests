@@ -1,7 +1,7 @@
 import test_tabs { BrowserTab, becomes_true, css, open_tab, role, wait }
 import ../helpers {
   FakeSpeaker, chimes, draw, mark_at, open_backed_line, open_blank_page, open_two_lines, pan,
-  pixel_at, said, shade_at, start_cooking,
+  pixel_at, plea, said, shade_at, start_cooking,
 }
 import ../state/speaker { Chime, Speaker }
 
@@ -362,7 +362,6 @@ test "a test strip's ten bars are called, and then it's flipped to show the bars
 // The browser wakes its speaker in real time, so this can't say exactly when.
 test "with the browser's own speaker, a reload is silent until there's a touch" {
   set_time_limit(120s)
-  plea = "Touch the screen or press a key for sound"
   tab = start_cooking()
   tab.reload()
   wait(1s)
