@@ -1,8 +1,8 @@
 // The key that's pressed for sound. Times in comments are from the first call.
-import test_tabs { BrowserTab, wait }
+import test_tabs { BrowserTab, css, wait }
 import ./helpers {
-  FakeJumps, FakeSpeaker, calls, open_two_lines, plea, pour_golden, press_after, said, said_around,
-  sleep_for, start_cooking, start_waiting,
+  FakeJumps, FakeSpeaker, calls, open_two_lines, pan, plea, pour_golden, press_after, said,
+  said_around, sleep_for, start_cooking, start_waiting,
 }
 import ./state/speaker { Speaker }
 import ./state/wall_clock { Jumps }
@@ -88,4 +88,95 @@ test "Enter for sound leaves the timer paused, and a second one resumes it" {
   expect said(tab) == "Paused, 0:42" and not tab.is_visible(plea)
   tab.press("enter")
   expect said(tab) == "Wait, 0:42"
+}
+
+table Scene | buttons: List<Text> {
+  pouring   | ["Poured", "Pause", "Stop", "Sound"]
+  waiting   | ["Pause", "Stop", "Sound"]
+  paused    | ["Resume", "Stop", "Sound"]
+  missed    | ["Carry on", "Stop", "Sound"]
+  flipped   | ["Finish", "Sound"]
+  asking    | ["Keep cooking", "Stop it"]
+}
+
+fn open_scene(scene: Scene) -> BrowserTab {
+  tab = if scene == :pouring { start_waiting(open_two_lines()) } else { start_cooking() }
+  wait(10s)
+  match scene {
+    :paused => tab.click("Pause")
+    :missed => sleep_for(3m)
+    :flipped => {
+      sleep_for(136_750ms)
+      sleep_for(135s)
+    }
+    else => {}
+  }
+
+  tab
+}
+
+// Loads a saved timer afresh, with the focus on one of its buttons.
+fn return_to(tab: BrowserTab, timer: Text?, scene: Scene, button: Str) {
+  tab.store(:tab, "stove", timer)
+  tab.reload()
+  if scene == :asking { tab.fire_event("Stop", "click") }
+  tab.focus(button)
+}
+
+// All that a button can change: the timer, the question, and whether the guide is muted.
+fn state_of(tab: BrowserTab) -> (Text?, Int, Int) {
+  (
+    tab.stored(:tab, "stove"),
+    tab.count(css("dialog")),
+    tab.count(css(".controls [aria-pressed=false]")),
+  )
+}
+
+fn press_and_repeat(tab: BrowserTab, key: Str) {
+  tab.key_down(key)
+  tab.key_repeat(key)
+  tab.key_up(key)
+}
+
+test "on any button, the key for sound changes nothing else, and the next key works as usual" {
+  set_time_limit(240s)
+  scene = each(Scene.all)
+  tab = open_scene(scene)
+  timer = tab.stored(:tab, "stove")
+  for button in scene.buttons {
+    for key in ["enter", "space"] {
+      (Speaker.is_allowed, Speaker.is_broken) = (true, false)
+      return_to(tab, timer, scene, button)
+      before = state_of(tab)
+      tab.press(key)
+      usual = state_of(tab)
+      expect usual != before
+
+      // Sound can't mute a guide that's still silent.
+      for stays_silent in [false, button != "Sound"] {
+        (Speaker.is_allowed, Speaker.is_broken) = (false, stays_silent)
+        return_to(tab, timer, scene, button)
+        press_and_repeat(tab, key)
+        expect (button, key, state_of(tab)) == (button, key, before)
+        expect tab.is_visible(plea) == stays_silent
+        tab.press(key)
+        expect (button, key, state_of(tab)) == (button, key, usual)
+      }
+    }
+  }
+}
+
+test "a touch, Shift or Escape that left the page silent doesn't use up the key for sound" {
+  set_time_limit(120s)
+  tab = start_cooking()
+  Speaker.is_broken = true
+  for first in ["touch", "shift", "escape", "a", "tab"] {
+    reload_in_silence(tab)
+    if first == "touch" { tab.tap(pan) } else { tab.press(first) }
+    expect tab.is_focused("Stop") == (first == "tab")
+    tab.press_in("Pause", "space")
+    is_paused = tab.is_visible("Resume")
+    expect (first, is_paused) == (first, first is "a" | "tab")
+    if is_paused { tab.click("Resume") }
+  }
 }
