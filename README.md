@@ -119,6 +119,7 @@ These must always hold:
   in order, and then the flip.
 - The flip is never called before every pour has had its shade's time since it was really called.
 - The guide never shows sound as on while it's silent, without saying so.
+- The key that you press for sound never pauses, resumes or ends the timer.
 
 So the guide goes by these rules:
 
@@ -138,6 +139,11 @@ So the guide goes by these rules:
 - A sleep in which nothing fell due changes nothing.
 - While sound is on but the browser keeps it silent, the guide says "Touch the screen or press a key
   for sound". A first touch or key anywhere, even on Sound, brings it back.
+- While that message shows, the first key works no button of the guide or of Stop's question, even
+  if it's held. Later keys work as usual, even if the browser stays silent. A first touch or click
+  on Pause, Resume, Stop, Carry on or Finish still works that button.
+- A browser allows no sound for Escape, or for a key such as Shift by itself, so those don't count
+  as that first key. Nor does a touch that left the page silent.
 - The browser asks before the tab is closed or reloaded, from the start of a timer until it's done,
   spoiled or stopped.
 

@@ -40,7 +40,7 @@ test "after Space or Enter for sound, even held, the next pour and the flip are 
   wait(2s - held)
   expect said(tab) == "Wait, 1:55" and not tab.is_visible(plea)
   expect said_around(tab, 115s) == ("Wait, 0:01", pour_golden)  // 142
-  wait(530ms)
+  wait(500ms)
   sleep_for(120s)
   expect said_around(tab, 9750ms) == ("Wait, 0:01", "Flip!, 0:45")  // 272.5
   expect calls() == ["go", "go", "flip"]

@@ -26,13 +26,47 @@ pub fn press_sound() {
   speaker.prepare()
 }
 
+// Only the first key is for sound. If the browser stays silent even so, the rest have to work.
+var has_had_key = false
+
+// It's remembered until it's next pressed, so that it does nothing while it's held or let go.
+var key_for_sound: Text? = none
+
+task ask_afresh {
+  restart on @is_silenced, @is_cooking
+
+  @has_had_key = false
+}
+
+fn hear_key(key: KeyboardEvent) {
+  if @is_silenced and not @has_had_key and can_bring_sound(key.key) {
+    (@has_had_key, @key_for_sound) = (true, key.key)
+  } else if @key_for_sound == key.key and not key.repeat {
+    @key_for_sound = none
+  }
+
+  keep_from_buttons(key)
+  speaker.prepare()
+}
+
+// A browser doesn't take these as leave to make a sound, so the cook has to try another.
+fn can_bring_sound(key: Str) -> Bool {
+  key is not "Escape" | "Shift" | "Control" | "Alt" | "AltGraph" | "Meta" | "CapsLock"
+}
+
+// No other key works a button, so Tab and the browser's shortcuts are left alone.
+fn keep_from_buttons(key: KeyboardEvent) {
+  if @key_for_sound == key.key and key.key is "Enter" | " " { key.prevent_default() }
+}
+
 // A browser keeps the page silent after a reload, and can silence it at any time, as for a phone
 // call. These listeners also hear the keys in a dialog, which never bubble out of it.
 task watch_the_speaker {
   run while @is_cooking
 
   document.on_pointerup(_ => speaker.prepare(), capture: true)
-  document.on_keydown(_ => speaker.prepare(), capture: true)
+  document.on_keydown(key => hear_key(key), capture: true)
+  document.on_keyup(key => keep_from_buttons(key), capture: true)
   loop {
     speaker.check()
     await sleep(250ms)
