@@ -1,5 +1,6 @@
 // Fingers on Poured and the pattern. Times in comments are from the first call.
-import test_tabs { BrowserTab, wait }
+import random
+import test_tabs { BrowserTab, css, open_tab, role, wait }
 import ../helpers {
   FakeJumps, FakeSpeaker, calls, draw, open_blank_page, open_two_lines, pan, pour_dark, pour_golden,
   said, said_around, sleep_for, start_waiting,
@@ -73,4 +74,95 @@ test "a finger that's still down from one pour doesn't finish the next" {
   expect said(tab) == "Pour the dark strokes, 2 of 2"
   tab.tap(pan)  // 9
   expect said(tab) == "Wait, 4:30"
+}
+
+// What the ticket says of the chef's first pours, each of which is called 1.5 seconds after the
+// last one's press.
+data Model {
+  pour: Int = 1,
+  // How long ago it was called, which is negative until then.
+  age: Duration = 0s,
+  is_paused: Bool = false,
+  is_silent: Bool = false,
+  // Each finger that's down, what it landed on, and the pour that it may finish.
+  fingers: Map<Int, (Text, Int?)> = Map(),
+}
+
+fn Model.is_open(self) -> Bool { @age >= 400ms and not @is_paused }
+
+fn Model.finish(edit self) {
+  if @is_open() { (@pour, @age) = (@pour + 1, -1500ms) }
+}
+
+fn pass(edit model: Model, time: Duration) {
+  wait(time)
+  if not model.is_paused { model.age += time }
+}
+
+// Takes one step at random, on the page and in the model.
+fn fumble(tab: BrowserTab, edit model: Model, edit rng: random.Rng) {
+  finger = rng.between(1, 3)
+  match (rng.below(20), model.fingers.get(finger)) {
+    (0..=9, none) => {
+      target = ["Poured", pan, role(:timer)][rng.below(3)]
+      land(tab, target, finger: finger)
+      is_press = target != role(:timer) and model.is_open() and not model.is_silent
+      model.fingers[finger] = (target, if is_press { model.pour } else { none })
+    }
+    (0..=2, some((target, _))) => slide(tab, target, F64(rng.between(-90, 90)), finger: finger)
+    (3..=9, some((_, pour))) => {
+      tab.finger_up(finger: finger)
+      if pour == model.pour { model.finish() }
+      _ = model.fingers.swap_remove(finger)
+      model.is_silent = false
+    }
+    (10, some(_)) => {
+      tab.cancel_touch()
+      model.fingers = Map()
+    }
+    (11, _) => {
+      tab.press_in("Poured", "enter")
+      if not model.is_silent { model.finish() }
+      model.is_silent = false
+    }
+    (12, _) => {
+      tab.press_in(css(".pause"), "enter")
+      if not model.is_silent { model.is_paused = not model.is_paused }
+      model.is_silent = false
+    }
+    (13, _) => {
+      (Speaker.is_allowed, model.is_silent) = (false, true)
+      pass(edit model, 250ms)
+    }
+    else => pass(edit model, 250ms * rng.between(1, 5))
+  }
+}
+
+test "whatever the fingers do, just a touch that the rules allow finishes a pour, and only its own" {
+  set_time_limit(240s)
+  tab = start_waiting(open_tab("/"))
+  var rng = random.new(each(0..6)), model = Model {}
+  for step in 0..120 {
+    fumble(tab, edit model, edit rng)
+    expect (step, tab.texts(role(:timer))) == (step, ["{model.pour} of 9"])
+    if model.pour == 9 { break }
+  }
+
+  expect model.pour > 1
+}
+
+test "the first touch for sound isn't a press with any number of fingers, and the next one is" {
+  set_time_limit(120s)
+  tab = start_waiting(open_tab("/"))
+  Speaker.is_broken = each(false, true)
+  Speaker.is_allowed = false
+  wait(1s)
+  for finger in 1..=3 { land(tab, pan, finger: finger) }
+  for finger in 1..=2 { tab.finger_up(finger: finger) }
+  expect said(tab) == "Pour the dark strokes, 1 of 9"
+
+  // The third finger is still resting there.
+  land(tab, "Poured")
+  tab.finger_up()
+  expect said(tab) == "Pour the dark strokes, 2 of 9"
 }
