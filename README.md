@@ -57,6 +57,8 @@ keeps its own. It changes no plan, rehearsal or test strip. These must always ho
 - With Wait for me, the guide never leaves a pour until you've said that it's poured. It calls the
   flip once every pour has had its shade's time since its press, never sooner, and no later unless
   the device sleeps.
+- With Wait for me, a touch on Poured or the pattern that the rules allow finishes that pour, and
+  never a later one.
 - With either choice, each pour is called exactly once, in the plan's order, and then the flip.
 - On the guide's pancake, the first pour decides the shade, and no batter reaches the next shade
   without a warning.
@@ -67,7 +69,11 @@ With Wait for me:
   **Poured** or touch the pattern, which may be before the ring finishes.
 - Poured is the largest button, starts with the focus, and keeps its place and the focus.
 - A press does nothing between pours, in a pour's first 0.4 seconds, or while paused. A held key
-  counts once. When the guide asks for a touch or key for sound, the first one isn't a press.
+  counts once. When the guide asks for a touch or key for sound, the first one isn't a press,
+  with any number of fingers.
+- A finger that lands on Poured or the pattern is a press when it lifts, however far it slid and
+  whatever other fingers are down. It can only finish the pour during which it landed. A touch that
+  the device interrupts isn't a press.
 - Your **lag** is the median of how much longer than its ring each finished pour took, from call to
   press. It's the smaller of two middle values, is kept between 0 and 5 seconds, and starts at 0.
 - After each press, the remaining pours are timed back from the flip as the plan's are, each
@@ -102,7 +108,10 @@ These are their limits:
 The ticket left these open:
 
 - A press is judged as it begins, so a touch or a key that's held from between pours does nothing.
-- If the browser stays silent after the first touch for sound, later touches count as presses.
+- The first touch for sound is every finger that lands before one lifts. If the browser stays silent
+  after it, later touches count as presses.
+- While Poured shows, a finger can't scroll or zoom the guide, since that would interrupt a press. In
+  a window that's under 320 pixels either way, it can from the words. A pen counts as a mouse.
 - While paused, Resume has the focus. Resume, or a touch on the pattern, gives it back to Poured.
 - A quick cook can leave more than 1.5 seconds between two pours of one shade. The guide then counts
   down and chimes as for any wait, and the pours keep their numbers.

@@ -2,7 +2,8 @@
 import test_tabs { BoundingBox, BrowserTab, css, open_tab, role, wait }
 import ./helpers {
   FakeJumps, FakeSpeaker, calls, chimes, draw, green_at, mark_at, open_backed_line, open_blank_page,
-  open_two_lines, pan, plate, plea, pour_dark, pour_golden, press_after, said, said_around, shade_at, sleep_for, start_waiting, warning,
+  open_two_lines, pan, plate, plea, pour_dark, pour_golden, press_after, said, said_around,
+  shade_at, sleep_for, start_waiting, warning,
 }
 import ./state/speaker { Speaker }
 import ./state/wall_clock { Jumps }

@@ -26,8 +26,12 @@ pub fn press_sound() {
   speaker.prepare()
 }
 
-// Only the first key is for sound. If the browser stays silent even so, the rest have to work.
+// Only the first touch or key is for sound. If the browser stays silent even so, the rest have to
+// work.
+var has_had_touch = false
 var has_had_key = false
+
+pub live is_touch_for_sound = @is_silenced and not @has_had_touch and not @has_had_key
 
 // It's remembered until it's next pressed, so that it does nothing while it's held or let go.
 var key_for_sound: Text? = none
@@ -35,7 +39,13 @@ var key_for_sound: Text? = none
 task ask_afresh {
   restart on @is_silenced, @is_cooking
 
-  @has_had_key = false
+  (@has_had_touch, @has_had_key) = (false, false)
+}
+
+// A browser allows sound once a finger lifts, so all that have landed by then are the first touch.
+pub fn hear_touch() {
+  @has_had_touch = true
+  speaker.prepare()
 }
 
 fn hear_key(key: KeyboardEvent) {
@@ -64,7 +74,7 @@ fn keep_from_buttons(key: KeyboardEvent) {
 task watch_the_speaker {
   run while @is_cooking
 
-  document.on_pointerup(_ => speaker.prepare(), capture: true)
+  document.on_pointerup(_ => hear_touch(), capture: true)
   document.on_keydown(key => hear_key(key), capture: true)
   document.on_keyup(key => keep_from_buttons(key), capture: true)
   loop {

@@ -1,38 +1,41 @@
 // Which touches and keys say that a pour is over. A press can't be taken back, so each is judged as
-// it begins: by the time that it's a click, the sound may be back, or the next pour called.
+// it begins: by the time that it ends, the sound may be back, or the next pour called.
 import browser
 import ./attention
-import ./speaker
 import ./stove
 
-// Only the first touch is for sound. If the browser stays silent even so, the rest have to count.
-var is_plea_answered = false
-live is_sound_wanted = attention.is_silenced and not @is_plea_answered
+pub live is_open = stove.run.takes_press() and not stove.is_paused
+live would_count = @is_open and not attention.is_touch_for_sound
 
+// Whether the next click began when it didn't count.
 var is_void = false
 
-pub live is_open = stove.run.takes_press() and not stove.is_paused
-
-fn begin() {
-  @is_void = @is_sound_wanted or not @is_open
-  @is_plea_answered = attention.is_silenced
+// A finger has already pressed as it lifted. A screen reader's click may come with no touch or key
+// before it.
+pub fn click(is_finger: Bool) {
+  if not is_finger and not @is_void and not attention.is_touch_for_sound { stove.press() }
+  @is_void = false
+  attention.hear_touch()
 }
 
-// A screen reader's click may come with no touch or key before it.
-pub fn finish() {
-  if not @is_void and not @is_sound_wanted { stove.press() }
-  (@is_void, @is_plea_answered) = (false, attention.is_silenced)
-  speaker.prepare()
+// A finger makes no click if it slides or has company, so each is followed from landing to lifting.
+// This has those that count, and the pour during which each landed.
+var fingers = Map<Int, Size>()
+
+pub fn land_finger(finger: Int) {
+  if @would_count { @fingers[finger] = stove.run.called }
+}
+
+pub fn lift_finger(finger: Int) {
+  if @fingers.swap_remove(finger) == stove.run.called { stove.press() }
 }
 
 task watch_for_presses {
   run while stove.waits_for_cook
 
-  document.on_pointerdown(_ => begin(), capture: true)
-  document.on_keydown(key => if not key.repeat { begin() }, capture: true)
-  loop {
-    @is_plea_answered = false
-    await until attention.is_silenced
-    await until not attention.is_silenced
-  }
+  @fingers = Map()
+  document.on_pointerdown(_ => @is_void = not @would_count, capture: true)
+  document.on_keydown(key => if not key.repeat { @is_void = not @is_open }, capture: true)
+  document.on_pointercancel(pointer => _ = @fingers.swap_remove(pointer.pointer_id), capture: true)
+  await until false
 }

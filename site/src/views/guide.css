@@ -39,8 +39,13 @@ progress { width: 100% }
 .primary { background: #ffb45e; color: #2b1405 }
 
 #poured { flex: none; height: clamp(3.5rem, 10dvh, 6rem); font-size: 1.7rem; font-weight: 700 }
-.waits :is(.picture, #poured) { cursor: pointer; touch-action: manipulation; user-select: none }
+.waits :is(.picture, #poured) { cursor: pointer; touch-action: none; user-select: none }
 #poured.idle { background: #54402e; color: #d9c8b0 }
+
+/* A finger that scrolls or zooms interrupts all the others. Only a tiny window has to scroll. */
+@media (min-width: 20rem) and (min-height: 20rem) {
+  .waits { touch-action: none; user-select: none }
+}
 
 /* Its height is set, so that Poured keeps its place however the words above it wrap. */
 .waits section { min-height: min(100dvh - 1rem, 36rem) }

@@ -13,7 +13,13 @@ live has_poured_button = stove.waits_for_cook and not stove.is_flipped
 
 pub view Guide() {
   <main class="guide dark" class.flipped={stove.is_flipped} class.waits={@has_poured_button}>
-    <div class="picture" role="presentation" on.click={touch_the_picture()}>
+    <div
+      class="picture"
+      role="presentation"
+      on.pointerdown={land(event)}
+      on.pointerup={lift(event)}
+      on.click={click(event)}
+    >
       if stove.is_flipped {
         <Plate
           label="The likely pancake"
@@ -47,9 +53,20 @@ pub view Guide() {
   </main>
 }
 
-fn touch_the_picture() {
+// Poured and the pattern share these three handlers.
+fn land(event: PointerEvent) {
+  if event.touch { pressing.land_finger(event.id) }
+}
+
+fn lift(event: PointerEvent) {
+  if not event.touch or not @has_poured_button { return }
+  pressing.lift_finger(event.id)
+  Window.focus("poured")
+}
+
+fn click(event: PointerEvent) {
   if not @has_poured_button { return }
-  pressing.finish()
+  pressing.click(event.touch)
   Window.focus("poured")
 }
 
@@ -86,7 +103,9 @@ view Poured() {
     class.idle={not pressing.is_open}
     autofocus={not stove.is_paused}
     on.keydown={if event.repeat and event.key == "Enter" { event.prevent_default() }}
-    on.click={pressing.finish()}
+    on.pointerdown={land(event)}
+    on.pointerup={lift(event)}
+    on.click={click(event)}
   >
     <Icon name={icons.check}/>"Poured"
   </button>

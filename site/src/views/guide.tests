@@ -110,7 +110,8 @@ test "a pause that lands just after the flip can be resumed, and the flip is cal
   expect said(tab) == "Flip!, 0:45"
 }
 
-test "in every part of a run, Enter resumes a paused timer from where it was" with Speaker = FakeSpeaker { is_allowed: true } {
+test "in every part of a run, Enter resumes a paused timer from where it was"
+    with Speaker = FakeSpeaker { is_allowed: true } {
   set_time_limit(120s)
   tab = open_tab("/")
   resumed = [-4000, 500, 11_900, 301_000, 311_900, 400_000].map(time => {
