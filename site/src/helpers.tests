@@ -123,6 +123,8 @@ pub fn press_after(tab: BrowserTab, time: Duration) {
   tab.click("Poured")
 }
 
+pub fn is_sound_on(tab: BrowserTab) -> Bool { tab.attribute("Sound", "aria-pressed") == "true" }
+
 pub fn warning(tab: BrowserTab) -> Text { tab.texts(css(".too-far p")).join("") }
 
 pub fn mark_at(tab: BrowserTab, x: Int, y: Int) -> Text {

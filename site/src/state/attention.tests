@@ -1,5 +1,5 @@
 import test_tabs { BrowserTab, role, wait }
-import ../helpers { FakeBacklight, FakeSpeaker, chimes, pan, plea, start_cooking }
+import ../helpers { FakeBacklight, FakeSpeaker, chimes, is_sound_on, pan, plea, start_cooking }
 import ./backlight { Backlight }
 import ./speaker { Speaker }
 
@@ -21,8 +21,6 @@ test "no note is played while the browser keeps the page silent, nor saved up fo
   wait(1500ms)
   expect notes() == [990.0]
 }
-
-fn is_sound_on(tab: BrowserTab) -> Bool { tab.attribute("Sound", "aria-pressed") == "true" }
 
 test "after a reload the guide says that it's silent, and one press of Sound brings it back" {
   set_time_limit(120s)
