@@ -29,3 +29,62 @@ test "after Pause and Sound, Enter resumes, and the guide is still muted" {
   tab.press("enter")
   expect said(tab) == pour_dark and not is_sound_on(tab)
 }
+
+fn work(tab: BrowserTab, button: Str, way: Str) {
+  match way {
+    "mouse" => tab.click(button)
+    "finger" => tab.tap(button)
+    "screen reader" => {
+      tab.focus(button)
+      tab.fire_event(button, "click")
+    }
+    "escape" => tab.press(way)
+    else => {
+      // The key is held, so it repeats after the focus has moved.
+      tab.focus(button)
+      tab.key_down(way)
+      tab.key_repeat(way)
+      tab.key_up(way)
+    }
+  }
+}
+
+test "however Sound is used or Stop declined, Poured or Resume gets the focus, and isn't pressed" {
+  set_time_limit(240s)
+  tab = start_waiting(open_two_lines())
+  wait(3s)
+  state = each("pouring", "paused", "between pours")
+  if state != "pouring" {
+    tab.click(if state == "paused" { "Pause" } else { "Poured" })
+  }
+
+  (words, home) = (said(tab), if state == "paused" { "Resume" } else { "Poured" })
+  for way in ["mouse", "finger", "screen reader", "enter", "space"] {
+    was_on = is_sound_on(tab)
+    work(tab, "Sound", way)
+    expect (way, said(tab), is_sound_on(tab), tab.is_focused(home))
+      == (way, words, not was_on, true)
+  }
+
+  for way in ["mouse", "finger", "screen reader", "enter", "space", "escape"] {
+    tab.press_in("Stop", "space")
+    work(tab, "Keep cooking", way)
+    expect (way, said(tab), tab.is_focused(home)) == (way, words, true)
+  }
+}
+
+test "Tab reaches every button, and under Keep time Sound keeps the focus" {
+  tab = start_waiting(open_two_lines())
+  tab.click("Sound")
+  for button in ["Pause", "Stop", "Sound"] {
+    tab.press("tab")
+    expect tab.is_focused(button)
+  }
+
+  tab.click("Stop")
+  tab.click("Stop it")
+  tab.click("Keep time")
+  tab.click("Start the timer")
+  tab.click("Sound")
+  expect tab.is_focused("Sound")
+}
