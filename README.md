@@ -67,7 +67,8 @@ With Wait for me:
 
 - A pour is called and its ring runs at the plan's speed. The guide stays on it until you press
   **Poured** or touch the pattern, which may be before the ring finishes.
-- Poured is the largest button, starts with the focus, and keeps its place and the focus.
+- Poured is the largest button, starts with the focus, and keeps its place. It gets the focus back
+  once you've used Sound or declined to stop, or Resume does while paused. Tab reaches every button.
 - A press does nothing between pours, in a pour's first 0.4 seconds, or while paused. A held key
   counts once. When the guide asks for a touch or key for sound, the first one isn't a press,
   with any number of fingers.

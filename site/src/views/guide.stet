@@ -12,7 +12,7 @@ live drawn_at = stove.run.drawn_at(stove.timeline, stove.planned)
 live has_poured_button = stove.waits_for_cook and not stove.is_flipped
 
 pub view Guide() {
-  <main class="guide dark" class.flipped={stove.is_flipped} class.waits={@has_poured_button}>
+  <main class="guide dark" class.flipped={stove.is_flipped} class.waits={@has_poured_button} on.keydown={count_once(event)}>
     <div
       class="picture"
       role="presentation"
@@ -51,6 +51,15 @@ pub view Guide() {
       if attention.is_silenced { <p>"Touch the screen or press a key for sound"</p> }
     </div>
   </main>
+}
+
+// A held Enter would go on to work whichever button is given the focus.
+fn count_once(key: KeyEvent) {
+  if key.repeat and key.key == "Enter" { key.prevent_default() }
+}
+
+fn give_the_focus_back() {
+  if @has_poured_button { Window.focus(if stove.is_paused { "pause" } else { "poured" }) }
 }
 
 // Poured and the pattern share these three handlers.
@@ -102,7 +111,6 @@ view Poured() {
     class="primary"
     class.idle={not pressing.is_open}
     autofocus={not stove.is_paused}
-    on.keydown={if event.repeat and event.key == "Enter" { event.prevent_default() }}
     on.pointerdown={land(event)}
     on.pointerup={lift(event)}
     on.click={click(event)}
@@ -125,6 +133,7 @@ view Controls() {
         </button>
       } else {
         <button
+          id="pause"
           class="large pause"
           class.primary={@is_pause_first}
           autofocus={@is_pause_first}
@@ -145,7 +154,10 @@ view Controls() {
       aria-pressed={not attention.is_muted}
       on.pointerdown={attention.begin_press_of_sound()}
       on.keydown={if not event.repeat { attention.begin_press_of_sound() }}
-      on.click={attention.press_sound()}
+      on.click={
+        attention.press_sound()
+        give_the_focus_back()
+      }
     >
       if attention.is_muted { <Icon name={icons.volume_x}/> } else { <Icon name={icons.volume_2}/> }
     </button>
@@ -164,5 +176,7 @@ action ask_to_stop() {
     is_destructive: true,
   ) {
     stove.stop()
+  } else {
+    give_the_focus_back()
   }
 }
