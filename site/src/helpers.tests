@@ -1,6 +1,6 @@
 // Steps that the page's tests share. Places are in millimeters from the middle of a picture.
 import browser
-import test_tabs { BrowserTab, css, open_tab, role, wait }
+import test_tabs { BoundingBox, BrowserTab, css, open_blank_tab, open_tab, role, wait }
 import ./state/backlight { Backlight }
 import ./state/speaker { Chime, Speaker }
 import ./state/wall_clock { Jumps }
@@ -14,6 +14,14 @@ pub const plate = role(:img, "The likely pancake")
 pub const plea = "Touch the screen or press a key for sound"
 pub const pour_dark = "Pour the dark strokes, 1 of 1"
 pub const pour_golden = "Pour the golden strokes, 1 of 1"
+
+pub fn open_touch_screen(width: Int, height: Int) -> BrowserTab {
+  tab = open_blank_tab()
+  tab.add_touch_screen()
+  tab.resize(width, height)
+  tab.visit("/")
+  tab
+}
 
 pub fn open_blank_page() -> BrowserTab {
   tab = open_tab("/")
@@ -126,6 +134,13 @@ pub fn press_after(tab: BrowserTab, time: Duration) {
 pub fn is_sound_on(tab: BrowserTab) -> Bool { tab.attribute("Sound", "aria-pressed") == "true" }
 
 pub fn warning(tab: BrowserTab) -> Text { tab.texts(css(".too-far p")).join("") }
+
+pub fn is_on_screen(box: BoundingBox, width: Int, height: Int) -> Bool {
+  box.x >= 0.0
+    and box.y >= 0.0
+    and box.x + box.width <= F64(width)
+    and box.y + box.height <= F64(height)
+}
 
 pub fn mark_at(tab: BrowserTab, x: Int, y: Int) -> Text {
   (across, down) = pixel_at(tab, pan, x, y)

@@ -1,7 +1,7 @@
 // Wait for me. Times in comments are from the first call, which is 5 seconds after Start.
-import test_tabs { BoundingBox, BrowserTab, css, open_tab, role, wait }
+import test_tabs { BrowserTab, css, open_tab, role, wait }
 import ./helpers {
-  FakeJumps, FakeSpeaker, calls, chimes, draw, green_at, mark_at, open_backed_line, open_blank_page,
+  FakeJumps, FakeSpeaker, calls, chimes, draw, green_at, is_on_screen, mark_at, open_backed_line, open_blank_page,
   open_two_lines, pan, plate, plea, pour_dark, pour_golden, press_after, said, said_around,
   shade_at, sleep_for, start_waiting, warning,
 }
@@ -291,13 +291,6 @@ test "a browser that stays silent costs one press, and a muted guide costs none"
   Speaker.is_allowed = false
   press_after(tab, 2s)
   expect pour_number(tab) == "4 of 9"
-}
-
-fn is_on_screen(box: BoundingBox, width: Int, height: Int) -> Bool {
-  box.x >= 0.0
-    and box.y >= 0.0
-    and box.x + box.width <= F64(width)
-    and box.y + box.height <= F64(height)
 }
 
 test "all of the guide fits the screen, and Poured is the largest button and never moves" {
