@@ -1,7 +1,8 @@
 // That each screen fits the device.
-import test_tabs { BrowserTab, css }
+import test_tabs { BoundingBox, BrowserTab, css, open_tab }
 import ./helpers {
-  FakeJumps, FakeSpeaker, is_on_screen, open_touch_screen, press_after, said, sleep_for, warning,
+  FakeJumps, FakeSpeaker, draw, is_on_screen, open_touch_screen, press_after, said, sleep_for,
+  warning,
 }
 import ./state/speaker { Speaker }
 import ./state/wall_clock { Jumps }
@@ -72,5 +73,91 @@ test "on a touch screen that's 320 wide, no screen scrolls sideways" {
   for screen in ["Draw", "Rehearse", "Test strip", "Cook", "Start the timer"] {
     tab.click(screen)
     expect (screen, tab.overflows_horizontally(css("html"))) == (screen, false)
+  }
+}
+
+// Each is tried both ways round. They have the smallest, the squarest and the longest shapes, and
+// those on each side of where the styles change.
+const sizes: List<(Int, Int)> = [
+  (640, 360), (641, 640), (667, 375), (700, 480), (740, 360), (800, 600), (844, 390), (900, 481),
+  (1024, 768), (1280, 800), (1920, 360), (1920, 1080),
+]
+
+// Returns Poured's place on each size of screen, if it shows.
+fn expect_it_to_fit_every_size(tab: BrowserTab) -> List<BoundingBox> {
+  var places = List<BoundingBox>()
+  for (width, height) in sizes.flat_map(((a, b)) => [(a, b), (b, a)]) {
+    tab.resize(width, height)
+    expect_it_to_fit(tab, width, height)
+    if tab.count("Poured") > 0 { places.push(tab.bounding_box("Poured")) }
+  }
+
+  places
+}
+
+// Its patch has the longest name and hint, and each of its shades can cook too far.
+fn open_a_wordy_drawing() -> BrowserTab {
+  tab = open_touch_screen(1280, 800)
+  tab.click("Blank page")
+  draw(tab, "Dark", [(0, -50), (0, 50)])
+  draw(tab, "Brown", [(0, 0), (50, 0)])
+  tab.click("Patch")
+  draw(tab, "Golden", [(0, 20), (30, 20), (0, 40)])
+  tab
+}
+
+test "whatever Wait for me says, it fits every size of screen, and Poured keeps its place" {
+  set_time_limit(240s)
+  tab = open_a_wordy_drawing()
+  start(tab, "Wait for me")
+  places = expect_it_to_fit_every_size(tab)
+  for _ in 0..4 {
+    sleep_for(10m)
+    sleep_for(10m)
+    expect expect_it_to_fit_every_size(tab) == places
+    tab.click("Poured")
+  }
+
+  expect warning(tab) == "Cooking too far: dark, brown, golden and pale"
+  expect expect_it_to_fit_every_size(tab) == places
+  tab.click("Pause")
+  expect expect_it_to_fit_every_size(tab) == places
+  tab.click("Resume")
+  sleep_for(10m)
+  expect said(tab) == "Flip!, 0:45" and expect_it_to_fit_every_size(tab) == []
+}
+
+test "whatever Keep time or a test strip says, it fits every size of screen" {
+  set_time_limit(240s)
+  tab = open_a_wordy_drawing()
+  start(tab, "Keep time")
+  while not said(tab).starts_with("Done") {
+    hurry_on(tab)
+    _ = expect_it_to_fit_every_size(tab)
+  }
+
+  tab.click("Finish")
+  tab.click("Test strip")
+  tab.click("Time a test strip")
+  sleep_for(1m)
+  expect tab.is_visible("This strip is spoiled")
+  _ = expect_it_to_fit_every_size(tab)
+}
+
+test "no screen scrolls sideways at any width from 320 up, with a touch screen or without" {
+  set_time_limit(240s)
+  tab = if each(true, false) { open_touch_screen(320, 568) } else { open_tab("/") }
+
+  // A hot pan brings every screen its warnings.
+  tab.click("Test strip")
+  tab.click("Dark bar 2")
+  for screen in ["Draw", "Rehearse", "Test strip", "Cook", "Start the timer"] {
+    tab.click(screen)
+    for width in [320, 340, 360, 385, 420, 568, 640, 641, 832, 833, 992, 993] {
+      for height in [360, 800] {
+        tab.resize(width, height)
+        expect (screen, width, tab.overflows_horizontally(css("html"))) == (screen, width, false)
+      }
+    }
   }
 }
