@@ -15,6 +15,9 @@ The keys are 1 to 4 for shades, L, P and E for tools, Ctrl+Z and Ctrl+Shift+Z, a
 stroke. To draw with the keyboard, Tab to the paper: the arrows move a ring, further with Shift,
 Space adds a corner, and Enter finishes. Nothing that you draw or trace leaves the browser.
 
+From 640 by 360 up, either way round, all of either guide is on the screen, and Poured keeps its
+place. No screen scrolls sideways from 320 wide up.
+
 It's written in Stet, whose pages are experimental, and it has only been tried in Chromium.
 
     stet run --watch    # serves it at http://127.0.0.1:8080, and needs Node 22.15 or later
@@ -112,7 +115,7 @@ The ticket left these open:
 - The first touch for sound is every finger that lands before one lifts. If the browser stays silent
   after it, later touches count as presses.
 - While Poured shows, a finger can't scroll or zoom the guide, since that would interrupt a press. In
-  a window that's under 320 pixels either way, it can from the words. A pen counts as a mouse.
+  a window that's too small for the guide, it can from the words. A pen counts as a mouse.
 - While paused, Resume has the focus. Resume, or a touch on the pattern, gives it back to Poured.
 - A quick cook can leave more than 1.5 seconds between two pours of one shade. The guide then counts
   down and chimes as for any wait, and the pours keep their numbers.

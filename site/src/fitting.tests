@@ -22,7 +22,8 @@ fn expect_it_to_fit(tab: BrowserTab, width: Int, height: Int) {
   is_shown = parts.all(part => is_on_screen(part, width, height))
     and is_on_screen(tab.bounding_box(css("main")), width, height)
     and not tab.overflows_horizontally(css("html, section, h1, p, button"))
-  expect (width, height, said(tab), is_shown, is_apart) == (width, height, said(tab), true, true)
+  fault = if not is_shown { "cut off" } else if not is_apart { "overlapping" } else { "" }
+  expect "{width} by {height}: {fault}" == "{width} by {height}: "
 }
 
 test "sideways on a small phone, Poured is in one place from the count-in to the last wait" {
@@ -36,7 +37,7 @@ test "sideways on a small phone, Poured is in one place from the count-in to the
       match step {
         "" => {}
         "sleep" => sleep_for(200s)
-        "Poured" => press_after(tab, 250ms)
+        "Poured" => press_after(tab, 400ms)
         else => tab.click(step)
       }
 
@@ -79,8 +80,8 @@ test "on a touch screen that's 320 wide, no screen scrolls sideways" {
 // Each is tried both ways round. They have the smallest, the squarest and the longest shapes, and
 // those on each side of where the styles change.
 const sizes: List<(Int, Int)> = [
-  (640, 360), (641, 640), (667, 375), (700, 480), (740, 360), (800, 600), (844, 390), (900, 481),
-  (1024, 768), (1280, 800), (1920, 360), (1920, 1080),
+  (640, 360), (640, 640), (641, 640), (667, 375), (700, 479), (740, 360), (800, 600), (844, 390),
+  (900, 480), (1024, 768), (1280, 800), (1920, 360), (1920, 1080),
 ]
 
 // Returns Poured's place on each size of screen, if it shows.
@@ -151,9 +152,9 @@ test "no screen scrolls sideways at any width from 320 up, with a touch screen o
   // A hot pan brings every screen its warnings.
   tab.click("Test strip")
   tab.click("Dark bar 2")
-  for screen in ["Draw", "Rehearse", "Test strip", "Cook", "Start the timer"] {
+  for screen in ["Draw", "Rehearse", "Test strip", "Cook", "Start the timer", "Pause"] {
     tab.click(screen)
-    for width in [320, 340, 360, 385, 420, 568, 640, 641, 832, 833, 992, 993] {
+    for width in [320, 359, 360, 390, 479, 480, 568, 640, 641, 832, 833, 992, 993] {
       for height in [360, 800] {
         tab.resize(width, height)
         expect (screen, width, tab.overflows_horizontally(css("html"))) == (screen, width, false)

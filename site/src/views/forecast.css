@@ -9,3 +9,7 @@
 }
 
 .alert { margin: 0.5rem 0 0; text-align: start }
+
+@media (width < 22.5rem) {
+  .setting button { padding-inline: 0.2rem }
+}

@@ -34,7 +34,7 @@ pub view Guide() {
       <h1 aria-live="assertive">
         if stove.is_paused { "Paused" } else { {stove.cue.headline} }
       </h1>
-      <p class="figure" role="timer">{stove.cue.figure}</p>
+      <p class="figure" role="timer" style.--letters={max(stove.cue.figure.size, 1)}>{stove.cue.figure}</p>
       <p class="hint">
         if stove.is_paused {
           "The pan isn't paused, so lift it off the heat if you'll be long."

@@ -31,3 +31,7 @@
   /* The shades go above the paper, and the rest below, so that a phone shows both at once. */
   .shades { order: -2 }
 }
+
+@media (width < 22.5rem) {
+  .shades button { flex-direction: column; gap: 0.1rem; height: auto; padding-block: 0.3rem }
+}
