@@ -1,6 +1,6 @@
 // Double clicks and double taps on the answers to the page's questions.
 import test_tabs { BoundingBox, BrowserTab, css, open_tab, wait }
-import ./helpers { FakeSpeaker, drag, open_touch_screen, paper, shade_at }
+import ./helpers { FakeSpeaker, drag, open_touch_screen, paper, shade_at, start_waiting }
 import ./state/speaker { Speaker }
 
 with test_tabs, Speaker = FakeSpeaker {}
@@ -60,4 +60,54 @@ test "a double click or tap on Keep it or Replace it draws nothing, and a later 
   wait(1s)
   hit(tab, box, is_finger)
   expect tab.stored(:unsent, "drawing") != line
+}
+
+// What's saved, what shows, and what has the focus.
+fn state_of(tab: BrowserTab) -> (List<Text?>, List<Text>) {
+  saved = [
+    tab.stored(:unsent, "drawing"), tab.stored(:unsent, "settings"), tab.stored(:tab, "stove"),
+  ]
+  (saved, tab.texts(css("h1, h2, [aria-pressed=true], button:focus")))
+}
+
+// At these sizes the answers lie over the paper, the tools, the pattern, Poured and the settings.
+test "wherever a question's answer lies, a second click or tap there does nothing" {
+  set_time_limit(240s)
+  (width, height) = each((1280, 800), (390, 800), (640, 320), (320, 568))
+  tab = open_touch_screen(width, height)
+  for is_finger in [false, true] {
+    draw_a_line(tab)
+    for answer in ["Keep it", "Replace it", "Keep cooking", "Stop it"] {
+      if answer == "Keep cooking" {
+        _ = start_waiting(tab)
+        wait(1s)
+      }
+
+      tab.click(if answer is "Keep cooking" | "Stop it" { "Stop" } else { "Cat" })
+      box = tab.bounding_box(answer)
+      if is_finger { tab.tap(answer) } else { tab.click(answer) }
+      answered = state_of(tab)
+
+      // A second finger lands less exactly than a mouse.
+      wait(300ms)
+      hit(tab, box, is_finger, left: if is_finger { 20.0 } else { 2.0 })
+      expect (answer, is_finger, state_of(tab)) == (answer, is_finger, answered)
+      wait(1s)
+    }
+
+    tab.click("Draw")
+  }
+}
+
+test "straight after an answer, a stroke or a double click somewhere else draws as usual" {
+  set_time_limit(120s)
+  tab = open_tab("/")
+  draw_a_line(tab)
+  tab.click("Lace")
+  tab.click("Cat")
+  tab.click("Keep it")
+  drag(tab, [(0, 0), (-40, 0)])
+  expect pours(tab) == "2"
+  tab.double_click(paper)
+  expect pours(tab) == "4"
 }
