@@ -25,6 +25,16 @@ It's written in Stet, whose pages are experimental, and it has only been tried i
     stet test           # runs the tests, some of them in Chromium
     stet release        # writes the site to site/dist
 
+## The page's questions
+
+It asks before it replaces your drawing or stops a timer. This must always hold:
+
+- Answering a question changes your drawing only as the answer says.
+
+So the second click or tap of a double one on an answer does nothing to the page behind. That's any
+within half a second of the answer, and within 10 pixels of it for a mouse or 50 for a finger or a
+pen. A stroke that's later or somewhere else is drawn as usual.
+
 ## The backing's shade
 
 A cut-out or a round pancake has a Pale, Golden or Brown backing. Pale is the default, also for

@@ -5,6 +5,7 @@ import widgets/tooltips
 import ./state/backlight { Backlight, ScreenLock }
 import ./state/keys
 import ./state/screens { Screen }
+import ./state/second_click
 import ./state/sketchbook
 import ./state/speaker { Speaker, WebAudio }
 import ./state/stove
@@ -20,7 +21,7 @@ with Speaker = WebAudio {}, Backlight = ScreenLock {}, Jumps = NoJumps {}
 view Page() {
   live is_cooking = stove.dish is not none
 
-  <div on.keydown={if not @is_cooking and screens.shown == :draw { keys.press(event) }}>
+  <div on.mount={second_click.keep_from_the_page()} on.keydown={if not @is_cooking and screens.shown == :draw { keys.press(event) }}>
     if @is_cooking { <Guide/> } else { <Workshop/> }
     <dialog.ConfirmDialog/>
     <toasts.ToastList/>

@@ -70,7 +70,7 @@ fn state_of(tab: BrowserTab) -> (List<Text?>, List<Text>) {
   (saved, tab.texts(css("h1, h2, [aria-pressed=true], button:focus")))
 }
 
-// At these sizes the answers lie over the paper, the tools, the pattern, Poured and the settings.
+// Each size puts different things behind the answers.
 test "wherever a question's answer lies, a second click or tap there does nothing" {
   set_time_limit(240s)
   (width, height) = each((1280, 800), (390, 800), (640, 320), (320, 568))
