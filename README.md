@@ -18,6 +18,13 @@ Space adds a corner, and Enter finishes. Nothing that you draw or trace leaves t
 From 640 by 360 up, either way round, all of either guide is on the screen, and Poured keeps its
 place. No screen scrolls sideways from 320 wide up.
 
+These are its limits:
+
+- High contrast hides the chosen buttons' labels and the swatches.
+- An SVG can't be traced.
+- A second stroke is ignored while another is under way, so a resting hand blocks a pen.
+- A muted guide should be kept in view, since in a hidden tab it can miss a pour.
+
 It's written in Stet, whose pages are experimental, and it has only been tried in Chromium.
 
     stet run --watch    # serves it at http://127.0.0.1:8080, and needs Node 22.15 or later
@@ -263,13 +270,22 @@ On drawn runs of the page, with sleeps, reloads and a clock that's set back at a
 - Each pour is chimed and shown once and in order, and has its time before the flip.
 - With Wait for me, each pour shows until its press, and the flip is neither early nor late.
 
+On drawn runs of three fingers that land, slide, lift and are interrupted, among pauses, keys and
+pleas for sound:
+
+- Just the touches that the rules allow finish a pour, and each only its own.
+
 And on chosen examples:
 
 - What the guide says and offers after a sleep, and that it outlasts a reload.
 - The guide says when it's silent, each kind of touch and key brings the sound back, and notes are
   played only while the browser allows them.
-- The warning during a missed pour, and that the guide fits four sizes of screen without moving
-  Poured.
+- On each button, the key for sound changes nothing else, and the next key works as usual.
+- Poured or Resume gets the focus back after each way of using Sound or declining to stop.
+- The second click or tap on each answer of each question does nothing, on four sizes of screen.
+- The warning during a missed pour.
+- The guide's longest words fit some two dozen shapes of screen without moving Poured, and no screen
+  scrolls sideways at a dozen widths. A phone's own fonts may be wider than the tests'.
 - When the page asks to keep the screen on, and when it has the browser ask before leaving.
 - A running timer keeps its own drawing and settings, whatever another tab does.
 - With Pale, fifteen drawings have the plans that were recorded before there was a choice, dab for
@@ -292,7 +308,8 @@ outside the pan, and a timer that's so far from today or from its plan that its 
 No test can hear the browser's notes or see its wake lock. So those parts are bare calls, which
 decide nothing: `WebAudio` in speaker.stet and `ScreenLock` in backlight.stet. Tests stand in for
 them, and they were checked by hand in Chromium. No test kills a browser or really puts a device to
-sleep: one makes the clock jump, through wall_clock.stet.
+sleep: one makes the clock jump, through wall_clock.stet. Touch is emulated, and hasn't been tried
+on a real phone.
 
 **None of it has been tried on a real stove.** The browning is a simple model of an even heat, and
 the times are a guess until you've made a test strip.
