@@ -152,8 +152,7 @@ test "on any button, the key for sound changes nothing else, and the next key wo
       usual = state_of(tab)
       expect usual != before
 
-      // Sound can't mute a guide that's still silent.
-      for stays_silent in [false, button != "Sound"] {
+      for stays_silent in [false, true] {
         (Speaker.is_allowed, Speaker.is_broken) = (false, stays_silent)
         return_to(tab, timer, scene, button)
         press_and_repeat(tab, key)

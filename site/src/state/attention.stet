@@ -15,13 +15,14 @@ var last_signal = @signal
 // Sound is on, but the browser keeps the page silent.
 pub live is_silenced = not @is_muted and not speaker.is_allowed
 
-// Any press brings the sound back, and may have done so by the time that it's a click.
+// Any touch brings the sound back, and may have done so by the time that it's a click.
 var was_silenced = false
 
 pub fn begin_press_of_sound() { @was_silenced = @is_silenced }
 
-pub fn press_sound() {
-  if not @was_silenced and not @is_silenced { @is_muted = not @is_muted }
+pub fn press_sound(is_by_key: Bool) {
+  is_for_sound = (@was_silenced or @is_silenced) and not (is_by_key and @has_had_key)
+  if not is_for_sound { @is_muted = not @is_muted }
   @was_silenced = false
   speaker.prepare()
 }

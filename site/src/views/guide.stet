@@ -153,9 +153,8 @@ view Controls() {
       aria-label="Sound"
       aria-pressed={not attention.is_muted}
       on.pointerdown={attention.begin_press_of_sound()}
-      on.keydown={if not event.repeat { attention.begin_press_of_sound() }}
       on.click={
-        attention.press_sound()
+        attention.press_sound(event.click_count == 0)
         give_the_focus_back()
       }
     >
