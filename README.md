@@ -131,8 +131,8 @@ The ticket left these open:
 - A press is judged as it begins, so a touch or a key that's held from between pours does nothing.
 - The first touch for sound is every finger that lands before one lifts. If the browser stays silent
   after it, later touches count as presses.
-- While Poured shows, a finger can't scroll or zoom the guide, since that would interrupt a press. In
-  a window that's too small for the guide, it can from the words. A pen counts as a mouse.
+- While Poured shows, a finger can't scroll or zoom the guide, since that would interrupt a press.
+  In a window that's too small for the guide, it can from the words. A pen counts as a mouse.
 - While paused, Resume has the focus. Resume, or a touch on the pattern, gives it back to Poured.
 - A quick cook can leave more than 1.5 seconds between two pours of one shade. The guide then counts
   down and chimes as for any wait, and the pours keep their numbers.

@@ -21,7 +21,10 @@ with Speaker = WebAudio {}, Backlight = ScreenLock {}, Jumps = NoJumps {}
 view Page() {
   live is_cooking = stove.dish is not none
 
-  <div on.mount={second_click.keep_from_the_page()} on.keydown={if not @is_cooking and screens.shown == :draw { keys.press(event) }}>
+  <div
+    on.mount={second_click.keep_from_the_page()}
+    on.keydown={if not @is_cooking and screens.shown == :draw { keys.press(event) }}
+  >
     if @is_cooking { <Guide/> } else { <Workshop/> }
     <dialog.ConfirmDialog/>
     <toasts.ToastList/>

@@ -1,9 +1,9 @@
 // Wait for me. Times in comments are from the first call, which is 5 seconds after Start.
 import test_tabs { BrowserTab, css, open_tab, role, wait }
 import ./helpers {
-  FakeJumps, FakeSpeaker, calls, chimes, draw, green_at, is_on_screen, mark_at, open_backed_line, open_blank_page,
-  open_two_lines, pan, plate, plea, pour_dark, pour_golden, press_after, said, said_around,
-  shade_at, sleep_for, start_waiting, warning,
+  FakeJumps, FakeSpeaker, calls, chimes, draw, green_at, is_on_screen, mark_at, open_backed_line,
+  open_blank_page, open_two_lines, pan, plate, plea, pour_dark, pour_golden, press_after, said,
+  said_around, shade_at, sleep_for, start_waiting, warning,
 }
 import ./state/speaker { Speaker }
 import ./state/wall_clock { Jumps }

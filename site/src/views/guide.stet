@@ -12,7 +12,12 @@ live drawn_at = stove.run.drawn_at(stove.timeline, stove.planned)
 live has_poured_button = stove.waits_for_cook and not stove.is_flipped
 
 pub view Guide() {
-  <main class="guide dark" class.flipped={stove.is_flipped} class.waits={@has_poured_button} on.keydown={count_once(event)}>
+  <main
+    class="guide dark"
+    class.flipped={stove.is_flipped}
+    class.waits={@has_poured_button}
+    on.keydown={count_once(event)}
+  >
     <div
       class="picture"
       role="presentation"
@@ -34,7 +39,9 @@ pub view Guide() {
       <h1 aria-live="assertive">
         if stove.is_paused { "Paused" } else { {stove.cue.headline} }
       </h1>
-      <p class="figure" role="timer" style.--letters={max(stove.cue.figure.size, 1)}>{stove.cue.figure}</p>
+      <p class="figure" role="timer" style.--letters={max(stove.cue.figure.size, 1)}>
+        {stove.cue.figure}
+      </p>
       <p class="hint">
         if stove.is_paused {
           "The pan isn't paused, so lift it off the heat if you'll be long."
@@ -59,7 +66,9 @@ fn count_once(key: KeyEvent) {
 }
 
 fn give_the_focus_back() {
-  if @has_poured_button { Window.focus(if stove.is_paused { "pause" } else { "poured" }) }
+  if @has_poured_button {
+    Window.focus(if stove.is_paused { "pause" } else { "poured" })
+  }
 }
 
 // Poured and the pattern share these three handlers.
