@@ -110,7 +110,8 @@ fn fumble(tab: BrowserTab, edit model: Model, edit rng: random.Rng) {
       model.fingers[finger] = (target, if is_press { model.pour } else { none })
     }
     (0..=2, some((target, _))) => slide(tab, target, F64(rng.between(-90, 90)), finger: finger)
-    (3..=9, some((_, pour))) => {
+    // The third finger rests until a pour that isn't its own is waiting for a press.
+    (3..=9, some((_, pour))) if finger < 3 or (model.is_open() and pour != model.pour) => {
       tab.finger_up(finger: finger)
       if pour == model.pour { model.finish() }
       _ = model.fingers.swap_remove(finger)
@@ -134,7 +135,7 @@ fn fumble(tab: BrowserTab, edit model: Model, edit rng: random.Rng) {
       (Speaker.is_allowed, model.is_silent) = (false, true)
       pass(edit model, 250ms)
     }
-    else => pass(edit model, 250ms * rng.between(1, 5))
+    else => pass(edit model, 250ms * [1, 2, 5, 8][rng.below(4)])
   }
 }
 
