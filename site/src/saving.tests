@@ -1,6 +1,11 @@
 // Nothing that the cook makes is lost.
 import test_tabs { BrowserTab, css, open_blank_tab, open_tab }
-import ./helpers { drag, open_blank_page, paper, shade_at }
+import ./helpers {
+  FakeJumps, FakeSpeaker, drag, open_blank_page, open_two_lines, paper, pour_golden, press_after,
+  said, said_around, shade_at, sleep_for, start_waiting,
+}
+import ./state/speaker { Speaker }
+import ./state/wall_clock { Jumps }
 
 with test_tabs
 
@@ -39,6 +44,38 @@ test "a saved backing that's dark gives way to the default" {
   tab.store(:unsent, "settings", `{"backing_shade":"dark"}`)
   tab.reload()
   expect tab.attribute("Pale backing", "aria-pressed") == "true"
+}
+
+// The two lines under Wait for me, pressed at 3 seconds and paused at 100. Released pages have
+// saved just this text, so don't bring it up to date.
+const paused_timer = `{"dish":{"portrait":[{"strokes":[`
+  + `{"shade":"dark","points":[{"x":400,"y":-620},{"x":400,"y":630}],"is_filled":false},`
+  + `{"shade":"golden","points":[{"x":400,"y":0},{"x":650,"y":0}],"is_filled":false}]},`
+  + `{"line_width":4,"backing":"lace","backing_shade":"pale","pace":"steady",`
+  + `"heat":{"pale_bar":2,"dark_bar":9},"guidance":"wait_for_me"}]},`
+  + `"watch":{"paused":100000},"called":1,"phase":"under_way","delays":[],`
+  + `"poured":[{"start":0,"end":3000}]}`
+
+test "a timer is saved in the form that released pages read" with Jumps = FakeJumps {} {
+  set_time_limit(120s)
+  tab = start_waiting(open_two_lines())
+  press_after(tab, 3s)
+  sleep_for(96_750ms)
+  tab.click("Pause")
+  expect tab.stored(:tab, "stove") == paused_timer
+}
+
+test "a paused timer that a released page saved goes on from its press"
+    with Speaker = FakeSpeaker { is_allowed: true } {
+  set_time_limit(240s)
+  tab = open_blank_tab()
+  tab.store(:tab, "stove", paused_timer)
+  tab.visit("/")
+  expect said(tab) == "Paused, 0:42"
+  tab.click("Resume")
+  expect said_around(tab, 42s) == ("Wait, 0:01", pour_golden)
+  press_after(tab, 1s)
+  expect said_around(tab, 130s) == ("Wait, 0:01", "Flip!, 0:45")
 }
 
 test "a slip onto a sample doesn't cost the cook a portrait, even if the page is then reloaded" {

@@ -1,8 +1,8 @@
 // The key that's pressed for sound. Times in comments are from the first call.
 import test_tabs { BrowserTab, css, wait }
 import ./helpers {
-  FakeJumps, FakeSpeaker, calls, open_two_lines, pan, plea, pour_golden, press_after, said,
-  said_around, sleep_for, start_cooking, start_waiting,
+  FakeJumps, FakeSpeaker, calls, chimes, is_sound_on, open_two_lines, pan, plea, pour_golden,
+  press_after, said, said_around, sleep_for, start_cooking, start_waiting,
 }
 import ./state/speaker { Speaker }
 import ./state/wall_clock { Jumps }
@@ -178,4 +178,22 @@ test "a touch, Shift or Escape that left the page silent doesn't use up the key 
     expect (first, is_paused) == (first, first is "a" | "tab")
     if is_paused { tab.click("Resume") }
   }
+}
+
+test "a pour that's missed while muted is never chimed, even once the sound is turned on" {
+  set_time_limit(120s)
+  tab = start_cooking()
+  wait(15s)
+  tab.click("Sound")
+  notes_so_far = Speaker.play_note.calls.size
+  sleep_for(184_750ms)
+  expect said(tab) == "Missed a pour, 0:53" and Speaker.play_note.calls.size == notes_so_far  // 195
+  tab.click("Sound")
+  wait(1s)
+  expect is_sound_on(tab) and Speaker.play_note.calls.size == notes_so_far
+
+  chimes_so_far = chimes().size
+  tab.click("Carry on")
+  wait(5s)
+  expect said(tab) == pour_golden and chimes()[chimes_so_far..] == [:pip, :pip, :pip, :go]
 }

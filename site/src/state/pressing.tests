@@ -3,7 +3,7 @@ import random
 import test_tabs { BrowserTab, css, open_tab, role, wait }
 import ../helpers {
   FakeJumps, FakeSpeaker, calls, draw, open_blank_page, open_two_lines, pan, pour_dark, pour_golden,
-  said, said_around, sleep_for, start_waiting,
+  press_after, said, said_around, sleep_for, start_waiting,
 }
 import ./speaker { Speaker }
 import ./wall_clock { Jumps }
@@ -74,6 +74,20 @@ test "a finger that's still down from one pour doesn't finish the next" {
   expect said(tab) == "Pour the dark strokes, 2 of 2"
   tab.tap(pan)  // 9
   expect said(tab) == "Wait, 4:30"
+}
+
+test "a click that began between pours doesn't count, though it ends during one" {
+  set_time_limit(120s)
+  tab = start_waiting(open_tab("/"))
+  press_after(tab, 1s)
+  wait(1s)
+  tab.hover("Poured")
+  tab.pointer_down()
+  wait(2s)
+  tab.pointer_up()  // 4
+  expect said(tab) == "Pour the dark strokes, 2 of 9"
+  press_after(tab, 1s)
+  expect said(tab) == "Pour the dark strokes, 3 of 9"
 }
 
 // What the ticket says of the chef's first pours, each of which is called 1.5 seconds after the

@@ -1,6 +1,6 @@
 import codec
-import test_tabs { BrowserTab, becomes_true, css, open_blank_tab, open_tab, role }
-import ../helpers { drag, draw, open_blank_page, paper, pixel_at, plate, point_at, shade_at }
+import test_tabs { BrowserTab, becomes_true, css, open_blank_tab, open_tab, role, wait }
+import ../helpers { drag, draw, open_blank_page, paper, pixel_at, plate, point_at, said, shade_at }
 
 with test_tabs
 
@@ -152,6 +152,44 @@ test "keys choose a shade and a tool, drop a stroke, and undo and redo one" {
   expect shade_at(tab, paper, 10, 0) == "bare"
   tab.press("ctrl+shift+z")
   expect shade_at(tab, paper, 10, 0) == "brown"
+}
+
+test "keys choose the patch and the line, and a shade's key puts the eraser down" {
+  tab = open_blank_page()
+  tab.click("Lace")
+  for key in ["p", "3"] { tab.press(key) }
+  drag(tab, [(0, 0), (40, 0), (40, 40), (0, 40)])
+  for key in ["l", "1"] { tab.press(key) }
+  drag(tab, [(-20, 20), (60, 20)])
+  for key in ["e", "4"] { tab.press(key) }
+  drag(tab, [(-20, 20), (-20, 60)])
+  expect tab.texts(css(".choices [aria-pressed=true]")) == ["Pale", "Line"]
+  expect tab.texts(css(".figures dd"))[1..] == ["3", "0"]
+  expect [(20, 10), (20, 20), (-20, 40)].map(((x, y)) => shade_at(tab, paper, x, y))
+    == ["golden", "dark", "pale"]
+}
+
+test "a blank page has nothing to save or cook, but a test strip can still be timed" {
+  tab = open_blank_page()
+  expect ["Save picture", "Watch it cook", "Blank page"].all(button => tab.is_disabled(button))
+  tab.click("Cook")
+  expect tab.is_visible("There's nothing to pour yet") and tab.count("Start the timer") == 0
+  tab.click("Test strip")
+  tab.click("Time a test strip")
+  wait(5s)
+  expect said(tab) == "Pour a bar, 1 of 10"
+}
+
+test "a right click draws nothing, and nor does a click with Ctrl held" {
+  tab = open_blank_page()
+  tab.right_click(paper)
+  expect shade_at(tab, paper, 0, 0) == "bare" and tab.is_disabled("Blank page")
+  tab.key_down("ctrl")
+  tab.click(paper)
+  tab.key_up("ctrl")
+  expect shade_at(tab, paper, 0, 0) == "bare" and tab.is_disabled("Blank page")
+  tab.click(paper)
+  expect shade_at(tab, paper, 0, 0) == "dark"
 }
 
 test "a photo can be traced over and removed, and a file that isn't one is refused" {

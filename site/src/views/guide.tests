@@ -1,6 +1,6 @@
 import test_tabs { BrowserTab, becomes_true, css, open_tab, role, wait }
 import ../helpers {
-  FakeSpeaker, chimes, draw, mark_at, open_backed_line, open_blank_page, open_two_lines, pan,
+  FakeSpeaker, calls, chimes, draw, mark_at, open_backed_line, open_blank_page, open_two_lines, pan,
   pixel_at, plea, said, shade_at, start_cooking,
 }
 import ../state/speaker { Chime, Speaker }
@@ -49,6 +49,20 @@ test "the pattern has the width of the cook's own bottle" {
 fn green_in_the_pan(tab: BrowserTab, x: Int, y: Int) -> Int {
   (across, down) = pixel_at(tab, pan, x, y)
   tab.color_at(pan, across, down).g
+}
+
+test "on the pattern, a poured dark line is dimmer than a pale one, and shows where they cross" {
+  set_time_limit(240s)
+  tab = open_blank_page()
+  tab.click("Lace")
+  draw(tab, "Dark", [(40, -62), (40, 63)])
+  draw(tab, "Pale", [(20, 0), (70, 0)])
+  tab.click("Cook")
+  tab.click("Start the timer")
+  wait(225s)
+  expect said(tab) == "Wait, 0:53"
+  expect [(-40, 30), (-40, 0), (-60, 0)].map(((x, y)) => green_in_the_pan(tab, x, y))
+    == [169, 169, 218]
 }
 
 test "a brown backing in the pattern hides neither the picture nor the strokes that follow it" {
@@ -237,6 +251,20 @@ test "Stop asks first, and the timer runs on meanwhile" {
   tab.click("Stop it")
   tab.click("Start the timer")
   expect said(tab) == "Get ready, 0:05"
+}
+
+test "while Stop's question is open, a pour and the flip are still chimed"
+    with Speaker = FakeSpeaker {} {
+  set_time_limit(240s)
+  tab = start_cooking()
+  wait(145s)
+  tab.click("Stop")
+  expect calls() == ["go"]
+  wait(135s)
+  expect calls() == ["go", "go", "flip"]
+  tab.click("Keep cooking")
+  expect said(tab) == "Flip!, 0:43" and tab.texts(css(".controls button")) == ["Finish", ""]
+  expect tab.is_visible("Sound") and calls() == ["go", "go", "flip"]
 }
 
 test "pips count in to a pour, each sounds once, and Sound turns them off"

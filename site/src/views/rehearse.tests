@@ -1,4 +1,4 @@
-import test_tabs { becomes_true, css, role, wait }
+import test_tabs { becomes_true, css, open_tab, role, wait }
 import ../helpers { open_backed_line, open_blank_page, open_two_lines, shade_at }
 
 with test_tabs
@@ -60,6 +60,19 @@ test "it plays by itself to the flip, and can be paused and replayed" {
   expect tab.texts(css("output")) == ["4:33 of 4:33"] and shade_at(tab, pan, 40, 30) == "dark"
   tab.click("Replay")
   expect tab.texts(css("[aria-current=true] strong")) == ["Pour the dark strokes"]
+}
+
+test "where the device asks for reduced motion, it waits for Play" {
+  tab = open_tab("/")
+  tab.set_frame_rate(4)
+  tab.set_reduced_motion(true)
+  tab.click("Rehearse")
+  expect tab.texts(css("output")) == ["0:00 of 5:02"]
+  wait(2s)
+  expect tab.texts(css("output")) == ["0:00 of 5:02"]
+  tab.click("Play")
+  wait(2s)
+  expect tab.texts(css("output")) != ["0:00 of 5:02"] and tab.is_visible("Pause")
 }
 
 test "a blank page has nothing to rehearse" {
