@@ -19,13 +19,11 @@ import ./views/strip { StripScreen }
 with Speaker = WebAudio {}, Backlight = ScreenLock {}, Jumps = NoJumps {}
 
 view Page() {
-  live is_cooking = stove.dish is not none
-
   <div
     on.mount={second_click.keep_from_the_page()}
-    on.keydown={if not @is_cooking and screens.shown == :draw { keys.press(event) }}
+    on.keydown={if not stove.is_cooking and screens.shown == :draw { keys.press(event) }}
   >
-    if @is_cooking { <Guide/> } else { <Workshop/> }
+    if stove.is_cooking { <Guide/> } else { <Workshop/> }
     <dialog.ConfirmDialog/>
     <toasts.ToastList/>
     <tooltips.Tooltips/>

@@ -1,8 +1,8 @@
 // Where the focus goes after the guide's other buttons. Times in comments are from the first call.
 import test_tabs { BrowserTab, wait }
 import ./helpers {
-  FakeJumps, FakeSpeaker, is_sound_on, open_two_lines, pour_dark, pour_golden, said, said_around,
-  sleep_for, start_waiting,
+  FakeJumps, FakeSpeaker, is_sound_on, open_two_lines, pan, pour_dark, pour_golden, said,
+  said_around, sleep_for, start_waiting,
 }
 import ./state/speaker { Speaker }
 import ./state/wall_clock { Jumps }
@@ -28,6 +28,14 @@ test "after Pause and Sound, Enter resumes, and the guide is still muted" {
   tab.click("Sound")
   tab.press("enter")
   expect said(tab) == pour_dark and not is_sound_on(tab)
+}
+
+test "while paused, a click or a touch on the pattern gives the focus to Poured" {
+  tab = start_waiting(open_two_lines())
+  tab.click("Pause")
+  expect tab.is_focused("Resume")
+  if each(true, false) { tab.click(pan) } else { tab.tap(pan) }
+  expect tab.is_focused("Poured") and tab.is_visible("Paused")
 }
 
 fn work(tab: BrowserTab, button: Str, way: Str) {

@@ -44,7 +44,8 @@ live last_look = storage.slot("last-look", 0, area: :tab, shows_notice: false)
 var now = @last_look.found else wall_clock.now()
 var steady_now = Clock.monotonic()
 
-pub live dish = @saved.value.dish
+live dish = @saved.value.dish
+pub live is_cooking = @dish is not none
 pub live is_paused = @saved.value.watch is :paused(_)
 live time = @saved.value.watch.reading(@now)
 
@@ -74,7 +75,8 @@ pub live run = if @saved.value.called is some(called) {
 pub live timeline = if @waits_for_cook { @run.expected(@planned, @heat) } else { @planned }
 pub live cue = cue.of(@timeline, @run)
 pub live is_flipped = @run.is_flipped(@timeline)
-live is_unfinished = @dish is not none and @run.phase != :spoiled and @cue.signal != :done
+pub live offers_poured = @waits_for_cook and not @is_flipped
+live is_unfinished = @is_cooking and @run.phase != :spoiled and @cue.signal != :done
 pub live is_ticking = @is_unfinished and not @is_paused
 
 // A portrait's real times so far, and those that are expected if the cook carries on at once.

@@ -3,27 +3,28 @@ import icons { Icon }
 import widgets/dialog
 import ../rules/wording { clock, listed }
 import ../state/attention
+import ../state/focus
 import ../state/pressing
 import ../state/stove
 import ./pattern { Pattern }
 import ./plate { Plate }
 
 live drawn_at = stove.run.drawn_at(stove.timeline, stove.planned)
-live has_poured_button = stove.waits_for_cook and not stove.is_flipped
 
 pub view Guide() {
   <main
     class="guide dark"
     class.flipped={stove.is_flipped}
-    class.waits={@has_poured_button}
-    on.keydown={count_once(event)}
+    class.waits={stove.offers_poured}
+    on.keydown={pressing.ignore_held_enter(event)}
   >
+    // The pattern works as a larger Poured.
     <div
       class="picture"
       role="presentation"
-      on.pointerdown={land(event)}
-      on.pointerup={lift(event)}
-      on.click={click(event)}
+      on.pointerdown={pressing.down_on_poured(event)}
+      on.pointerup={pressing.up_on_poured(event)}
+      on.click={pressing.click_poured(event)}
     >
       if stove.is_flipped {
         <Plate
@@ -51,41 +52,13 @@ pub view Guide() {
       </p>
       <Warning/>
       <Progress/>
-      if @has_poured_button { <Poured/> }
+      if stove.offers_poured { <Poured/> }
       <Controls/>
     </section>
     <div class="silence" role="status">
       if attention.is_silenced { <p>"Touch the screen or press a key for sound"</p> }
     </div>
   </main>
-}
-
-// A held Enter would go on to work whichever button is given the focus.
-fn count_once(key: KeyEvent) {
-  if key.repeat and key.key == "Enter" { key.prevent_default() }
-}
-
-fn give_the_focus_back() {
-  if @has_poured_button {
-    Window.focus(if stove.is_paused { "pause" } else { "poured" })
-  }
-}
-
-// Poured and the pattern share these three handlers.
-fn land(event: PointerEvent) {
-  if event.touch { pressing.land_finger(event.id) }
-}
-
-fn lift(event: PointerEvent) {
-  if not event.touch or not @has_poured_button { return }
-  pressing.lift_finger(event.id)
-  Window.focus("poured")
-}
-
-fn click(event: PointerEvent) {
-  if not @has_poured_button { return }
-  pressing.click(event.touch)
-  Window.focus("poured")
 }
 
 view Warning() {
@@ -116,20 +89,20 @@ view Progress() {
 // It's dimmed and not disabled between pours, since that would lose it the focus.
 view Poured() {
   <button
-    id="poured"
+    id={focus.poured}
     class="primary"
     class.idle={not pressing.is_open}
     autofocus={not stove.is_paused}
-    on.pointerdown={land(event)}
-    on.pointerup={lift(event)}
-    on.click={click(event)}
+    on.pointerdown={pressing.down_on_poured(event)}
+    on.pointerup={pressing.up_on_poured(event)}
+    on.click={pressing.click_poured(event)}
   >
     <Icon name={icons.check}/>"Poured"
   </button>
 }
 
 view Controls() {
-  live is_pause_first = stove.is_paused or not @has_poured_button
+  live is_pause_first = stove.is_paused or not stove.offers_poured
 
   <div class="controls">
     // A press of Pause can land just after the flip.
@@ -142,7 +115,7 @@ view Controls() {
         </button>
       } else {
         <button
-          id="pause"
+          id={focus.pause}
           class="large pause"
           class.primary={@is_pause_first}
           autofocus={@is_pause_first}
@@ -161,11 +134,8 @@ view Controls() {
       class="large"
       aria-label="Sound"
       aria-pressed={not attention.is_muted}
-      on.pointerdown={attention.begin_press_of_sound()}
-      on.click={
-        attention.press_sound(event.click_count == 0)
-        give_the_focus_back()
-      }
+      on.pointerdown={pressing.down_on_sound()}
+      on.click={pressing.click_sound(event)}
     >
       if attention.is_muted { <Icon name={icons.volume_x}/> } else { <Icon name={icons.volume_2}/> }
     </button>
@@ -185,6 +155,6 @@ action ask_to_stop() {
   ) {
     stove.stop()
   } else {
-    give_the_focus_back()
+    focus.give_back(:sound_or_stop)
   }
 }
