@@ -1,4 +1,4 @@
-import test_tabs { TabStorageArea, css, open_tab, role }
+import test_tabs { TabStorageArea, css, open_tab }
 import ./helpers { paper, shade_at }
 
 with test_tabs

@@ -1,14 +1,13 @@
 // The choice of the backing's shade, on each screen.
 import test_tabs { BrowserTab, css, open_tab, role, wait }
-import ./helpers { draw, open_backed_line, open_blank_page, paper, plate, said, shade_at }
+import ./helpers {
+  chosen_settings, draw, figures, open_backed_line, open_blank_page, paper, plate, said, shade_at,
+  start_strip, start_timer,
+}
 
 with test_tabs
 
 const buttons = ["Pale backing", "Golden backing", "Brown backing"]
-
-fn figures(tab: BrowserTab) -> List<Text> { tab.texts(css(".figures dd")) }
-
-fn chosen(tab: BrowserTab) -> List<Text> { tab.texts(css(".setting [aria-pressed=true]")) }
 
 fn alerts(tab: BrowserTab) -> List<Text> {
   wait(50ms)
@@ -18,7 +17,8 @@ fn alerts(tab: BrowserTab) -> List<Text> {
 test "the chef comes out on golden with the same figures, and Brown hides his golden strokes" {
   set_time_limit(120s)
   tab = open_tab("/")
-  expect chosen(tab) == ["Cut-out", "Pale", "Steady"] and shade_at(tab, plate, -40, -70) == "pale"
+  expect chosen_settings(tab) == ["Cut-out", "Pale", "Steady"]
+    and shade_at(tab, plate, -40, -70) == "pale"
   tab.click("Golden backing")
   expect figures(tab) == ["5:02", "22", "0"] and alerts(tab) == []
   expect shade_at(tab, plate, -40, -70) == "golden" and shade_at(tab, plate, -15, 35) == "dark"
@@ -57,14 +57,12 @@ test "Lace disables the choice, and remembers it" {
   tab.reload()
   tab.click("Round")
   expect buttons.all(button => tab.is_enabled(button))
-  expect chosen(tab) == ["Round", "Golden", "Steady"]
+  expect chosen_settings(tab) == ["Round", "Golden", "Steady"]
 }
 
 test "a running timer keeps its own shade, with or without a reload" {
   set_time_limit(240s)
-  tab = open_backed_line("Golden")
-  tab.click("Cook")
-  tab.click("Start the timer")
+  tab = start_timer(open_backed_line("Golden"))
   open_tab("/").click("Brown backing")
   if each(false, true) { tab.reload() }
 
@@ -81,8 +79,7 @@ test "a test strip has the same times and shades with a brown backing" {
   set_time_limit(240s)
   tab = open_tab("/")
   tab.click("Brown backing")
-  tab.click("Test strip")
-  tab.click("Time a test strip")
+  _ = start_strip(tab)
   wait(306_500ms)
   expect said(tab) == "Wait, 0:01"
   wait(500ms)
@@ -96,7 +93,7 @@ test "the buttons are named apart from the pencil's shades, and neither changes 
   tab.click(role(:button, "Golden backing"))
   tab.click(role(:button, "Brown"))
   expect tab.texts(css(".shades [aria-pressed=true]")) == ["Brown"]
-  expect chosen(tab) == ["Cut-out", "Golden", "Steady"]
+  expect chosen_settings(tab) == ["Cut-out", "Golden", "Steady"]
 }
 
 test "a laptop shows the plate, the choice and the way on at once, and a phone cuts nothing off" {

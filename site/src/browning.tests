@@ -1,8 +1,8 @@
 // The pancake that was really poured, under Keep time. The first pour is 5 seconds after Start.
 import test_tabs { BrowserTab, open_tab, wait }
 import ./helpers {
-  FakeJumps, draw, green_at, open_blank_page, plate, said, shade_at, sleep_for, start_cooking,
-  warning,
+  FakeJumps, draw, green_at, open_blank_page, open_two_lines, plate, said, shade_at, sleep_for,
+  start_timer, warning,
 }
 import ./state/wall_clock { Jumps }
 
@@ -15,7 +15,7 @@ fn shades(tab: BrowserTab) -> List<Text> {
 
 test "a late flip browns the guide's pancake, even after a reload, and not the plan's" {
   set_time_limit(120s)
-  tab = start_cooking()
+  tab = start_timer(open_two_lines())
   wait(155s)
   sleep_for(195s)
   expect said(tab) == "Flip!, 0:45" and shades(tab) == ["dark", "brown"]
@@ -31,7 +31,7 @@ fn greens(tab: BrowserTab) -> List<Int> { [green_at(tab, 40, 30), green_at(tab, 
 
 test "a missed pour browns only what was in the pan" {
   set_time_limit(120s)
-  tab = start_cooking()
+  tab = start_timer(open_two_lines())
   wait(20s)
   sleep_for(285s)
   expect said(tab) == "Missed a pour, 2:38" and warning(tab) == "Cooking too far: dark"
@@ -47,7 +47,7 @@ test "a missed pour browns only what was in the pan" {
 
 test "with no sleep, the guide's pancake is the plan's" {
   set_time_limit(120s)
-  tab = start_cooking()
+  tab = start_timer(open_two_lines())
   wait(278s)
   expect said(tab) == "Flip!, 0:45" and warning(tab) == ""
   real = greens(tab)
@@ -59,7 +59,7 @@ test "with no sleep, the guide's pancake is the plan's" {
 // Dark goes too far at 405 seconds, which is 132.5 past the plan's flip. The count-in takes 5.
 test "a missed pour is warned of from the moment that Carry on would be too late" {
   set_time_limit(120s)
-  tab = start_cooking()
+  tab = start_timer(open_two_lines())
   wait(20s)
   sleep_for(253s)
   wait(1s)
@@ -70,7 +70,7 @@ test "a missed pour is warned of from the moment that Carry on would be too late
 
 test "a pause takes nothing too far" {
   set_time_limit(120s)
-  tab = start_cooking()
+  tab = start_timer(open_two_lines())
   wait(150s)
   tab.click("Pause")
   sleep_for(1h)
@@ -86,8 +86,7 @@ test "a plan that cooks too far is warned of from the start, by the timer's own 
   draw(tab, "Brown", [(-30, -30), (30, -30), (30, 30), (-30, 30)])
   tab.click("Test strip")
   tab.click("Dark bar 2")
-  tab.click("Cook")
-  tab.click("Start the timer")
+  _ = start_timer(tab)
   other = open_tab("/")
   other.click("Test strip")
   other.click("Dark bar 9")

@@ -2,18 +2,12 @@
 import test_tabs { BoundingBox, BrowserTab, css, open_tab }
 import ./helpers {
   FakeJumps, FakeSpeaker, draw, is_on_screen, open_touch_screen, press_after, said, sleep_for,
-  warning,
+  start_strip, start_timer, warning,
 }
 import ./state/speaker { Speaker }
 import ./state/wall_clock { Jumps }
 
 with test_tabs, Speaker = FakeSpeaker {}, Jumps = FakeJumps {}
-
-fn start(tab: BrowserTab, guidance: Str) {
-  tab.click("Cook")
-  tab.click(guidance)
-  tab.click("Start the timer")
-}
 
 // All of the guide is on the screen, and no part of it is over another.
 fn expect_it_to_fit(tab: BrowserTab, width: Int, height: Int) {
@@ -29,8 +23,7 @@ fn expect_it_to_fit(tab: BrowserTab, width: Int, height: Int) {
 test "sideways on a small phone, Poured is in one place from the count-in to the last wait" {
   set_time_limit(240s)
   (width, height) = each((667, 375), (640, 360))
-  tab = open_touch_screen(width, height)
-  start(tab, "Wait for me")
+  tab = start_timer(open_touch_screen(width, height), guidance: "Wait for me")
   place = tab.bounding_box("Poured")
   for pour in 0..=22 {
     for step in if pour == 0 { ["", "Pause", "Resume"][..] } else { ["sleep", "Poured"][..] } {
@@ -59,8 +52,7 @@ fn hurry_on(tab: BrowserTab) {
 test "sideways on a small phone, Keep time fits too, also at a missed pour and the flip" {
   set_time_limit(240s)
   (width, height) = each((667, 375), (640, 360))
-  tab = open_touch_screen(width, height)
-  start(tab, "Keep time")
+  tab = start_timer(open_touch_screen(width, height), guidance: "Keep time")
   while not said(tab).starts_with("Flip!") {
     expect_it_to_fit(tab, width, height)
     hurry_on(tab)
@@ -109,8 +101,7 @@ fn open_a_wordy_drawing() -> BrowserTab {
 
 test "whatever Wait for me says, it fits every size of screen, and Poured keeps its place" {
   set_time_limit(240s)
-  tab = open_a_wordy_drawing()
-  start(tab, "Wait for me")
+  tab = start_timer(open_a_wordy_drawing(), guidance: "Wait for me")
   places = expect_it_to_fit_every_size(tab)
   for _ in 0..4 {
     sleep_for(10m)
@@ -130,16 +121,14 @@ test "whatever Wait for me says, it fits every size of screen, and Poured keeps 
 
 test "whatever Keep time or a test strip says, it fits every size of screen" {
   set_time_limit(240s)
-  tab = open_a_wordy_drawing()
-  start(tab, "Keep time")
+  tab = start_timer(open_a_wordy_drawing(), guidance: "Keep time")
   while not said(tab).starts_with("Done") {
     hurry_on(tab)
     _ = expect_it_to_fit_every_size(tab)
   }
 
   tab.click("Finish")
-  tab.click("Test strip")
-  tab.click("Time a test strip")
+  _ = start_strip(tab)
   sleep_for(1m)
   expect tab.is_visible("This strip is spoiled")
   _ = expect_it_to_fit_every_size(tab)

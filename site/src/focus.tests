@@ -1,8 +1,8 @@
 // Where the focus goes after the guide's other buttons. Times in comments are from the first call.
-import test_tabs { BrowserTab, wait }
+import test_tabs { wait }
 import ./helpers {
-  FakeJumps, FakeSpeaker, is_sound_on, open_two_lines, pan, pour_dark, pour_golden, said,
-  said_around, sleep_for, start_waiting,
+  FakeJumps, FakeSpeaker, Way, is_sound_on, open_two_lines, pan, pour_dark, pour_golden, said,
+  said_around, sleep_for, start_waiting, work,
 }
 import ./state/speaker { Speaker }
 import ./state/wall_clock { Jumps }
@@ -34,27 +34,8 @@ test "while paused, a click or a touch on the pattern gives the focus to Poured"
   tab = start_waiting(open_two_lines())
   tab.click("Pause")
   expect tab.is_focused("Resume")
-  if each(true, false) { tab.click(pan) } else { tab.tap(pan) }
+  work(tab, pan, each(Way.mouse, Way.finger))
   expect tab.is_focused("Poured") and tab.is_visible("Paused")
-}
-
-fn work(tab: BrowserTab, button: Str, way: Str) {
-  match way {
-    "mouse" => tab.click(button)
-    "finger" => tab.tap(button)
-    "screen reader" => {
-      tab.focus(button)
-      tab.fire_event(button, "click")
-    }
-    "escape" => tab.press(way)
-    else => {
-      // The key is held, so it repeats after the focus has moved.
-      tab.focus(button)
-      tab.key_down(way)
-      tab.key_repeat(way)
-      tab.key_up(way)
-    }
-  }
 }
 
 test "however Sound is used or Stop declined, Poured or Resume gets the focus, and isn't pressed" {
@@ -67,14 +48,17 @@ test "however Sound is used or Stop declined, Poured or Resume gets the focus, a
   }
 
   (words, home) = (said(tab), if state == "paused" { "Resume" } else { "Poured" })
-  for way in ["mouse", "finger", "screen reader", "enter", "space"] {
+
+  // The keys are held, so they repeat after the focus has moved.
+  ways: List<Way> = [:mouse, :finger, :screen_reader, :held_key("enter"), :held_key("space")]
+  for way in ways {
     was_on = is_sound_on(tab)
     work(tab, "Sound", way)
     expect (way, said(tab), is_sound_on(tab), tab.is_focused(home))
       == (way, words, not was_on, true)
   }
 
-  for way in ["mouse", "finger", "screen reader", "enter", "space", "escape"] {
+  for way in ways + [:key("escape")] {
     tab.press_in("Stop", "space")
     work(tab, "Keep cooking", way)
     expect (way, said(tab), tab.is_focused(home)) == (way, words, true)

@@ -90,6 +90,15 @@ pub fn open_two_lines() -> BrowserTab {
   tab
 }
 
+// Two dark lines of 125 mm that cross. The second is called 1.5 seconds after the first is over.
+pub fn open_dark_cross() -> BrowserTab {
+  tab = open_blank_page()
+  tab.click("Lace")
+  draw(tab, "Dark", [(40, -62), (40, 63)])
+  draw(tab, "Dark", [(-62, 0), (63, 0)])
+  tab
+}
+
 // A dark line of 100 mm on a round backing. The line takes 2 seconds, the backing takes 11.9, and
 // the flip is at 272.
 pub fn open_backed_line(shade: Str) -> BrowserTab {
@@ -100,21 +109,72 @@ pub fn open_backed_line(shade: Str) -> BrowserTab {
   tab
 }
 
-pub fn start_cooking() -> BrowserTab {
-  tab = open_two_lines()
+// The first call comes 5 seconds later. With no `guidance`, the choice is left as it was.
+pub fn start_timer(tab: BrowserTab, guidance: Str? = none) -> BrowserTab {
   tab.click("Cook")
+  if guidance is some(button) { tab.click(button) }
   tab.click("Start the timer")
   tab
 }
 
-// Starts the timer with Wait for me, and waits for the first call.
+// Goes on to the first call of Wait for me.
 pub fn start_waiting(tab: BrowserTab) -> BrowserTab {
-  tab.click("Cook")
-  tab.click("Wait for me")
-  tab.click("Start the timer")
+  _ = start_timer(tab, guidance: "Wait for me")
   wait(5s)
   tab
 }
+
+// `bars` are the buttons to pick first, such as "Pale bar 3".
+pub fn start_strip(tab: BrowserTab, bars: List<Text> = []) -> BrowserTab {
+  tab.click("Test strip")
+  for bar in bars { tab.click(bar) }
+  tab.click("Time a test strip")
+  tab
+}
+
+// The ways to work a button. A held key repeats once.
+pub type Way = mouse | finger | screen_reader | key(name: Text) | held_key(name: Text)
+
+// The mouse's button, or a held key, stays down for `lasting`.
+pub fn work(tab: BrowserTab, target: Str, way: Way, lasting: Duration = 0s) {
+  match way {
+    :mouse => {
+      tab.hover(target)
+      tab.pointer_down()
+      wait(lasting)
+      tab.pointer_up()
+    }
+    :finger => tab.tap(target)
+    :screen_reader => {
+      tab.focus(target)
+      tab.fire_event(target, "click")
+    }
+    :key(name) => tab.press_in(target, name)
+    :held_key(name) => {
+      tab.focus(target)
+      hold(tab, name, gap: lasting)
+    }
+  }
+}
+
+// Holds a key wherever the focus is. Each repeat comes after a `gap`.
+pub fn hold(tab: BrowserTab, key: Str, repeats: Int = 1, gap: Duration = 0s) {
+  tab.key_down(key)
+  for _ in 0..repeats {
+    wait(gap)
+    tab.key_repeat(key)
+  }
+
+  tab.key_up(key)
+}
+
+pub fn figures(tab: BrowserTab) -> List<Text> { tab.texts(css(".figures dd")) }
+
+pub fn chosen_settings(tab: BrowserTab) -> List<Text> {
+  tab.texts(css(".setting [aria-pressed=true]"))
+}
+
+pub fn outlook(tab: BrowserTab) -> List<Text> { tab.texts(css(".outlook span")) }
 
 pub fn said(tab: BrowserTab) -> Text { tab.texts(css("h1, [role=timer]")).join(", ") }
 

@@ -1,11 +1,11 @@
 // Double clicks and double taps on the answers to the page's questions.
 import test_tabs { BoundingBox, BrowserTab, css, open_tab, wait }
-import ./helpers { FakeSpeaker, drag, open_touch_screen, paper, shade_at, start_waiting }
+import ./helpers { FakeSpeaker, drag, figures, open_touch_screen, paper, shade_at, start_waiting }
 import ./state/speaker { Speaker }
 
 with test_tabs, Speaker = FakeSpeaker {}
 
-fn pours(tab: BrowserTab) -> Text { tab.texts(css(".figures dd"))[1] }
+fn pours(tab: BrowserTab) -> Text { figures(tab)[1] }
 
 // Clicks or taps whatever is now at the middle of a box, or this many pixels to its left.
 fn hit(tab: BrowserTab, box: BoundingBox, is_finger: Bool, left: F64 = 0.0) {

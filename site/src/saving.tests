@@ -1,8 +1,8 @@
 // Nothing that the cook makes is lost.
 import test_tabs { BrowserTab, css, open_blank_tab, open_tab }
 import ./helpers {
-  FakeJumps, FakeSpeaker, drag, open_blank_page, open_two_lines, paper, pour_golden, press_after,
-  said, said_around, shade_at, sleep_for, start_waiting,
+  FakeJumps, FakeSpeaker, chosen_settings, drag, open_blank_page, open_two_lines, paper,
+  pour_golden, press_after, said, said_around, shade_at, sleep_for, start_waiting,
 }
 import ./state/speaker { Speaker }
 import ./state/wall_clock { Jumps }
@@ -33,7 +33,7 @@ test "settings from before the backing had a shade open with Pale, and with all 
   earlier = `{"line_width":5,"backing":"round","pace":"quick","heat":{"pale_bar":1,"dark_bar":5},"guidance":"wait_for_me"}`
   tab.store(:unsent, "settings", earlier)
   tab.reload()
-  expect tab.texts(css(".setting [aria-pressed=true]")) == ["Round", "Pale", "Quick"]
+  expect chosen_settings(tab) == ["Round", "Pale", "Quick"]
   tab.click("Golden backing")
   expect tab.stored(:unsent, "settings")
     == earlier.replace(`"pace"`, `"backing_shade":"golden","pace"`)
@@ -217,7 +217,7 @@ test "with the browser's storage full, changes still add up, and are saved once 
   tab.reload()
   expect [(-90, 0), (90, 0), (0, 90), (0, -90)].map(((x, y)) => shade_at(tab, paper, x, y))
     == ["dark", "dark", "bare", "dark"]
-  expect tab.texts(css(".setting [aria-pressed=true]")) == ["Lace", "Pale", "Quick"]
+  expect chosen_settings(tab) == ["Lace", "Pale", "Quick"]
 }
 
 test "no deed takes a stroke that it didn't touch out of the saved drawing, without asking" {

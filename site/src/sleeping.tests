@@ -3,7 +3,7 @@ import random
 import test_tabs { BrowserTab, css, open_tab, wait }
 import ./helpers {
   FakeBacklight, FakeJumps, FakeSpeaker, calls, chimes, draw, mark_at, open_blank_page,
-  open_two_lines, said, sleep_for, start_cooking,
+  open_dark_cross, open_two_lines, outlook, said, sleep_for, start_strip, start_timer,
 }
 import ./state/backlight { Backlight }
 import ./state/speaker { Speaker }
@@ -13,7 +13,7 @@ with test_tabs, Speaker = FakeSpeaker {}, Backlight = FakeBacklight {}, Jumps = 
 
 test "a pour that was slept through stops the guide, and is called after Carry on" {
   set_time_limit(120s)
-  tab = start_cooking()
+  tab = start_timer(open_two_lines())
   wait(20s)
   tab.focus("Sound")
   sleep_for(180s)
@@ -21,7 +21,7 @@ test "a pour that was slept through stops the guide, and is called after Carry o
   expect [mark_at(tab, -40, 30), mark_at(tab, -58, 0)] == ["poured", "next"]
   expect tab.texts(css(".controls button")) == ["Carry on", "Stop", ""]
   expect tab.is_focused("Carry on")
-  expect tab.texts(css(".outlook span")) == ["Next: pour the golden strokes"]
+  expect outlook(tab) == ["Next: pour the golden strokes"]
 
   wait(10s)
   tab.reload()
@@ -41,7 +41,7 @@ test "a pour that was slept through stops the guide, and is called after Carry o
 }
 
 test "a pour that's missed while the page is unloaded is found when it loads" {
-  tab = start_cooking()
+  tab = start_timer(open_two_lines())
   wait(20s)
   Jumps.so_far += 180s
   tab.reload()
@@ -49,7 +49,7 @@ test "a pour that's missed while the page is unloaded is found when it loads" {
 }
 
 test "a press of Pause just as the device wakes doesn't hide a missed pour" {
-  tab = start_cooking()
+  tab = start_timer(open_two_lines())
   wait(20s)
   Jumps.so_far += 180s
   tab.click("Pause")
@@ -57,7 +57,7 @@ test "a press of Pause just as the device wakes doesn't hide a missed pour" {
 }
 
 test "a reload during a pour doesn't call it again" {
-  tab = start_cooking()
+  tab = start_timer(open_two_lines())
   wait(6s)
   tab.reload()
   expect said(tab) == "Pour the dark strokes, 1 of 1" and calls() == ["go"]
@@ -75,7 +75,7 @@ test "a run that an earlier release began goes on, and then keeps count of its c
 
 test "a sleep in which nothing fell due changes nothing" {
   set_time_limit(120s)
-  tab = start_cooking()
+  tab = start_timer(open_two_lines())
   wait(20s)
   sleep_for(85s)
   expect said(tab) == "Wait, 0:42"
@@ -86,7 +86,7 @@ test "a sleep in which nothing fell due changes nothing" {
 }
 
 test "a device that wakes just before a short pour still calls it" {
-  tab = start_cooking()
+  tab = start_timer(open_two_lines())
   wait(20_010ms)
   sleep_for(126_980ms)
   expect said(tab) == "Pour the golden strokes, 1 of 1" and calls() == ["go", "go"]
@@ -94,7 +94,7 @@ test "a device that wakes just before a short pour still calls it" {
 
 test "a flip that was slept through is called at once, and the back gets its 45 seconds" {
   set_time_limit(120s)
-  tab = start_cooking()
+  tab = start_timer(open_two_lines())
   wait(155s)
   sleep_for(180s)
   expect said(tab) == "Flip!, 0:45" and calls() == ["go", "go", "flip"]
@@ -106,7 +106,7 @@ test "a flip that was slept through is called at once, and the back gets its 45 
 
 test "a flip that was called isn't called again after a sleep" {
   set_time_limit(120s)
-  tab = start_cooking()
+  tab = start_timer(open_two_lines())
   wait(285s)
   sleep_for(50s)
   expect said(tab) == "Done, 0:00" and calls() == ["go", "go", "flip", "done"]
@@ -114,12 +114,7 @@ test "a flip that was called isn't called again after a sleep" {
 
 test "a count-in that goes back over a pour doesn't call it again" {
   set_time_limit(120s)
-  tab = open_blank_page()
-  tab.click("Lace")
-  draw(tab, "Dark", [(40, -62), (40, 63)])
-  draw(tab, "Dark", [(-62, 0), (63, 0)])
-  tab.click("Cook")
-  tab.click("Start the timer")
+  tab = start_timer(open_dark_cross())
   wait(6s)
   sleep_for(19s)
   expect said(tab) == "Missed a pour, 0:16"
@@ -141,7 +136,7 @@ test "a count-in that goes back over a pour doesn't call it again" {
 
 test "when the clock is set back, the timer goes on from where it was" {
   set_time_limit(120s)
-  tab = start_cooking()
+  tab = start_timer(open_two_lines())
   wait(15s)
   Jumps.so_far -= 1m
   wait(250ms)
@@ -154,7 +149,7 @@ test "when the clock is set back, the timer goes on from where it was" {
 
 test "in every state of the timer, a clock that's set back changes nothing" {
   set_time_limit(120s)
-  tab = start_cooking()
+  tab = start_timer(open_two_lines())
   var seen = List<Text>()
   for step in ["wait", "reload", "Pause", "Resume", "sleep", "reload", "Carry on", "wait"] {
     wait(8s)
@@ -184,16 +179,9 @@ test "in every state of the timer, a clock that's set back changes nothing" {
   ]
 }
 
-fn start_a_strip() -> BrowserTab {
-  tab = open_tab("/")
-  tab.click("Test strip")
-  tab.click("Pale bar 3")
-  tab.click("Time a test strip")
-  tab
-}
-
 test "a missed bar spoils a strip, which leaves the bars that were picked" {
-  tab = start_a_strip()
+  set_time_limit(120s)
+  tab = start_strip(open_tab("/"), bars: ["Pale bar 3"])
   wait(15s)
   sleep_for(30s)
   expect tab.texts(css("h1")) == ["This strip is spoiled"]
@@ -207,7 +195,7 @@ test "a missed bar spoils a strip, which leaves the bars that were picked" {
 }
 
 test "a strip goes on after a sleep between two bars" {
-  tab = start_a_strip()
+  tab = start_strip(open_tab("/"), bars: ["Pale bar 3"])
   wait(15s)
   sleep_for(10s)
   expect said(tab) == "Wait, 0:10"
@@ -219,7 +207,7 @@ test "a strip goes on after a sleep between two bars" {
 test "a strip's flip can be up to 15 seconds late" {
   set_time_limit(120s)
   (asleep, headline) = each((36s, "Flip!"), (37s, "This strip is spoiled"))
-  tab = start_a_strip()
+  tab = start_strip(open_tab("/"), bars: ["Pale bar 3"])
   wait(285s)
   sleep_for(asleep)
   expect tab.texts(css("h1")) == [headline]
@@ -234,7 +222,7 @@ fn try_reload(tab: BrowserTab) -> (Text, Bool) {
 
 test "the browser asks before a reload, from the start of a timer until it's done" {
   set_time_limit(120s)
-  tab = start_cooking()
+  tab = start_timer(open_two_lines())
   expect try_reload(tab) == ("Get ready", true)
   wait(20s)
   expect try_reload(tab) == ("Wait", true)
@@ -255,20 +243,19 @@ test "the browser asks before a reload, from the start of a timer until it's don
 test "it doesn't ask before a timer starts, or once one is stopped or spoiled" {
   tab = open_two_lines()
   expect try_reload(tab) == ("Pancake Portrait Timer", false)
-  tab.click("Cook")
-  tab.click("Start the timer")
+  _ = start_timer(tab)
   tab.click("Stop")
   tab.click("Stop it")
   expect try_reload(tab) == ("Pancake Portrait Timer", false)
 
-  other = start_a_strip()
+  other = start_strip(open_tab("/"), bars: ["Pale bar 3"])
   expect try_reload(other) == ("Get ready", true)
   sleep_for(1m)
   expect try_reload(other) == ("This strip is spoiled", false)
 }
 
 // Every line takes at least a second to pour, and the dark ones cook for a minute.
-fn start_four_lines(guidance: Str) -> BrowserTab {
+fn open_quick_lines() -> BrowserTab {
   tab = open_blank_page()
   tab.click("Lace")
   draw(tab, "Dark", [(0, -50), (0, 50)])
@@ -277,9 +264,6 @@ fn start_four_lines(guidance: Str) -> BrowserTab {
   draw(tab, "Pale", [(0, 40), (50, 40)])
   tab.click("Test strip")
   tab.click("Dark bar 2")
-  tab.click("Cook")
-  tab.click(guidance)
-  tab.click("Start the timer")
   tab
 }
 
@@ -303,7 +287,7 @@ fn glance_again(tab: BrowserTab, edit rng: random.Rng) -> Duration {
 
 // The cook glances at the guide four times a second, and carries on whenever it asks.
 fn cook_with_mishaps(seed: Int) -> List<Call> {
-  tab = start_four_lines("Keep time")
+  tab = start_timer(open_quick_lines(), guidance: "Keep time")
   var rng = random.new(seed), time = 0s, heard = List<Call>()
   while said(tab) != "Done, 0:00" {
     if tab.count("Carry on") > 0 { tab.click("Carry on") }
@@ -333,7 +317,7 @@ test "whatever the clock does, each pour is called once and in order, and cooks 
 
 test "whatever the clock does, Wait for me leaves a pour just at its press, and flips just in time" {
   set_time_limit(240s)
-  tab = start_four_lines("Wait for me")
+  tab = start_timer(open_quick_lines(), guidance: "Wait for me")
   var rng = random.new(each(0..4)), time = 0s, heard = List<Text>(), cooked_at = List<Duration>()
   while heard.size < 5 {
     time += glance_again(tab, edit rng)
@@ -362,7 +346,7 @@ test "whatever the clock does, Wait for me leaves a pour just at its press, and 
 }
 
 test "a run that the last release held at a missed pour still carries on" {
-  tab = start_cooking()
+  tab = start_timer(open_two_lines())
   wait(20s)
   sleep_for(180s)
   saved = tab.stored(:tab, "stove") else ""

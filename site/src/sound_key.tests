@@ -1,8 +1,8 @@
 // The key that's pressed for sound. Times in comments are from the first call.
 import test_tabs { BrowserTab, css, wait }
 import ./helpers {
-  FakeJumps, FakeSpeaker, calls, chimes, is_sound_on, open_two_lines, pan, plea, pour_golden,
-  press_after, said, said_around, sleep_for, start_cooking, start_waiting,
+  FakeJumps, FakeSpeaker, calls, chimes, hold, is_sound_on, open_two_lines, pan, plea, pour_golden,
+  press_after, said, said_around, sleep_for, start_timer, start_waiting,
 }
 import ./state/speaker { Speaker }
 import ./state/wall_clock { Jumps }
@@ -15,18 +15,8 @@ fn reload_in_silence(tab: BrowserTab) {
   expect tab.is_visible(plea)
 }
 
-fn hold(tab: BrowserTab, key: Str, time: Duration) {
-  tab.key_down(key)
-  for _ in 0..time.ms() / 400 {
-    wait(400ms)
-    tab.key_repeat(key)
-  }
-
-  tab.key_up(key)
-}
-
 fn reload_at_25_seconds() -> BrowserTab {
-  tab = start_cooking()
+  tab = start_timer(open_two_lines())
   wait(30s)
   reload_in_silence(tab)
   tab
@@ -34,10 +24,10 @@ fn reload_at_25_seconds() -> BrowserTab {
 
 test "after Space or Enter for sound, even held, the next pour and the flip are chimed on time" {
   set_time_limit(240s)
-  (key, held) = each(("space", 0s), ("enter", 0s), ("enter", 2s))
+  (key, repeats) = each(("space", 0), ("enter", 0), ("enter", 5))
   tab = reload_at_25_seconds()
-  hold(tab, key, held)
-  wait(2s - held)
+  hold(tab, key, repeats: repeats, gap: 400ms)
+  wait(2s - 400ms * repeats)
   expect said(tab) == "Wait, 1:55" and not tab.is_visible(plea)
   expect said_around(tab, 115s) == ("Wait, 0:01", pour_golden)  // 142
   wait(500ms)
@@ -100,7 +90,12 @@ table Scene | buttons: List<Text> {
 }
 
 fn open_scene(scene: Scene) -> BrowserTab {
-  tab = if scene == :pouring { start_waiting(open_two_lines()) } else { start_cooking() }
+  tab = if scene == :pouring {
+    start_waiting(open_two_lines())
+  } else {
+    start_timer(open_two_lines())
+  }
+
   wait(10s)
   match scene {
     :paused => tab.click("Pause")
@@ -132,12 +127,6 @@ fn state_of(tab: BrowserTab) -> (Text?, Int, Int) {
   )
 }
 
-fn press_and_repeat(tab: BrowserTab, key: Str) {
-  tab.key_down(key)
-  tab.key_repeat(key)
-  tab.key_up(key)
-}
-
 test "on any button, the key for sound changes nothing else, and the next key works as usual" {
   set_time_limit(240s)
   scene = each(Scene.all)
@@ -155,7 +144,7 @@ test "on any button, the key for sound changes nothing else, and the next key wo
       for stays_silent in [false, true] {
         (Speaker.is_allowed, Speaker.is_broken) = (false, stays_silent)
         return_to(tab, timer, scene, button)
-        press_and_repeat(tab, key)
+        hold(tab, key)
         expect (button, key, state_of(tab)) == (button, key, before)
         expect tab.is_visible(plea) == stays_silent
         tab.press(key)
@@ -167,7 +156,7 @@ test "on any button, the key for sound changes nothing else, and the next key wo
 
 test "a touch, Shift or Escape that left the page silent doesn't use up the key for sound" {
   set_time_limit(120s)
-  tab = start_cooking()
+  tab = start_timer(open_two_lines())
   Speaker.is_broken = true
   for first in ["touch", "shift", "escape", "a", "tab"] {
     reload_in_silence(tab)
@@ -182,7 +171,7 @@ test "a touch, Shift or Escape that left the page silent doesn't use up the key 
 
 test "a pour that's missed while muted is never chimed, even once the sound is turned on" {
   set_time_limit(120s)
-  tab = start_cooking()
+  tab = start_timer(open_two_lines())
   wait(15s)
   tab.click("Sound")
   notes_so_far = Speaker.play_note.calls.size

@@ -1,16 +1,15 @@
 // Wait for me. Times in comments are from the first call, which is 5 seconds after Start.
 import test_tabs { BrowserTab, css, open_tab, role, wait }
 import ./helpers {
-  FakeJumps, FakeSpeaker, calls, chimes, draw, green_at, is_on_screen, mark_at, open_backed_line,
-  open_blank_page, open_two_lines, pan, plate, plea, pour_dark, pour_golden, press_after, said,
-  said_around, shade_at, sleep_for, start_waiting, warning,
+  FakeJumps, FakeSpeaker, Way, calls, chimes, draw, figures, green_at, hold, is_on_screen, mark_at,
+  open_backed_line, open_dark_cross, open_two_lines, outlook, pan, plate, plea, pour_dark,
+  pour_golden, press_after, said, said_around, shade_at, sleep_for, start_strip, start_timer,
+  start_waiting, warning, work,
 }
 import ./state/speaker { Speaker }
 import ./state/wall_clock { Jumps }
 
 with test_tabs, Speaker = FakeSpeaker {}, Jumps = FakeJumps {}
-
-fn outlook(tab: BrowserTab) -> List<Text> { tab.texts(css(".outlook span")) }
 
 test "the guide waits for Enter or a touch on the pattern, and flips when both lines are cooked" {
   set_time_limit(240s)
@@ -44,10 +43,7 @@ test "a press does nothing in a pour's first 0.4 seconds or between pours, and m
 }
 
 fn open_four_lines() -> BrowserTab {
-  tab = open_blank_page()
-  tab.click("Lace")
-  draw(tab, "Dark", [(40, -62), (40, 63)])
-  draw(tab, "Dark", [(-62, 0), (63, 0)])
+  tab = open_dark_cross()
   draw(tab, "Golden", [(40, 30), (65, 30)])
   draw(tab, "Golden", [(40, -30), (65, -30)])
   tab
@@ -171,22 +167,17 @@ test "the choice is saved, a running timer keeps its own, and it changes no plan
   set_time_limit(120s)
   tab = open_two_lines()
   tab.click("Cook")
-  figures = tab.texts(css(".figures dd"))
+  planned = figures(tab)
   expect tab.texts(css(".segmented [aria-pressed=true]")) == ["Keep time"]
   tab.click("Wait for me")
   tab.reload()
   tab.click("Cook")
   expect tab.texts(css(".segmented [aria-pressed=true]")) == ["Wait for me"]
-  expect tab.texts(css(".figures dd")) == figures
+  expect figures(tab) == planned
   tab.click("Start the timer")
 
-  strip = open_tab("/")
-  strip.click("Test strip")
-  strip.click("Time a test strip")
-  other = open_tab("/")
-  other.click("Cook")
-  other.click("Keep time")
-  other.click("Start the timer")
+  strip = start_strip(open_tab("/"))
+  other = start_timer(open_tab("/"), guidance: "Keep time")
   tab.reload()
   wait(10s)
   expect [tab, strip, other].map(it => it.is_visible("Poured")) == [true, false, false]
@@ -234,43 +225,29 @@ test "a held key counts once, and a press that began between pours doesn't count
   key = each("enter", "space")
   tab = start_waiting(open_tab("/"))
   wait(1s)
-  tab.key_down(key)
-  for _ in 0..10 {
-    wait(500ms)
-    tab.key_repeat(key)
-  }
-
-  tab.key_up(key)
+  hold(tab, key, repeats: 10, gap: 500ms)
   expect pour_number(tab) == "2 of 9"
   wait(2s)
   tab.press(key)
-  tab.key_down(key)
-  wait(3s)
-  tab.key_repeat(key)
-  tab.key_up(key)
+  hold(tab, key, gap: 3s)
   expect pour_number(tab) == "3 of 9"
-}
-
-fn press_by(tab: BrowserTab, way: Str) {
-  match way {
-    "mouse" => tab.click("Poured")
-    "finger" => tab.tap("Poured")
-    "pattern" => tab.click(pan)
-    "screen reader" => tab.fire_event("Poured", "click")
-    else => tab.press(way)
-  }
 }
 
 test "each time that the guide asks for sound, the first touch or key isn't a press" {
   set_time_limit(240s)
   tab = start_waiting(open_tab("/"))
-  for i, way in ["mouse", "finger", "pattern", "screen reader", "enter", "space"] {
+  presses: List<(Text, Way)> = [
+    ("Poured", :mouse), ("Poured", :finger), (pan, :mouse), ("Poured", :screen_reader),
+    ("Poured", :key("enter")), ("Poured", :key("space")),
+  ]
+  for i, (target, way) in presses {
     Speaker.is_allowed = false
     wait(2s)
-    press_by(tab, way)
+    work(tab, target, way)
     expect (way, pour_number(tab), Speaker.is_allowed) == (way, "{i + 1} of 9", true)
-    press_by(tab, way)
-    expect (way, pour_number(tab)) == (way, "{i + 2} of 9")
+    expect tab.is_focused("Poured")
+    work(tab, target, way)
+    expect (way, pour_number(tab), tab.is_focused("Poured")) == (way, "{i + 2} of 9", true)
   }
 }
 
@@ -278,9 +255,10 @@ test "a browser that stays silent costs one press, and a muted guide costs none"
   set_time_limit(120s)
   tab = start_waiting(open_tab("/"))
   (Speaker.is_allowed, Speaker.is_broken) = (false, true)
-  numbers = ["enter", "enter", "finger"].map(way => {
+  numbers = [Way.key("enter"), :key("enter"), :finger].map(way => {
     wait(2s)
-    press_by(tab, way)
+    expect tab.is_focused("Poured")
+    work(tab, "Poured", way)
     pour_number(tab)
   })
 

@@ -2,8 +2,8 @@
 import random
 import test_tabs { BrowserTab, css, open_tab, role, wait }
 import ../helpers {
-  FakeJumps, FakeSpeaker, calls, draw, open_blank_page, open_two_lines, pan, pour_dark, pour_golden,
-  press_after, said, said_around, sleep_for, start_waiting,
+  FakeJumps, FakeSpeaker, calls, open_dark_cross, open_two_lines, pan, pour_dark, pour_golden,
+  press_after, said, said_around, sleep_for, start_waiting, work,
 }
 import ./speaker { Speaker }
 import ./wall_clock { Jumps }
@@ -54,11 +54,7 @@ test "a touch that the device interrupts isn't a press" {
 
 test "a finger that's still down from one pour doesn't finish the next" {
   set_time_limit(120s)
-  tab = open_blank_page()
-  tab.click("Lace")
-  draw(tab, "Dark", [(40, -62), (40, 63)])
-  draw(tab, "Dark", [(-62, 0), (63, 0)])
-  _ = start_waiting(tab)
+  tab = start_waiting(open_dark_cross())
   wait(4s)
   land(tab, pan)
   land(tab, pan, finger: 2)
@@ -81,10 +77,7 @@ test "a click that began between pours doesn't count, though it ends during one"
   tab = start_waiting(open_tab("/"))
   press_after(tab, 1s)
   wait(1s)
-  tab.hover("Poured")
-  tab.pointer_down()
-  wait(2s)
-  tab.pointer_up()  // 4
+  work(tab, "Poured", :mouse, lasting: 2s)  // 4
   expect said(tab) == "Pour the dark strokes, 2 of 9"
   press_after(tab, 1s)
   expect said(tab) == "Pour the dark strokes, 3 of 9"

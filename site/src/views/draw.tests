@@ -1,6 +1,9 @@
 import codec
 import test_tabs { BrowserTab, becomes_true, css, open_blank_tab, open_tab, role, wait }
-import ../helpers { drag, draw, open_blank_page, paper, pixel_at, plate, point_at, said, shade_at }
+import ../helpers {
+  drag, draw, figures, open_blank_page, paper, pixel_at, plate, point_at, said, shade_at,
+  start_strip,
+}
 
 with test_tabs
 
@@ -164,7 +167,7 @@ test "keys choose the patch and the line, and a shade's key puts the eraser down
   for key in ["e", "4"] { tab.press(key) }
   drag(tab, [(-20, 20), (-20, 60)])
   expect tab.texts(css(".choices [aria-pressed=true]")) == ["Pale", "Line"]
-  expect tab.texts(css(".figures dd"))[1..] == ["3", "0"]
+  expect figures(tab)[1..] == ["3", "0"]
   expect [(20, 10), (20, 20), (-20, 40)].map(((x, y)) => shade_at(tab, paper, x, y))
     == ["golden", "dark", "pale"]
 }
@@ -174,8 +177,7 @@ test "a blank page has nothing to save or cook, but a test strip can still be ti
   expect ["Save picture", "Watch it cook", "Blank page"].all(button => tab.is_disabled(button))
   tab.click("Cook")
   expect tab.is_visible("There's nothing to pour yet") and tab.count("Start the timer") == 0
-  tab.click("Test strip")
-  tab.click("Time a test strip")
+  _ = start_strip(tab)
   wait(5s)
   expect said(tab) == "Pour a bar, 1 of 10"
 }

@@ -1,9 +1,7 @@
-import test_tabs { BrowserTab, css, open_tab, wait }
-import ../helpers { drag, draw, open_blank_page, plate, shade_at }
+import test_tabs { css, open_tab, wait }
+import ../helpers { drag, draw, figures, open_blank_page, plate, shade_at }
 
 with test_tabs
-
-fn figures(tab: BrowserTab) -> List<Text> { tab.texts(css(".figures dd")) }
 
 test "the figures follow the drawing, the backing and the pace" {
   tab = open_blank_page()

@@ -1,7 +1,7 @@
 import test_tabs { BrowserTab, becomes_true, css, open_tab, role, wait }
 import ../helpers {
-  FakeSpeaker, calls, chimes, draw, mark_at, open_backed_line, open_blank_page, open_two_lines, pan,
-  pixel_at, plea, said, shade_at, start_cooking,
+  FakeSpeaker, calls, chimes, draw, mark_at, open_backed_line, open_blank_page, open_two_lines,
+  outlook, pan, pixel_at, plea, said, shade_at, start_strip, start_timer,
 }
 import ../state/speaker { Chime, Speaker }
 
@@ -9,13 +9,13 @@ with test_tabs
 
 test "the guide calls each pour, each wait and the flip on time" {
   set_time_limit(120s)
-  tab = start_cooking()
+  tab = start_timer(open_two_lines())
   expect said(tab) == "Get ready, 0:05"
   wait(5200ms)
   expect said(tab) == "Pour the dark strokes, 1 of 1" and tab.is_visible("Follow the ring.")
   wait(135s)
   expect said(tab) == "Wait, 0:07"
-  expect tab.texts(css(".outlook span")) == ["Next: pour the golden strokes", "Flip in 2:18"]
+  expect outlook(tab) == ["Next: pour the golden strokes", "Flip in 2:18"]
   wait(7s)
   expect said(tab) == "Pour the golden strokes, 1 of 1"
   wait(130s)
@@ -31,7 +31,7 @@ test "the guide calls each pour, each wait and the flip on time" {
 }
 
 test "the pattern is a mirror image, and fills in behind the ring" {
-  tab = start_cooking()
+  tab = start_timer(open_two_lines())
   wait(6250ms)
   expect [(-40, -30), (-40, 30), (-58, 0), (40, 30)].map(((x, y)) => mark_at(tab, x, y))
     == ["poured", "next", "later", "bare"]
@@ -40,8 +40,7 @@ test "the pattern is a mirror image, and fills in behind the ring" {
 test "the pattern has the width of the cook's own bottle" {
   tab = open_two_lines()
   tab.type("The width of your bottle's line", "8")
-  tab.click("Cook")
-  tab.click("Start the timer")
+  _ = start_timer(tab)
   wait(10s)
   expect [40, 43, 46].map(x => mark_at(tab, -x, 30)) == ["poured", "poured", "bare"]
 }
@@ -57,8 +56,7 @@ test "on the pattern, a poured dark line is dimmer than a pale one, and shows wh
   tab.click("Lace")
   draw(tab, "Dark", [(40, -62), (40, 63)])
   draw(tab, "Pale", [(20, 0), (70, 0)])
-  tab.click("Cook")
-  tab.click("Start the timer")
+  _ = start_timer(tab)
   wait(225s)
   expect said(tab) == "Wait, 0:53"
   expect [(-40, 30), (-40, 0), (-60, 0)].map(((x, y)) => green_in_the_pan(tab, x, y))
@@ -70,8 +68,7 @@ test "a brown backing in the pattern hides neither the picture nor the strokes t
   tab = open_backed_line("Brown")
   draw(tab, "Golden", [(10, 20), (40, 20)])
   draw(tab, "Pale", [(10, -20), (40, -20)])
-  tab.click("Cook")
-  tab.click("Start the timer")
+  _ = start_timer(tab)
   wait(85s)
   expect tab.is_visible("Next: pour the golden strokes")
   expect [20, -20, 0].map(y => mark_at(tab, -30, y)) == ["next", "later", "poured"]
@@ -88,7 +85,7 @@ fn is_ringed(tab: BrowserTab, x: Int, y: Int) -> Bool {
 }
 
 test "the ring waits where a line was begun, runs along it, and goes on to the next" {
-  tab = start_cooking()
+  tab = start_timer(open_two_lines())
   wait(1s)
   expect is_ringed(tab, -40, -62)
   wait(4500ms)
@@ -98,7 +95,7 @@ test "the ring waits where a line was begun, runs along it, and goes on to the n
 }
 
 test "a pause holds the time, even through a reload, and Resume carries on from it" {
-  tab = start_cooking()
+  tab = start_timer(open_two_lines())
   wait(17_200ms)
   tab.click("Pause")
   wait(1m)
@@ -145,7 +142,7 @@ test "in every part of a run, Enter resumes a paused timer from where it was"
 }
 
 test "the timer keeps going while the tab is hidden or reloaded" {
-  tab = start_cooking()
+  tab = start_timer(open_two_lines())
   tab.hide()
   wait(17_200ms)
   tab.show()
@@ -155,7 +152,7 @@ test "the timer keeps going while the tab is hidden or reloaded" {
 }
 
 test "a new drawing in another tab doesn't change what's cooking" {
-  tab = start_cooking()
+  tab = start_timer(open_two_lines())
   other = open_tab("/")
   other.click("Cat")
   other.click("Replace it")
@@ -168,7 +165,7 @@ fn glances(tab: BrowserTab, seconds: Int) -> List<Text> {
   var seen = List<Text>()
   for _ in 0..seconds / 5 {
     wait(5s)
-    seen.push("{said(tab)}, {tab.texts(css(".outlook span")).join(", ")}")
+    seen.push("{said(tab)}, {outlook(tab).join(", ")}")
   }
 
   seen
@@ -186,7 +183,7 @@ fn change_every_setting(tab: BrowserTab) {
 
 test "new settings in another tab move no pour and change no color, even after a reload" {
   set_time_limit(120s)
-  tab = start_cooking()
+  tab = start_timer(open_two_lines())
   change_every_setting(open_tab("/"))
   wait(200ms)
   expect glances(tab, 10) == [
@@ -212,13 +209,13 @@ test "new settings in another tab move no pour and change no color, even after a
 }
 
 test "two tabs time two pancakes, and pausing or stopping one leaves the other alone" {
-  first = start_cooking()
+  set_time_limit(120s)
+  first = start_timer(open_two_lines())
   wait(10_200ms)
   second = open_tab("/")
   second.click("Test strip")
   second.click("Dark bar 2")
-  second.click("Cook")
-  second.click("Start the timer")
+  _ = start_timer(second)
   wait(10_200ms)
   expect (said(first), said(second)) == ("Wait, 2:07", "Wait, 0:17")
   first.click("Pause")
@@ -233,7 +230,7 @@ test "two tabs time two pancakes, and pausing or stopping one leaves the other a
 }
 
 test "the next pancake goes by the settings that were changed meanwhile" {
-  tab = start_cooking()
+  tab = start_timer(open_two_lines())
   open_tab("/").click("Careful")
   tab.click("Stop")
   tab.click("Stop it")
@@ -242,7 +239,7 @@ test "the next pancake goes by the settings that were changed meanwhile" {
 }
 
 test "Stop asks first, and the timer runs on meanwhile" {
-  tab = start_cooking()
+  tab = start_timer(open_two_lines())
   tab.click("Stop")
   wait(2100ms)
   tab.click("Keep cooking")
@@ -256,7 +253,7 @@ test "Stop asks first, and the timer runs on meanwhile" {
 test "while Stop's question is open, a pour and the flip are still chimed"
     with Speaker = FakeSpeaker {} {
   set_time_limit(240s)
-  tab = start_cooking()
+  tab = start_timer(open_two_lines())
   wait(145s)
   tab.click("Stop")
   expect calls() == ["go"]
@@ -269,7 +266,7 @@ test "while Stop's question is open, a pour and the flip are still chimed"
 
 test "pips count in to a pour, each sounds once, and Sound turns them off"
     with Speaker = FakeSpeaker {} {
-  tab = start_cooking()
+  tab = start_timer(open_two_lines())
   wait(10s)
   tab.click("Stop")
   tab.click("Stop it")
@@ -281,7 +278,7 @@ test "pips count in to a pour, each sounds once, and Sound turns them off"
 
 test "resuming with the keyboard after a reload brings the sound back"
     with Speaker = FakeSpeaker {} {
-  tab = start_cooking()
+  tab = start_timer(open_two_lines())
   tab.click("Pause")
   tab.reload()
   before = Speaker.resume.calls.size
@@ -292,7 +289,7 @@ test "resuming with the keyboard after a reload brings the sound back"
 test "after a reload, any touch or key brings the sound back, wherever it lands"
     with Speaker = FakeSpeaker {} {
   set_time_limit(120s)
-  tab = start_cooking()
+  tab = start_timer(open_two_lines())
   var unheard = List<Text>()
   for target in ["Sound", pan, role(:timer)] {
     for way in ["mouse", "finger", "key"] {
@@ -321,8 +318,7 @@ test "the guide goes by the cook's own test strip and pace, and chimes to the en
   tab.click("Quick")
   tab.click("Test strip")
   tab.click("Dark bar 2")
-  tab.click("Cook")
-  tab.click("Start the timer")
+  _ = start_timer(tab)
 
   // The dark line takes 1.6 seconds and cooks for 60. The golden one cooks for 40.
   expect tab.is_visible("Flip in 1:02")
@@ -348,8 +344,7 @@ test "dots, a patch, backings and a bridge each get one chime and one call, dark
   draw(tab, "Brown", [(0, 0), (8, 0), (0, 8)])
   tab.click("Test strip")
   tab.click("Dark bar 2")
-  tab.click("Cook")
-  tab.click("Start the timer")
+  _ = start_timer(tab)
 
   var called = List<Text>()
   for _ in 0..700 {
@@ -372,11 +367,7 @@ test "dots, a patch, backings and a bridge each get one chime and one call, dark
 test "a test strip's ten bars are called, and then it's flipped to show the bars that were picked"
     with Speaker = FakeSpeaker {} {
   set_time_limit(120s)
-  tab = open_tab("/")
-  tab.click("Test strip")
-  tab.click("Pale bar 1")
-  tab.click("Dark bar 7")
-  tab.click("Time a test strip")
+  tab = start_strip(open_tab("/"), bars: ["Pale bar 1", "Dark bar 7"])
 
   // After the count-in, the first bar takes 1.9 seconds and cooks for five minutes.
   wait(306_500ms)
@@ -391,7 +382,7 @@ test "a test strip's ten bars are called, and then it's flipped to show the bars
 // The browser wakes its speaker in real time, so this can't say exactly when.
 test "with the browser's own speaker, a reload is silent until there's a touch" {
   set_time_limit(120s)
-  tab = start_cooking()
+  tab = start_timer(open_two_lines())
   tab.reload()
   wait(1s)
   expect tab.is_visible(plea)

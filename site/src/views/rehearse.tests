@@ -3,7 +3,7 @@ import ../helpers { open_backed_line, open_blank_page, open_two_lines, shade_at 
 
 with test_tabs
 
-const pan = role(:img, "The simulated griddle")
+const griddle = role(:img, "The simulated griddle")
 
 test "the order lists each batch and each wait" {
   tab = open_two_lines()
@@ -19,14 +19,14 @@ test "the batter is poured in mirror image, browns, and is flipped the right way
   tab.click("Rehearse")
   seen = [5, 135, 205, 272].map(seconds => {
     tab.type("Time on the griddle", "{seconds}")
-    (shade_at(tab, pan, -40, 30), shade_at(tab, pan, -55, 0))
+    (shade_at(tab, griddle, -40, 30), shade_at(tab, griddle, -55, 0))
   })
 
   expect seen == [("raw", "bare"), ("golden", "bare"), ("brown", "pale"), ("dark", "golden")]
 
   tab.click(css("li strong", text: "Flip!"))
-  expect shade_at(tab, pan, 40, 30) == "dark" and shade_at(tab, pan, 55, 0) == "golden"
-  expect shade_at(tab, pan, -40, 30) == "bare"
+  expect shade_at(tab, griddle, 40, 30) == "dark" and shade_at(tab, griddle, 55, 0) == "golden"
+  expect shade_at(tab, griddle, -40, 30) == "bare"
 }
 
 test "the backing has its shade's swatch and start in the order, and browns to it on the griddle" {
@@ -42,7 +42,7 @@ test "the backing has its shade's swatch and start in the order, and browns to i
   expect tab.texts(css("li time"))[2] == start
   expect (tab.attribute(css("li:nth-child(3) .swatch"), "style") else "").contains(color)
   tab.click(css("li strong", text: "Flip!"))
-  expect [25, 0].map(x => shade_at(tab, pan, x, 0)) == [shade.lower_ascii(), "dark"]
+  expect [25, 0].map(x => shade_at(tab, griddle, x, 0)) == [shade.lower_ascii(), "dark"]
 }
 
 test "it plays by itself to the flip, and can be paused and replayed" {
@@ -57,7 +57,7 @@ test "it plays by itself to the flip, and can be paused and replayed" {
 
   tab.click("Play")
   expect becomes_true(10s, () => tab.is_visible("Replay"))
-  expect tab.texts(css("output")) == ["4:33 of 4:33"] and shade_at(tab, pan, 40, 30) == "dark"
+  expect tab.texts(css("output")) == ["4:33 of 4:33"] and shade_at(tab, griddle, 40, 30) == "dark"
   tab.click("Replay")
   expect tab.texts(css("[aria-current=true] strong")) == ["Pour the dark strokes"]
 }

@@ -1,11 +1,9 @@
-import test_tabs { BrowserTab, css, open_tab, role, wait }
-import ../helpers { open_two_lines, shade_at }
+import test_tabs { css, open_tab, role, wait }
+import ../helpers { figures, open_two_lines, said, shade_at, start_strip }
 
 with test_tabs
 
 const picture = role(:img, "The test strip")
-
-fn figures(tab: BrowserTab) -> List<Text> { tab.texts(css(".figures dd")) }
 
 test "the bars that the cook picks set the times, the picture and the plan" {
   tab = open_two_lines()
@@ -43,12 +41,10 @@ test "bars that are two apart get the warning of a hot pan, and three apart don'
 }
 
 test "a strip is timed by the guide, which leads back to the questions" {
-  tab = open_tab("/")
-  tab.click("Test strip")
-  tab.click("Time a test strip")
+  tab = start_strip(open_tab("/"))
   wait(36s)
   tab.reload()
-  expect tab.texts(css("h1, [role=timer]")) == ["Pour a bar", "2 of 10"]
+  expect said(tab) == "Pour a bar, 2 of 10"
   tab.click("Stop")
   tab.click("Stop it")
   expect tab.is_visible("Dark bar 9")
