@@ -168,6 +168,22 @@ pub fn hold(tab: BrowserTab, key: Str, repeats: Int = 1, gap: Duration = 0s) {
   tab.key_up(key)
 }
 
+// Each finger has its own place, near the target's middle.
+fn place_on(tab: BrowserTab, target: Str, finger: Int) -> (F64, F64) {
+  box = tab.bounding_box(target)
+  (box.width / 2.0 + 20.0 * F64(finger - 2), box.height / 2.0)
+}
+
+pub fn land(tab: BrowserTab, target: Str, finger: Int = 1) {
+  (x, y) = place_on(tab, target, finger)
+  tab.finger_down(target, x, y, finger: finger)
+}
+
+pub fn slide(tab: BrowserTab, target: Str, down: F64, finger: Int = 1) {
+  (x, y) = place_on(tab, target, finger)
+  tab.finger_move(target, x, y + down, finger: finger)
+}
+
 pub fn figures(tab: BrowserTab) -> List<Text> { tab.texts(css(".figures dd")) }
 
 pub fn chosen_settings(tab: BrowserTab) -> List<Text> {
@@ -190,6 +206,9 @@ pub fn press_after(tab: BrowserTab, time: Duration) {
   wait(time)
   tab.click("Poured")
 }
+
+// The chef starts with nine dark lines, so each press leads to another pour 1.5 seconds later.
+pub fn pour_number(tab: BrowserTab) -> Text { tab.texts(role(:timer)).join("") }
 
 pub fn is_sound_on(tab: BrowserTab) -> Bool { tab.attribute("Sound", "aria-pressed") == "true" }
 

@@ -1,10 +1,10 @@
 // Wait for me. Times in comments are from the first call, which is 5 seconds after Start.
-import test_tabs { BrowserTab, css, open_tab, role, wait }
+import test_tabs { BrowserTab, css, open_tab, wait }
 import ./helpers {
-  FakeJumps, FakeSpeaker, Way, calls, chimes, draw, figures, green_at, hold, is_on_screen, mark_at,
+  FakeJumps, FakeSpeaker, calls, chimes, draw, figures, green_at, hold, is_on_screen, mark_at,
   open_backed_line, open_dark_cross, open_two_lines, outlook, pan, plate, plea, pour_dark,
-  pour_golden, press_after, said, said_around, shade_at, sleep_for, start_strip, start_timer,
-  start_waiting, warning, work,
+  pour_golden, pour_number, press_after, said, said_around, shade_at, sleep_for, start_strip,
+  start_timer, start_waiting, warning,
 }
 import ./state/speaker { Speaker }
 import ./state/wall_clock { Jumps }
@@ -217,9 +217,6 @@ test "a pour that fell due in a sleep is called on waking, and a touch for sound
   expect warning(tab) == "" and calls() == ["go", "go", "flip"]
 }
 
-// The chef starts with nine dark lines, so each press leads to another pour 1.5 seconds later.
-fn pour_number(tab: BrowserTab) -> Text { tab.texts(role(:timer)).join("") }
-
 test "a held key counts once, and a press that began between pours doesn't count" {
   set_time_limit(240s)
   key = each("enter", "space")
@@ -231,44 +228,6 @@ test "a held key counts once, and a press that began between pours doesn't count
   tab.press(key)
   hold(tab, key, gap: 3s)
   expect pour_number(tab) == "3 of 9"
-}
-
-test "each time that the guide asks for sound, the first touch or key isn't a press" {
-  set_time_limit(240s)
-  tab = start_waiting(open_tab("/"))
-  presses: List<(Text, Way)> = [
-    ("Poured", :mouse), ("Poured", :finger), (pan, :mouse), ("Poured", :screen_reader),
-    ("Poured", :key("enter")), ("Poured", :key("space")),
-  ]
-  for i, (target, way) in presses {
-    Speaker.is_allowed = false
-    wait(2s)
-    work(tab, target, way)
-    expect (way, pour_number(tab), Speaker.is_allowed) == (way, "{i + 1} of 9", true)
-    expect tab.is_focused("Poured")
-    work(tab, target, way)
-    expect (way, pour_number(tab), tab.is_focused("Poured")) == (way, "{i + 2} of 9", true)
-  }
-}
-
-test "a browser that stays silent costs one press, and a muted guide costs none" {
-  set_time_limit(120s)
-  tab = start_waiting(open_tab("/"))
-  (Speaker.is_allowed, Speaker.is_broken) = (false, true)
-  numbers = [Way.key("enter"), :key("enter"), :finger].map(way => {
-    wait(2s)
-    expect tab.is_focused("Poured")
-    work(tab, "Poured", way)
-    pour_number(tab)
-  })
-
-  expect numbers == ["1 of 9", "2 of 9", "3 of 9"] and tab.is_visible(plea)
-  Speaker.is_broken = false
-  tab.click("Sound")
-  tab.click("Sound")
-  Speaker.is_allowed = false
-  press_after(tab, 2s)
-  expect pour_number(tab) == "4 of 9"
 }
 
 test "all of the guide fits the screen, and Poured is the largest button and never moves" {

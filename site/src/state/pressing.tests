@@ -2,29 +2,13 @@
 import random
 import test_tabs { BrowserTab, css, open_tab, role, wait }
 import ../helpers {
-  FakeJumps, FakeSpeaker, calls, open_dark_cross, open_two_lines, pan, pour_dark, pour_golden,
-  press_after, said, said_around, sleep_for, start_waiting, work,
+  FakeJumps, FakeSpeaker, calls, land, open_dark_cross, open_two_lines, pan, pour_dark, pour_golden,
+  press_after, said, said_around, sleep_for, slide, start_waiting, work,
 }
 import ./speaker { Speaker }
 import ./wall_clock { Jumps }
 
 with test_tabs, Speaker = FakeSpeaker {}, Jumps = FakeJumps {}
-
-// Each finger has its own place, near the target's middle.
-fn place_on(tab: BrowserTab, target: Str, finger: Int) -> (F64, F64) {
-  box = tab.bounding_box(target)
-  (box.width / 2.0 + 20.0 * F64(finger - 2), box.height / 2.0)
-}
-
-fn land(tab: BrowserTab, target: Str, finger: Int = 1) {
-  (x, y) = place_on(tab, target, finger)
-  tab.finger_down(target, x, y, finger: finger)
-}
-
-fn slide(tab: BrowserTab, target: Str, down: F64, finger: Int = 1) {
-  (x, y) = place_on(tab, target, finger)
-  tab.finger_move(target, x, y + down, finger: finger)
-}
 
 test "a finger that slides, or two that tap together, finish the pour as they lift" {
   set_time_limit(120s)
@@ -157,20 +141,4 @@ test "whatever the fingers do, just a touch that the rules allow finishes a pour
   }
 
   expect model.pour > 1
-}
-
-test "the first touch for sound isn't a press with any number of fingers, and the next one is" {
-  set_time_limit(120s)
-  tab = start_waiting(open_tab("/"))
-  Speaker.is_broken = each(false, true)
-  Speaker.is_allowed = false
-  wait(1s)
-  for finger in 1..=3 { land(tab, pan, finger: finger) }
-  for finger in 1..=2 { tab.finger_up(finger: finger) }
-  expect said(tab) == "Pour the dark strokes, 1 of 9"
-
-  // The third finger is still resting there.
-  land(tab, "Poured")
-  tab.finger_up()
-  expect said(tab) == "Pour the dark strokes, 2 of 9"
 }

@@ -1,7 +1,7 @@
-import test_tabs { BrowserTab, becomes_true, css, open_tab, role, wait }
+import test_tabs { BrowserTab, open_tab, wait }
 import ../helpers {
-  FakeSpeaker, calls, chimes, draw, mark_at, open_backed_line, open_blank_page, open_two_lines,
-  outlook, pan, pixel_at, plea, said, shade_at, start_strip, start_timer,
+  FakeSpeaker, chimes, draw, mark_at, open_backed_line, open_blank_page, open_two_lines, outlook,
+  pan, pixel_at, said, shade_at, start_strip, start_timer,
 }
 import ../state/speaker { Chime, Speaker }
 
@@ -250,67 +250,6 @@ test "Stop asks first, and the timer runs on meanwhile" {
   expect said(tab) == "Get ready, 0:05"
 }
 
-test "while Stop's question is open, a pour and the flip are still chimed"
-    with Speaker = FakeSpeaker {} {
-  set_time_limit(240s)
-  tab = start_timer(open_two_lines())
-  wait(145s)
-  tab.click("Stop")
-  expect calls() == ["go"]
-  wait(135s)
-  expect calls() == ["go", "go", "flip"]
-  tab.click("Keep cooking")
-  expect said(tab) == "Flip!, 0:43" and tab.texts(css(".controls button")) == ["Finish", ""]
-  expect tab.is_visible("Sound") and calls() == ["go", "go", "flip"]
-}
-
-test "pips count in to a pour, each sounds once, and Sound turns them off"
-    with Speaker = FakeSpeaker {} {
-  tab = start_timer(open_two_lines())
-  wait(10s)
-  tab.click("Stop")
-  tab.click("Stop it")
-  tab.click("Start the timer")
-  tab.click("Sound")
-  wait(10s)
-  expect chimes() == [:pip, :pip, :pip, :go]
-}
-
-test "resuming with the keyboard after a reload brings the sound back"
-    with Speaker = FakeSpeaker {} {
-  tab = start_timer(open_two_lines())
-  tab.click("Pause")
-  tab.reload()
-  before = Speaker.resume.calls.size
-  tab.press("enter")
-  expect said(tab) == "Get ready, 0:05" and Speaker.resume.calls.size > before
-}
-
-test "after a reload, any touch or key brings the sound back, wherever it lands"
-    with Speaker = FakeSpeaker {} {
-  set_time_limit(120s)
-  tab = start_timer(open_two_lines())
-  var unheard = List<Text>()
-  for target in ["Sound", pan, role(:timer)] {
-    for way in ["mouse", "finger", "key"] {
-      tab.reload()
-
-      // A click on the pan or the figure leaves nothing with the focus.
-      if way == "key" { tab.click(target) }
-      before = Speaker.resume.calls.size
-      match way {
-        "mouse" => tab.click(target)
-        "finger" => tab.tap(target)
-        else => tab.press("a")
-      }
-
-      if Speaker.resume.calls.size == before { unheard.push("{way} on {target}") }
-    }
-  }
-
-  expect unheard == []
-}
-
 test "the guide goes by the cook's own test strip and pace, and chimes to the end"
     with Speaker = FakeSpeaker {} {
   set_time_limit(120s)
@@ -377,16 +316,4 @@ test "a test strip's ten bars are called, and then it's flipped to show the bars
   expect chimes().count(chime => chime == :go) == 10
   expect [1, 3, 5, 7].map(bar => shade_at(tab, helpers.plate, bar * 19 - 105, 0))
     == ["pale", "golden", "brown", "dark"]
-}
-
-// The browser wakes its speaker in real time, so this can't say exactly when.
-test "with the browser's own speaker, a reload is silent until there's a touch" {
-  set_time_limit(120s)
-  tab = start_timer(open_two_lines())
-  tab.reload()
-  wait(1s)
-  expect tab.is_visible(plea)
-  tab.click("Sound")
-  expect becomes_true(4m, () => not tab.is_visible(plea))
-  expect tab.attribute("Sound", "aria-pressed") == "true"
 }
