@@ -1,25 +1,7 @@
-import test_tabs { TabStorageArea, css, open_tab }
+import test_tabs { TabStorageArea, open_tab }
 import ./helpers { paper, shade_at }
 
 with test_tabs
-
-test "a phone fits each screen, and each button that leads on shows the next one from its top" {
-  tab = open_tab("/")
-  tab.resize(360, 640)
-  for button in [
-    "Watch it cook",
-    "Take it to the stove",
-    "Check yours with a test strip.",
-    "Time a test strip",
-  ] {
-    expect not tab.overflows_horizontally(css("html"))
-    tab.click(button)
-    expect tab.bounding_box(css("canvas")).y >= 0.0
-  }
-
-  stop = tab.bounding_box("Stop")
-  expect stop.y + stop.height <= 640.0 and not tab.overflows_horizontally(css("html"))
-}
 
 test "the drawing's keys do nothing on other screens" {
   tab = open_tab("/")

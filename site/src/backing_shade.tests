@@ -95,20 +95,3 @@ test "the buttons are named apart from the pencil's shades, and neither changes 
   expect tab.texts(css(".shades [aria-pressed=true]")) == ["Brown"]
   expect chosen_settings(tab) == ["Cut-out", "Golden", "Steady"]
 }
-
-test "a laptop shows the plate, the choice and the way on at once, and a phone cuts nothing off" {
-  set_time_limit(120s)
-  tab = open_tab("/")
-  tab.resize(1280, 800)
-  for target in [plate, role(:group, "Backing shade"), "Watch it cook"] {
-    box = tab.bounding_box(target)
-    expect box.y >= 0.0 and box.y + box.height <= 800.0
-  }
-
-  expect tab.bounding_box(css("html")).height <= 800.0
-  tab.resize(390, 800)
-  expect not tab.overflows_horizontally(css("html"))
-  expect not tab.overflows_horizontally(role(:group, "Backing shade"))
-  expect tab.bounding_boxes(css(".setting *"))
-    .all(box => box.x >= 0.0 and box.x + box.width <= 390.0)
-}

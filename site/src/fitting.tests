@@ -1,13 +1,20 @@
 // That each screen fits the device.
-import test_tabs { BoundingBox, BrowserTab, css, open_tab }
+import test_tabs { BoundingBox, BrowserTab, css, open_tab, role, wait }
 import ./helpers {
-  FakeJumps, FakeSpeaker, draw, is_on_screen, open_touch_screen, press_after, said, sleep_for,
-  start_strip, start_timer, warning,
+  FakeJumps, FakeSpeaker, draw, open_touch_screen, open_two_lines, plate, press_after, said,
+  sleep_for, start_strip, start_timer, start_waiting, warning,
 }
 import ./state/speaker { Speaker }
 import ./state/wall_clock { Jumps }
 
 with test_tabs, Speaker = FakeSpeaker {}, Jumps = FakeJumps {}
+
+fn is_on_screen(box: BoundingBox, width: Int, height: Int) -> Bool {
+  box.x >= 0.0
+    and box.y >= 0.0
+    and box.x + box.width <= F64(width)
+    and box.y + box.height <= F64(height)
+}
 
 // All of the guide is on the screen, and no part of it is over another.
 fn expect_it_to_fit(tab: BrowserTab, width: Int, height: Int) {
@@ -18,6 +25,30 @@ fn expect_it_to_fit(tab: BrowserTab, width: Int, height: Int) {
     and not tab.overflows_horizontally(css("html, section, h1, p, button"))
   fault = if not is_shown { "cut off" } else if not is_apart { "overlapping" } else { "" }
   expect "{width} by {height}: {fault}" == "{width} by {height}: "
+}
+
+test "all of the guide fits the screen, and Poured is the largest button and never moves" {
+  set_time_limit(240s)
+  (width, height) = each((390, 800), (360, 640), (800, 390), (1280, 800))
+  tab = start_waiting(open_two_lines())
+  tab.resize(width, height)
+  place = tab.bounding_box("Poured")
+  for step in ["wait", "Poured", "sleep", "sleep", "Pause", "Resume", "Poured"] {
+    match step {
+      "wait" => wait(3s)
+      "sleep" => sleep_for(140s)
+      else => tab.click(step)
+    }
+
+    expect (step, tab.bounding_box("Poured")) == (step, place)
+    expect tab.bounding_boxes(css("canvas, h1, p, button"))
+      .all(box => is_on_screen(box, width, height))
+    expect tab.bounding_box(css("main")).height <= F64(height)
+  }
+
+  expect warning(tab) == "Cooking too far: dark and golden"
+  expect tab.bounding_boxes(css(".controls button"))
+    .all(box => box.width < place.width and box.height < place.height)
 }
 
 test "sideways on a small phone, Poured is in one place from the count-in to the last wait" {
@@ -59,14 +90,6 @@ test "sideways on a small phone, Keep time fits too, also at a missed pour and t
   }
 
   expect_it_to_fit(tab, width, height)
-}
-
-test "on a touch screen that's 320 wide, no screen scrolls sideways" {
-  tab = open_touch_screen(320, 568)
-  for screen in ["Draw", "Rehearse", "Test strip", "Cook", "Start the timer"] {
-    tab.click(screen)
-    expect (screen, tab.overflows_horizontally(css("html"))) == (screen, false)
-  }
 }
 
 // Each is tried both ways round. They have the smallest, the squarest and the longest shapes, and
@@ -132,6 +155,49 @@ test "whatever Keep time or a test strip says, it fits every size of screen" {
   sleep_for(1m)
   expect tab.is_visible("This strip is spoiled")
   _ = expect_it_to_fit_every_size(tab)
+}
+
+test "on a touch screen that's 320 wide, no screen scrolls sideways" {
+  tab = open_touch_screen(320, 568)
+  for screen in ["Draw", "Rehearse", "Test strip", "Cook", "Start the timer"] {
+    tab.click(screen)
+    expect (screen, tab.overflows_horizontally(css("html"))) == (screen, false)
+  }
+}
+
+test "a phone fits each screen, and each button that leads on shows the next one from its top" {
+  tab = open_tab("/")
+  tab.resize(360, 640)
+  for button in [
+    "Watch it cook",
+    "Take it to the stove",
+    "Check yours with a test strip.",
+    "Time a test strip",
+  ] {
+    expect not tab.overflows_horizontally(css("html"))
+    tab.click(button)
+    expect tab.bounding_box(css("canvas")).y >= 0.0
+  }
+
+  stop = tab.bounding_box("Stop")
+  expect stop.y + stop.height <= 640.0 and not tab.overflows_horizontally(css("html"))
+}
+
+test "a laptop shows the plate, the settings and the way on at once, and a phone cuts nothing off" {
+  set_time_limit(120s)
+  tab = open_tab("/")
+  tab.resize(1280, 800)
+  for target in [plate, role(:group, "Backing shade"), "Watch it cook"] {
+    box = tab.bounding_box(target)
+    expect box.y >= 0.0 and box.y + box.height <= 800.0
+  }
+
+  expect tab.bounding_box(css("html")).height <= 800.0
+  tab.resize(390, 800)
+  expect not tab.overflows_horizontally(css("html"))
+  expect not tab.overflows_horizontally(role(:group, "Backing shade"))
+  expect tab.bounding_boxes(css(".setting *"))
+    .all(box => box.x >= 0.0 and box.x + box.width <= 390.0)
 }
 
 test "no screen scrolls sideways at any width from 320 up, with a touch screen or without" {

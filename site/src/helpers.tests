@@ -1,6 +1,7 @@
 // Steps that the page's tests share. Places are in millimeters from the middle of a picture.
 import browser
-import test_tabs { BoundingBox, BrowserTab, css, open_blank_tab, open_tab, role, wait }
+import random
+import test_tabs { BrowserTab, css, open_blank_tab, open_tab, role, wait }
 import ./state/backlight { Backlight }
 import ./state/speaker { Chime, Speaker }
 import ./state/wall_clock { Jumps }
@@ -109,6 +110,19 @@ pub fn open_backed_line(shade: Str) -> BrowserTab {
   tab
 }
 
+// Every line takes at least a second to pour, and the dark ones cook for a minute.
+pub fn open_quick_lines() -> BrowserTab {
+  tab = open_blank_page()
+  tab.click("Lace")
+  draw(tab, "Dark", [(0, -50), (0, 50)])
+  draw(tab, "Dark", [(0, 0), (50, 0)])
+  draw(tab, "Golden", [(0, 20), (50, 20)])
+  draw(tab, "Pale", [(0, 40), (50, 40)])
+  tab.click("Test strip")
+  tab.click("Dark bar 2")
+  tab
+}
+
 // The first call comes 5 seconds later. With no `guidance`, the choice is left as it was.
 pub fn start_timer(tab: BrowserTab, guidance: Str? = none) -> BrowserTab {
   tab.click("Cook")
@@ -214,13 +228,6 @@ pub fn is_sound_on(tab: BrowserTab) -> Bool { tab.attribute("Sound", "aria-press
 
 pub fn warning(tab: BrowserTab) -> Text { tab.texts(css(".too-far p")).join("") }
 
-pub fn is_on_screen(box: BoundingBox, width: Int, height: Int) -> Bool {
-  box.x >= 0.0
-    and box.y >= 0.0
-    and box.x + box.width <= F64(width)
-    and box.y + box.height <= F64(height)
-}
-
 pub fn mark_at(tab: BrowserTab, x: Int, y: Int) -> Text {
   (across, down) = pixel_at(tab, pan, x, y)
   color = tab.color_at(pan, across, down)
@@ -297,4 +304,20 @@ pub FakeJumps is Jumps {
 pub fn sleep_for(time: Duration) {
   Jumps.so_far += time
   wait(250ms)
+}
+
+// Lets a mishap befall the page, now and then: a reload, a sleep or a clock that's set back.
+// Returns the time that really went by, which is a quarter of a second unless the device slept.
+pub fn glance_again(tab: BrowserTab, edit rng: random.Rng) -> Duration {
+  jump = 1ms * rng.below([2000, 20_000, 200_000][rng.below(3)])
+  var slept = 0s
+  match rng.below(100) {
+    0 => tab.reload()
+    1..=3 => slept = jump
+    4 | 5 => Jumps.so_far -= jump
+    else => {}
+  }
+
+  sleep_for(slept)
+  slept + 250ms
 }

@@ -1,8 +1,8 @@
 // Nothing that the cook makes is lost.
-import test_tabs { BrowserTab, css, open_blank_tab, open_tab }
+import test_tabs { BrowserTab, css, open_blank_tab, open_tab, wait }
 import ./helpers {
   FakeJumps, FakeSpeaker, chosen_settings, drag, open_blank_page, open_two_lines, paper,
-  pour_golden, press_after, said, said_around, shade_at, sleep_for, start_waiting,
+  pour_golden, press_after, said, said_around, shade_at, sleep_for, start_timer, start_waiting,
 }
 import ./state/speaker { Speaker }
 import ./state/wall_clock { Jumps }
@@ -76,6 +76,37 @@ test "a paused timer that a released page saved goes on from its press"
   expect said_around(tab, 42s) == ("Wait, 0:01", pour_golden)
   press_after(tab, 1s)
   expect said_around(tab, 130s) == ("Wait, 0:01", "Flip!, 0:45")
+}
+
+test "a run that an earlier release began goes on, and then keeps count of its calls"
+    with Speaker = FakeSpeaker {}, Jumps = FakeJumps {} {
+  tab = open_tab("/")
+  zero = Clock.now().ms() - 40_500
+  tab.store(:tab, "stove", `{"dish":"test_strip","watch":{"running":` + "{zero}\}\}")
+  tab.reload()
+  expect said(tab) == "Wait, 0:20"
+  sleep_for(30s)
+  expect tab.texts(css("h1")) == ["This strip is spoiled"]
+}
+
+test "a run that was held at a missed pour before there was Wait for me still carries on"
+    with Speaker = FakeSpeaker {}, Jumps = FakeJumps {} {
+  tab = start_timer(open_two_lines())
+  wait(20s)
+  sleep_for(180s)
+  saved = tab.stored(:tab, "stove") else ""
+  earlier = saved
+    .replace(`,"guidance":"keep_time"`, "")
+    .replace(`,"backing_shade":"pale"`, "")
+    .replace(`,"delays":[],"poured":[]`, "")
+  expect earlier.ends_with(`"called":1,"phase":"missed"}`)
+    and not earlier.contains("guidance")
+    and not earlier.contains("backing_shade")
+  tab.store(:tab, "stove", earlier)
+  tab.reload()
+  tab.click("Carry on")
+  wait(5s)
+  expect said(tab) == "Pour the golden strokes, 1 of 1" and not tab.is_visible("Poured")
 }
 
 test "a slip onto a sample doesn't cost the cook a portrait, even if the page is then reloaded" {

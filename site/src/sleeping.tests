@@ -2,8 +2,8 @@
 import random
 import test_tabs { BrowserTab, css, open_tab, wait }
 import ./helpers {
-  FakeBacklight, FakeJumps, FakeSpeaker, calls, chimes, draw, mark_at, open_blank_page,
-  open_dark_cross, open_two_lines, outlook, said, sleep_for, start_strip, start_timer,
+  FakeBacklight, FakeJumps, FakeSpeaker, calls, chimes, glance_again, mark_at, open_dark_cross,
+  open_quick_lines, open_two_lines, outlook, said, sleep_for, start_strip, start_timer,
 }
 import ./state/backlight { Backlight }
 import ./state/speaker { Speaker }
@@ -61,16 +61,6 @@ test "a reload during a pour doesn't call it again" {
   wait(6s)
   tab.reload()
   expect said(tab) == "Pour the dark strokes, 1 of 1" and calls() == ["go"]
-}
-
-test "a run that an earlier release began goes on, and then keeps count of its calls" {
-  tab = open_tab("/")
-  zero = Clock.now().ms() - 40_500
-  tab.store(:tab, "stove", `{"dish":"test_strip","watch":{"running":` + "{zero}\}\}")
-  tab.reload()
-  expect said(tab) == "Wait, 0:20"
-  sleep_for(30s)
-  expect tab.texts(css("h1")) == ["This strip is spoiled"]
 }
 
 test "a sleep in which nothing fell due changes nothing" {
@@ -254,36 +244,8 @@ test "it doesn't ask before a timer starts, or once one is stopped or spoiled" {
   expect try_reload(other) == ("This strip is spoiled", false)
 }
 
-// Every line takes at least a second to pour, and the dark ones cook for a minute.
-fn open_quick_lines() -> BrowserTab {
-  tab = open_blank_page()
-  tab.click("Lace")
-  draw(tab, "Dark", [(0, -50), (0, 50)])
-  draw(tab, "Dark", [(0, 0), (50, 0)])
-  draw(tab, "Golden", [(0, 20), (50, 20)])
-  draw(tab, "Pale", [(0, 40), (50, 40)])
-  tab.click("Test strip")
-  tab.click("Dark bar 2")
-  tab
-}
-
 // What the guide said at a chime to pour or flip, and how long after the start that really was.
 data Call { words: Text, time: Duration }
-
-// Returns the time that really went by, which is a quarter of a second unless the device slept.
-fn glance_again(tab: BrowserTab, edit rng: random.Rng) -> Duration {
-  jump = 1ms * rng.below([2000, 20_000, 200_000][rng.below(3)])
-  var slept = 0s
-  match rng.below(100) {
-    0 => tab.reload()
-    1..=3 => slept = jump
-    4 | 5 => Jumps.so_far -= jump
-    else => {}
-  }
-
-  sleep_for(slept)
-  slept + 250ms
-}
 
 // The cook glances at the guide four times a second, and carries on whenever it asks.
 fn cook_with_mishaps(seed: Int) -> List<Call> {
@@ -313,53 +275,4 @@ test "whatever the clock does, each pour is called once and in order, and cooks 
 
   // A call can be up to one glance older than the cook thinks.
   for i, needed in [60s, 60s, 40s, 30s] { expect heard[4].time - (heard[i].time - 250ms) >= needed }
-}
-
-test "whatever the clock does, Wait for me leaves a pour just at its press, and flips just in time" {
-  set_time_limit(240s)
-  tab = start_timer(open_quick_lines(), guidance: "Wait for me")
-  var rng = random.new(each(0..4)), time = 0s, heard = List<Text>(), cooked_at = List<Duration>()
-  while heard.size < 5 {
-    time += glance_again(tab, edit rng)
-    is_new = chimes().count(chime => chime is :go | :flip) > heard.size
-    if is_new { heard.push(said(tab)) }
-    expect heard.size <= cooked_at.size + 1
-    expect (heard.size == 5) == (cooked_at.size == 4 and cooked_at.all(it => it <= time))
-    if heard.size == cooked_at.size or heard.size == 5 { continue }
-    expect said(tab) == heard[heard.size - 1]
-    if is_new or rng.below(8) > 0 { continue }
-
-    // This takes the press past the pour's first 0.4 seconds.
-    wait(250ms)
-    time += 250ms
-    tab.click("Poured")
-    cooked_at.push(time + [60s, 60s, 40s, 30s][cooked_at.size])
-  }
-
-  expect heard == [
-    "Pour the dark strokes, 1 of 2",
-    "Pour the dark strokes, 2 of 2",
-    "Pour the golden strokes, 1 of 1",
-    "Pour the pale strokes, 1 of 1",
-    "Flip!, 0:45",
-  ]
-}
-
-test "a run that the last release held at a missed pour still carries on" {
-  tab = start_timer(open_two_lines())
-  wait(20s)
-  sleep_for(180s)
-  saved = tab.stored(:tab, "stove") else ""
-  earlier = saved
-    .replace(`,"guidance":"keep_time"`, "")
-    .replace(`,"backing_shade":"pale"`, "")
-    .replace(`,"delays":[],"poured":[]`, "")
-  expect earlier.ends_with(`"called":1,"phase":"missed"}`)
-    and not earlier.contains("guidance")
-    and not earlier.contains("backing_shade")
-  tab.store(:tab, "stove", earlier)
-  tab.reload()
-  tab.click("Carry on")
-  wait(5s)
-  expect said(tab) == "Pour the golden strokes, 1 of 1" and not tab.is_visible("Poured")
 }

@@ -1,9 +1,10 @@
 // Wait for me. Times in comments are from the first call, which is 5 seconds after Start.
+import random
 import test_tabs { BrowserTab, css, open_tab, wait }
 import ./helpers {
-  FakeJumps, FakeSpeaker, calls, chimes, draw, figures, green_at, hold, is_on_screen, mark_at,
-  open_backed_line, open_dark_cross, open_two_lines, outlook, pan, plate, plea, pour_dark,
-  pour_golden, pour_number, press_after, said, said_around, shade_at, sleep_for, start_strip,
+  FakeJumps, FakeSpeaker, calls, chimes, draw, figures, glance_again, green_at, mark_at,
+  open_backed_line, open_dark_cross, open_quick_lines, open_two_lines, outlook, pan, plate, plea,
+  pour_dark, pour_golden, press_after, said, said_around, shade_at, sleep_for, start_strip,
   start_timer, start_waiting, warning,
 }
 import ./state/speaker { Speaker }
@@ -26,20 +27,6 @@ test "the guide waits for Enter or a touch on the pattern, and flips when both l
   tab.tap(pan)
   expect tab.is_focused("Poured")
   expect said_around(tab, cooking) == ("Wait, 0:01", "Flip!, 0:45")  // 280.5 or 290
-}
-
-test "a press does nothing in a pour's first 0.4 seconds or between pours, and may beat the ring" {
-  set_time_limit(240s)
-  tab = start_waiting(open_two_lines())
-  press_after(tab, 200ms)
-  expect said(tab) == pour_dark
-  press_after(tab, 800ms)
-  expect said(tab) == "Wait, 2:20" and mark_at(tab, -40, 50) == "poured"
-  press_after(tab, 300ms)
-  expect said_around(tab, 139_200ms) == ("Wait, 0:01", pour_golden)  // 140.5
-  press_after(tab, 1s)
-  expect said_around(tab, 130s) == ("Wait, 0:01", "Flip!, 0:45")  // 271.5
-  expect calls() == ["go", "go", "flip"] and tab.is_focused("Finish")
 }
 
 fn open_four_lines() -> BrowserTab {
@@ -217,39 +204,32 @@ test "a pour that fell due in a sleep is called on waking, and a touch for sound
   expect warning(tab) == "" and calls() == ["go", "go", "flip"]
 }
 
-test "a held key counts once, and a press that began between pours doesn't count" {
+test "whatever the clock does, Wait for me leaves a pour just at its press, and flips just in time" {
   set_time_limit(240s)
-  key = each("enter", "space")
-  tab = start_waiting(open_tab("/"))
-  wait(1s)
-  hold(tab, key, repeats: 10, gap: 500ms)
-  expect pour_number(tab) == "2 of 9"
-  wait(2s)
-  tab.press(key)
-  hold(tab, key, gap: 3s)
-  expect pour_number(tab) == "3 of 9"
-}
+  tab = start_timer(open_quick_lines(), guidance: "Wait for me")
+  var rng = random.new(each(0..4)), time = 0s, heard = List<Text>(), cooked_at = List<Duration>()
+  while heard.size < 5 {
+    time += glance_again(tab, edit rng)
+    is_new = chimes().count(chime => chime is :go | :flip) > heard.size
+    if is_new { heard.push(said(tab)) }
+    expect heard.size <= cooked_at.size + 1
+    expect (heard.size == 5) == (cooked_at.size == 4 and cooked_at.all(it => it <= time))
+    if heard.size == cooked_at.size or heard.size == 5 { continue }
+    expect said(tab) == heard[heard.size - 1]
+    if is_new or rng.below(8) > 0 { continue }
 
-test "all of the guide fits the screen, and Poured is the largest button and never moves" {
-  set_time_limit(240s)
-  (width, height) = each((390, 800), (360, 640), (800, 390), (1280, 800))
-  tab = start_waiting(open_two_lines())
-  tab.resize(width, height)
-  place = tab.bounding_box("Poured")
-  for step in ["wait", "Poured", "sleep", "sleep", "Pause", "Resume", "Poured"] {
-    match step {
-      "wait" => wait(3s)
-      "sleep" => sleep_for(140s)
-      else => tab.click(step)
-    }
-
-    expect (step, tab.bounding_box("Poured")) == (step, place)
-    expect tab.bounding_boxes(css("canvas, h1, p, button"))
-      .all(box => is_on_screen(box, width, height))
-    expect tab.bounding_box(css("main")).height <= F64(height)
+    // This takes the press past the pour's first 0.4 seconds.
+    wait(250ms)
+    time += 250ms
+    tab.click("Poured")
+    cooked_at.push(time + [60s, 60s, 40s, 30s][cooked_at.size])
   }
 
-  expect warning(tab) == "Cooking too far: dark and golden"
-  expect tab.bounding_boxes(css(".controls button"))
-    .all(box => box.width < place.width and box.height < place.height)
+  expect heard == [
+    "Pour the dark strokes, 1 of 2",
+    "Pour the dark strokes, 2 of 2",
+    "Pour the golden strokes, 1 of 1",
+    "Pour the pale strokes, 1 of 1",
+    "Flip!, 0:45",
+  ]
 }

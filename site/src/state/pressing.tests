@@ -1,14 +1,54 @@
-// Fingers on Poured and the pattern. Times in comments are from the first call.
+// Which clicks, keys and fingers finish a pour. Those that are for sound are in sound.tests. Times
+// in comments are from the first call.
 import random
 import test_tabs { BrowserTab, css, open_tab, role, wait }
 import ../helpers {
-  FakeJumps, FakeSpeaker, calls, land, open_dark_cross, open_two_lines, pan, pour_dark, pour_golden,
-  press_after, said, said_around, sleep_for, slide, start_waiting, work,
+  FakeJumps, FakeSpeaker, calls, hold, land, mark_at, open_dark_cross, open_two_lines, pan,
+  pour_dark, pour_golden, pour_number, press_after, said, said_around, sleep_for, slide,
+  start_waiting, work,
 }
 import ./speaker { Speaker }
 import ./wall_clock { Jumps }
 
 with test_tabs, Speaker = FakeSpeaker {}, Jumps = FakeJumps {}
+
+test "a press does nothing in a pour's first 0.4 seconds or between pours, and may beat the ring" {
+  set_time_limit(240s)
+  tab = start_waiting(open_two_lines())
+  press_after(tab, 200ms)
+  expect said(tab) == pour_dark
+  press_after(tab, 800ms)
+  expect said(tab) == "Wait, 2:20" and mark_at(tab, -40, 50) == "poured"
+  press_after(tab, 300ms)
+  expect said_around(tab, 139_200ms) == ("Wait, 0:01", pour_golden)  // 140.5
+  press_after(tab, 1s)
+  expect said_around(tab, 130s) == ("Wait, 0:01", "Flip!, 0:45")  // 271.5
+  expect calls() == ["go", "go", "flip"] and tab.is_focused("Finish")
+}
+
+test "a held key counts once, and a press that began between pours doesn't count" {
+  set_time_limit(240s)
+  key = each("enter", "space")
+  tab = start_waiting(open_tab("/"))
+  wait(1s)
+  hold(tab, key, repeats: 10, gap: 500ms)
+  expect pour_number(tab) == "2 of 9"
+  wait(2s)
+  tab.press(key)
+  hold(tab, key, gap: 3s)
+  expect pour_number(tab) == "3 of 9"
+}
+
+test "a click that began between pours doesn't count, though it ends during one" {
+  set_time_limit(120s)
+  tab = start_waiting(open_tab("/"))
+  press_after(tab, 1s)
+  wait(1s)
+  work(tab, "Poured", :mouse, lasting: 2s)  // 4
+  expect said(tab) == "Pour the dark strokes, 2 of 9"
+  press_after(tab, 1s)
+  expect said(tab) == "Pour the dark strokes, 3 of 9"
+}
 
 test "a finger that slides, or two that tap together, finish the pour as they lift" {
   set_time_limit(120s)
@@ -56,19 +96,8 @@ test "a finger that's still down from one pour doesn't finish the next" {
   expect said(tab) == "Wait, 4:30"
 }
 
-test "a click that began between pours doesn't count, though it ends during one" {
-  set_time_limit(120s)
-  tab = start_waiting(open_tab("/"))
-  press_after(tab, 1s)
-  wait(1s)
-  work(tab, "Poured", :mouse, lasting: 2s)  // 4
-  expect said(tab) == "Pour the dark strokes, 2 of 9"
-  press_after(tab, 1s)
-  expect said(tab) == "Pour the dark strokes, 3 of 9"
-}
-
-// What the ticket says of the chef's first pours, each of which is called 1.5 seconds after the
-// last one's press.
+// The rules for a press, on the chef's first pours. Each is called 1.5 seconds after the last one's
+// press.
 data Model {
   pour: Int = 1,
   // How long ago it was called, which is negative until then.

@@ -1,11 +1,11 @@
 // Where the focus goes after the guide's other buttons. Times in comments are from the first call.
 import test_tabs { wait }
-import ./helpers {
+import ../helpers {
   FakeJumps, FakeSpeaker, Way, is_sound_on, open_two_lines, pan, pour_dark, pour_golden, said,
   said_around, sleep_for, start_waiting, work,
 }
-import ./state/speaker { Speaker }
-import ./state/wall_clock { Jumps }
+import ./speaker { Speaker }
+import ./wall_clock { Jumps }
 
 with test_tabs, Speaker = FakeSpeaker {}, Jumps = FakeJumps {}
 
