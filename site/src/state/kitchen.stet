@@ -16,10 +16,10 @@ live earlier = storage.slot("settings", Settings {})
 live saved = storage.slot("settings", @earlier.value, area: :unsent)
 
 pub live settings = @saved.value
-pub live timeline = plan.schedule(sketchbook.drawing, @settings)
-pub live stages = stages.of(@timeline)
+pub live plan = plan.schedule(sketchbook.drawing, @settings)
+pub live stages = stages.of(@plan)
 
-// These two trail the timeline by a moment, while a worker runs the simulation.
+// These two trail the plan by a moment, while a worker runs the simulation.
 pub var pancake: Frozen<Pancake>? = none
 pub var hidden_count = 0
 
@@ -27,9 +27,9 @@ pub var hidden_count = 0
 pub fn adjust(change: pure fn(edit Settings)) { @saved.change(change) }
 
 task keep_simulating {
-  restart on @timeline, @settings.heat
+  restart on @plan, @settings.heat
 
-  (planned, heat) = (@timeline, @settings.heat)
+  (planned, heat) = (@plan, @settings.heat)
   (cooked, hidden) = await worker.run(() => simulate(planned, heat)) else simulate(planned, heat)
   (@pancake, @hidden_count) = (Frozen.of(cooked), hidden)
 }

@@ -1,5 +1,4 @@
 // The timed guide's run. It's kept for this tab, so that a reload doesn't cost the cook a pancake.
-import json { Json }
 import router
 import storage
 import ../paint/pancake { Pancake }
@@ -7,37 +6,25 @@ import ../rules/advice
 import ../rules/cue
 import ../rules/drawing { Drawing }
 import ../rules/griddle { Griddle }
+import ../rules/heat { Heat }
 import ../rules/plan
-import ../rules/run { Mode, Phase, Run, lead_in }
+import ../rules/run { Mode, Run }
 import ../rules/settings { Settings }
 import ../rules/stages
-import ../rules/stopwatch { Stopwatch }
+import ../rules/stopwatch
 import ../rules/strip
-import ../rules/timeline { Delay, Spans }
+import ../rules/timeline { Timeline }
+import ../rules/timer { Dish, Timer }
 import ./kitchen
-import ./screens
+import ./screens { Screen }
 import ./speaker
 import ./wall_clock
-
-// A run has its own copy of the drawing, which another tab can't change under the cook.
-pub type Dish = portrait(drawing: Drawing, settings: Settings) | test_strip
-Dish is Json
-
-// An earlier release didn't count its calls, so `called` is none in a run that it began.
-data Stove is Json {
-  dish: Dish? = none,
-  watch: Stopwatch = :paused(0),
-  called: Size? = none,
-  phase: Phase = :under_way,
-  delays: List<Delay> = [],
-  poured: Spans = [],
-}
 
 // A timer doesn't run while the device sleeps. This is short enough that a device which wakes just
 // before a pour still calls it.
 const longest_sleep = 250
 
-live saved = storage.slot("stove", Stove {}, area: :tab)
+live saved = storage.slot("stove", Timer.off(), area: :tab)
 
 // When the guide last looked at the clock. It changes too often to be saved with the drawing.
 live last_look = storage.slot("last-look", 0, area: :tab, shows_notice: false)
@@ -46,72 +33,84 @@ var steady_now = Clock.monotonic()
 
 live dish = @saved.value.dish
 pub live is_cooking = @dish is not none
-pub live is_paused = @saved.value.watch is :paused(_)
-live time = @saved.value.watch.reading(@now)
+pub live is_paused = @saved.value.is_paused()
 
-live mode: Mode = if @dish is some(:portrait(_, settings)) {
-  :portrait(settings.guidance)
-} else {
-  :test_strip
+// All that differs between a portrait and a test strip.
+data Recipe {
+  mode: Mode,
+  plan: Timeline,
+  heat: Heat,
+  // Whether the guide shows what lost time does to the batter, and warns if it cooks too far. A
+  // strip's bars are all pale batter, and are meant to go further.
+  tracks_browning: Bool,
+  // Where the cook goes afterward.
+  screen: Screen,
 }
 
-pub live waits_for_cook = @mode == :portrait(:wait_for_me)
-
-pub live planned = match @dish {
-  some(:portrait(drawing, settings)) => plan.schedule(drawing, settings)
-  some(:test_strip) => strip.schedule()
-  none => plan.schedule(Drawing {}, Settings {})
+live recipe = match @dish {
+  some(:portrait(drawing, settings)) => portrait_recipe(drawing, settings)
+  some(:test_strip) => strip_recipe(kitchen.settings.heat)
+  none => portrait_recipe(Drawing {}, Settings {})
 }
 
-pub live stages = stages.of(@planned)
-
-pub live run = if @saved.value.called is some(called) {
-  stove = @saved.value
-  Run { time: @time, called, phase: stove.phase, delays: stove.delays, poured: stove.poured }
-} else {
-  Run.on_time(@planned, @time)
+fn portrait_recipe(drawing: Drawing, settings: Settings) -> Recipe {
+  Recipe {
+    mode: :portrait(settings.guidance),
+    plan: plan.schedule(drawing, settings),
+    heat: settings.heat,
+    tracks_browning: true,
+    screen: :cook,
+  }
 }
 
-pub live timeline = if @waits_for_cook { @run.expected(@planned, @heat) } else { @planned }
-pub live cue = cue.of(@timeline, @run)
-pub live is_flipped = @run.is_flipped(@timeline)
+fn strip_recipe(heat: Heat) -> Recipe {
+  Recipe { mode: :test_strip, plan: strip.schedule(), heat, tracks_browning: false, screen: :strip }
+}
+
+pub live waits_for_cook = @recipe.mode == :portrait(:wait_for_me)
+
+// A run has three timelines of the same pours. The plan is what was worked out before the start.
+pub live plan = @recipe.plan
+pub live stages = stages.of(@plan)
+pub live run = @saved.value.run_at(@now, @plan)
+
+// The guide makes its calls by this one, which is the plan until Wait for me retimes it.
+pub live guide_timeline = if @waits_for_cook { @run.expected(@plan, @recipe.heat) } else { @plan }
+pub live cue = cue.of(@guide_timeline, @run)
+pub live is_flipped = @run.is_flipped(@guide_timeline)
 pub live offers_poured = @waits_for_cook and not @is_flipped
 live is_unfinished = @is_cooking and @run.phase != :spoiled and @cue.signal != :done
 pub live is_ticking = @is_unfinished and not @is_paused
 
-// A portrait's real times so far, and those that are expected if the cook carries on at once.
-live delays = if @dish == :test_strip { [] } else { @run.carried_on(@timeline).delays }
-live real = @timeline.delayed(@delays)
+// The batter browns by this one, which adds the time lost to a missed pour or a late flip. It
+// expects the cook to carry on at once.
+live pan_timeline = @guide_timeline.delayed(@delays)
+live delays = if @recipe.tracks_browning { @run.carried_on(@guide_timeline).delays } else { [] }
 
-// A strip's bars are all pale batter, and are meant to go further.
-pub live overcooked = if @dish == :test_strip { [] } else { advice.overcooked(@real, @heat) }
+pub live overcooked = if @recipe.tracks_browning {
+  advice.overcooked(@pan_timeline, @recipe.heat)
+} else {
+  []
+}
 
 // What the cook should find on the other side.
-pub live pancake = Frozen.of(Pancake.of(@real, Griddle.of(@real), @heat))
-
-live heat = if @dish is some(:portrait(_, settings)) {
-  settings.heat
-} else {
-  kitchen.settings.heat
-}
+pub live pancake = Frozen.of(Pancake.of(@pan_timeline, Griddle.of(@pan_timeline), @recipe.heat))
 
 pub fn start(dish: Dish) {
   speaker.prepare()
   read_the_clock()
-  @saved.set(Stove { dish, watch: :running(@now + lead_in), called: 0 })
+  @saved.set(Timer.started(dish, @now))
 }
 
 // A press of Pause can land just after a pour was missed, and the guide then waits for Carry on.
 pub fn pause_or_resume() {
   catch_up()
-  if not @run.is_held() {
-    @saved.set(Stove { ..@saved.value, watch: @saved.value.watch.toggled(@now) })
-  }
+  if not @run.is_held() { @saved.set(@saved.value.paused_or_resumed(@now)) }
 }
 
 pub fn carry_on() {
   catch_up()
-  keep(@run.carried_on(@timeline))
+  keep(@run.carried_on(@guide_timeline))
 }
 
 pub fn press() {
@@ -120,8 +119,8 @@ pub fn press() {
 }
 
 pub fn stop() {
-  screens.move_on_to(if @dish == :test_strip { :strip } else { :cook })
-  @saved.set(Stove {})
+  screens.move_on_to(@recipe.screen)
+  @saved.set(Timer.off())
 }
 
 fn read_the_clock() {
@@ -133,23 +132,12 @@ fn catch_up() {
   (before, then, steady_then) = (@run, @now, @steady_now)
   read_the_clock()
   elapsed = stopwatch.elapsed(@now - then, (@steady_now - steady_then).ms())
-  keep(before.after(if @is_paused { 0 } else { elapsed }, @timeline, @mode))
+  keep(before.after(if @is_paused { 0 } else { elapsed }, @guide_timeline, @recipe.mode))
 }
 
-// It saves nothing if only the time has gone by.
+// It saves nothing if only the time has gone by, since a save writes out the whole drawing.
 fn keep(run: Run) {
-  watch = @saved.value.watch.set_to(run.time, @now)
-  if (watch, some(run.called), run.phase)
-      != (@saved.value.watch, @saved.value.called, @saved.value.phase) {
-    @saved.set(Stove {
-      dish: @dish,
-      watch,
-      called: run.called,
-      phase: run.phase,
-      delays: run.delays,
-      poured: run.poured,
-    })
-  }
+  if not @saved.value.has_run(run, @now, @plan) { @saved.set(@saved.value.with_run(run, @now)) }
 }
 
 // It uses a timer and not frames, which a hidden tab doesn't get.

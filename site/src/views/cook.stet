@@ -12,7 +12,7 @@ import ./pattern { Pattern }
 pub view CookScreen() {
   <div class="spread">
     <section>
-      <Pattern timeline={kitchen.timeline} stages={kitchen.stages} time={-lead_in}/>
+      <Pattern timeline={kitchen.plan} stages={kitchen.stages} time={-lead_in}/>
     </section>
     <section>
       <h2>"Ready at the stove?"</h2>

@@ -6,10 +6,10 @@ import ../rules/wording { clock, listed }
 import ../state/kitchen
 
 pub view Figures() {
-  live steps = kitchen.timeline.steps
+  live steps = kitchen.plan.steps
 
   <dl class="figures">
-    <div><dt>"Time to the flip"</dt><dd>{clock(kitchen.timeline.flip_at)}</dd></div>
+    <div><dt>"Time to the flip"</dt><dd>{clock(kitchen.plan.flip_at)}</dd></div>
     <div><dt>"Pours"</dt><dd>"{@steps.size}"</dd></div>
     <div><dt>"Bridges"</dt><dd>"{@steps.count(step => step.pour.source == :bridge)}"</dd></div>
   </dl>
@@ -17,7 +17,7 @@ pub view Figures() {
 
 pub view Warnings() {
   live overcooked =
-    advice.overcooked(kitchen.timeline, kitchen.settings.heat).map(shade => Text(shade.name))
+    advice.overcooked(kitchen.plan, kitchen.settings.heat).map(shade => Text(shade.name))
 
   <HeatWarning/>
   if not @overcooked.is_empty() {

@@ -9,7 +9,7 @@ import ../state/stove
 import ./pattern { Pattern }
 import ./plate { Plate }
 
-live drawn_at = stove.run.drawn_at(stove.timeline, stove.planned)
+live drawn_at = stove.run.drawn_at(stove.guide_timeline, stove.plan)
 
 pub view Guide() {
   <main
@@ -33,7 +33,7 @@ pub view Guide() {
           is_in_pan={stove.cue.signal == :flip}
         />
       } else {
-        <Pattern timeline={stove.planned} stages={stove.stages} time={@drawn_at}/>
+        <Pattern timeline={stove.plan} stages={stove.stages} time={@drawn_at}/>
       }
     </div>
     <section>
@@ -70,7 +70,7 @@ view Warning() {
 }
 
 view Progress() {
-  live flip_at = stove.timeline.flip_at
+  live flip_at = stove.guide_timeline.flip_at
   live time = (if stove.run.phase is :under_way | :pouring(_) {
     stove.run.time
   } else {

@@ -14,7 +14,7 @@ import ./order { Order }
 var playhead = Playhead {}
 var is_playing = false
 
-live flip_at = kitchen.timeline.flip_at
+live flip_at = kitchen.plan.flip_at
 
 fn jump_to(place: Playhead) { (@playhead, @is_playing) = (place, false) }
 
@@ -25,7 +25,7 @@ fn play_or_pause() {
 
 pub view RehearseScreen() {
   task start_over {
-    restart on kitchen.timeline
+    restart on kitchen.plan
 
     @playhead = Playhead {}
     @is_playing = not Window.matches_media("(prefers-reduced-motion: reduce)")
@@ -100,7 +100,7 @@ view Pan() {
     if @playhead.turn > 0.0 {
       rehearsal.paint_flipping(pen, pancake, @playhead.turn)
     } else {
-      rehearsal.paint_cooking(pen, pancake, kitchen.timeline, @playhead.time)
+      rehearsal.paint_cooking(pen, pancake, kitchen.plan, @playhead.time)
     }
   }
 
