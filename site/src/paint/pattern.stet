@@ -7,8 +7,8 @@ import ./scenery { Pen }
 const later = "#57514e"
 const due = "#b06a2c"
 const route = "#ff9d3c"
-const poured = "#e9dab4"
-const settled = "#b9a987"
+const light_batter = "#e9dab4"
+const dim_batter = "#b9a987"
 
 pub fn paint(pen: Pen, timeline: Timeline, all_stages: [Stage], time: Int) {
   position = stages.step_at(timeline, time)
@@ -16,7 +16,7 @@ pub fn paint(pen: Pen, timeline: Timeline, all_stages: [Stage], time: Int) {
   batch_end = if batch is some(stage) { stage.first + stage.count } else { position }
 
   for step in timeline.steps[..position] {
-    if is_underlay(step) { paint_dabs(pen, step, size_of(step), poured) }
+    if is_underlay(step) { paint_dabs(pen, step, size_of(step), light_batter) }
   }
 
   // A backing would hide the picture, so it isn't shown until it's due.
@@ -28,16 +28,22 @@ pub fn paint(pen: Pen, timeline: Timeline, all_stages: [Stage], time: Int) {
   current: read Step? = timeline.steps.get(position)
   if current is some(step) {
     paint_route(pen, step)
-    paint_dabs(pen, step, stages.dabs_landed(step, time), poured)
+    paint_dabs(pen, step, stages.dabs_landed(step, time), light_batter)
   }
 
   // As on the griddle, the first pour is the one that shows.
   for step in reverse timeline.steps[..position] {
     if is_underlay(step) { continue }
-    paint_dabs(pen, step, size_of(step), if step.pour.shade == :pale { poured } else { settled })
+    paint_dabs(pen, step, size_of(step), color_once_poured(step))
   }
 
   if current is some(step) { paint_ring(pen, step, time) }
+}
+
+// Batter is light as it lands. A darker stroke then dims, so that the picture still stands out
+// from the backing. Pale batter stays light, since it hardly browns and is mostly backing.
+fn color_once_poured(step: Step) -> Str {
+  if step.pour.shade == :pale { light_batter } else { dim_batter }
 }
 
 // A darker backing can have strokes after it, which the cook has to see in order to follow them.

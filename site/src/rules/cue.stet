@@ -64,7 +64,7 @@ pub fn of(timeline: Timeline, run: Run) -> Cue {
   }
 }
 
-// What the plan has at this time.
+// What a timeline has at this time. It may be a plan, or one that Wait for me has retimed.
 pub fn at(timeline: Timeline, time: Int) -> Cue {
   // A pour is called for just as long as it's due, by the name of its own job.
   claim every i, step in timeline.steps {
@@ -104,7 +104,7 @@ pub fn at(timeline: Timeline, time: Int) -> Cue {
   match stage.job {
     :flip => flipped(time - stage.start)
     :wait if is_within_a_shade(stage, timeline) => getting_ready(all_stages[position + 1], time)
-    :wait => waiting("Wait", "Leave it to brown.", all_stages[position + 1], time)
+    :wait => counting_down("Wait", "Leave it to brown.", all_stages[position + 1], time)
     else => pouring(timeline, stage, all_stages[position + 1..], time)
   }
 }
@@ -148,10 +148,10 @@ fn missed(next: Stage, time: Int) -> Cue {
 }
 
 fn getting_ready(next: Stage, time: Int) -> Cue {
-  waiting("Get ready", "Hold the bottle over the ring.", next, time)
+  counting_down("Get ready", "Hold the bottle over the ring.", next, time)
 }
 
-fn waiting(headline: Str, hint: Str, next: Stage, time: Int) -> Cue {
+fn counting_down(headline: Str, hint: Str, next: Stage, time: Int) -> Cue {
   left = next.start - time
   seconds = left.ceil_div(second)
   Cue {

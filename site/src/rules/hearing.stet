@@ -23,7 +23,8 @@ pub data Heard {
   real: Timeline,
 }
 
-pub fn over(events: [Event], timeline: Timeline, heat: Heat, mode: Mode) -> Heard {
+// A test strip always keeps time.
+pub fn under_keep_time(events: [Event], timeline: Timeline, heat: Heat, mode: Mode) -> Heard {
   require mode != :portrait(:wait_for_me)
   spec pours = timeline.steps.size
 
@@ -87,8 +88,8 @@ pub fn over(events: [Event], timeline: Timeline, heat: Heat, mode: Mode) -> Hear
   Heard { calls, pan_time, signal, real: timeline.delayed(run.carried_on(timeline).delays) }
 }
 
-// The same, with Wait for me. The cook counts a press if a pour has been showing for 0.4 seconds.
-pub fn while_waiting(events: [Event], plan: Timeline, heat: Heat) -> Heard {
+// The cook counts a press if a pour has been showing for 0.4 seconds.
+pub fn under_wait_for_me(events: [Event], plan: Timeline, heat: Heat) -> Heard {
   spec pours = plan.steps.size
 
   // Each pour is called once and in order, and then the flip. None is ever missed.
@@ -120,7 +121,7 @@ pub fn while_waiting(events: [Event], plan: Timeline, heat: Heat) -> Heard {
   var signal = cue.of(timeline, run).signal
   for event in events {
     // The run, its timeline and what the cook has counted all tell the same story.
-    invariant run.is_waiting(plan) and identical(timeline, run.expected(plan, heat))
+    invariant run.presses_add_up(plan) and identical(timeline, run.expected(plan, heat))
     invariant run.fits(timeline) and cue.is_signal_of(signal, timeline, run)
     invariant calls.size == run.called and are_in_order(calls, pours)
     invariant follow_presses(calls, presses) and presses.size == run.poured.size
@@ -159,7 +160,7 @@ pub fn while_waiting(events: [Event], plan: Timeline, heat: Heat) -> Heard {
 
     timeline = run.expected(plan, heat)
     proof only_a_pour_moves_the_times(before, run, plan, heat)
-    prove run.is_waiting(plan) and run.fits(timeline)
+    prove run.presses_add_up(plan) and run.fits(timeline)
     next = cue.of(timeline, run).signal
     prove (next is :pour(_)) == (run.phase is :pouring(_))
     if next != signal and next is :pour(_) | :flip {

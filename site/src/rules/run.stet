@@ -3,19 +3,13 @@
 import json { Json }
 import ./heat { Heat, second }
 import ./lag
+import ./settings { Guidance }
 import ./timeline { Delay, Span, Spans, Timeline, shortest_squeeze }
 
 pub const lead_in = 5 * second
 
 const allowed_delay = second
 const allowed_delay_of_a_strips_flip = 15 * second
-
-pub table Guidance | label: Str    | hint: Str {
-  keep_time        | "Keep time"   | "The guide runs on by itself."
-  wait_for_me      | "Wait for me" | "The guide stays on each pour until you press Poured."
-}
-
-pub Guidance is Json
 
 pub type Mode = portrait(Guidance) | test_strip
 
@@ -68,8 +62,8 @@ pub spec fn Run.fits(self, timeline: Timeline) -> Bool {
   }
 }
 
-// With Wait for me, each call but the last has had its press.
-pub spec fn Run.is_waiting(self, plan: Timeline) -> Bool {
+// With Wait for me, each pour that was called has had its press, unless it's still being poured.
+pub spec fn Run.presses_add_up(self, plan: Timeline) -> Bool {
   pours = plan.steps.size
   match @phase {
     :under_way => @poured.size == min(@called, pours)
@@ -199,7 +193,7 @@ pub fn Run.expected(self, plan: Timeline, heat: Heat) -> Timeline {
   }
 
   // No other call is due during a pour, or at its press.
-  claim if @is_waiting(plan)
+  claim if @presses_add_up(plan)
       and (@phase is :pouring(_) or (@called == done and @poured.last()?.end == @time)) {
     @fits(result)
   }

@@ -2,8 +2,14 @@ import json { Json }
 import ./backing { Backing, BackingShade }
 import ./heat { Heat }
 import ./pour { LineWidth }
-import ./run { Guidance }
 import ./timeline { Pace }
+
+pub table Guidance | label: Str    | hint: Str {
+  keep_time        | "Keep time"   | "The guide runs on by itself."
+  wait_for_me      | "Wait for me" | "The guide stays on each pour until you press Poured."
+}
+
+pub Guidance is Json
 
 // All that a plan depends on, apart from the drawing, and how the cook is taken through it.
 pub data Settings is Json {

@@ -1,6 +1,7 @@
 // What to have ready before the guide starts.
 import icons { Icon }
-import ../rules/run { Guidance, lead_in }
+import ../rules/run { lead_in }
+import ../rules/settings { Guidance }
 import ../rules/wording { clock }
 import ../state/kitchen
 import ../state/screens
