@@ -1,7 +1,6 @@
 // What to have ready before the guide starts.
 import icons { Icon }
 import ../rules/run { lead_in }
-import ../rules/settings { Guidance }
 import ../rules/wording { clock }
 import ../state/kitchen
 import ../state/screens
@@ -9,6 +8,7 @@ import ../state/sketchbook
 import ../state/stove
 import ./forecast
 import ./pattern { Pattern }
+import ./settings { GuidanceSetting }
 
 pub view CookScreen() {
   <div class="spread">
@@ -36,7 +36,7 @@ pub view CookScreen() {
       </p>
       <forecast.Figures/>
       <forecast.Warnings/>
-      <GuidanceChoice/>
+      <GuidanceSetting/>
       <button
         class="primary large"
         on.click={stove.start(:portrait(sketchbook.drawing, kitchen.settings))}
@@ -45,18 +45,4 @@ pub view CookScreen() {
       </button>
     </section>
   </div>
-}
-
-view GuidanceChoice() {
-  <div class="segmented" role="group" aria-label="How the guide runs">
-    for guidance in Guidance.all {
-      <button
-        aria-pressed={kitchen.settings.guidance == guidance}
-        on.click={kitchen.adjust(it => it.guidance = guidance)}
-      >
-        {guidance.label}
-      </button>
-    }
-  </div>
-  <p class="muted">{kitchen.settings.guidance.hint}</p>
 }

@@ -11,6 +11,7 @@ import ../state/tracing
 import ./forecast
 import ./paper { Paper }
 import ./plate { Plate }
+import ./settings { PlanSettings }
 import ./toolbox { Toolbox }
 
 pub view DrawScreen() {
@@ -31,7 +32,7 @@ pub view DrawScreen() {
       <h2>"How it should turn out"</h2>
       <div class="serving"><Plate label="The likely pancake" pancake={kitchen.pancake}/></div>
       <forecast.Figures/>
-      <forecast.Choices/>
+      <PlanSettings/>
       <div class="onward">
         <button disabled={@is_blank} on.click={save_picture()}>
           <Icon name={icons.download}/>"Save picture"

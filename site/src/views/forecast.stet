@@ -1,7 +1,5 @@
-// What the drawing will take to cook, the choices that change that, and any warnings.
+// What the drawing will take to cook, and any warnings.
 import ../rules/advice
-import ../rules/backing { Backing, backing_shades }
-import ../rules/timeline { Pace }
 import ../rules/wording { clock, listed }
 import ../state/kitchen
 
@@ -40,63 +38,4 @@ pub view HeatWarning() {
       "A lower heat gives you more time."
     </p>
   }
-}
-
-pub view Choices() {
-  live settings = kitchen.settings
-
-  <div class="setting">
-    <span>"Backing"</span>
-    <div class="segmented" role="group" aria-label="Backing">
-      for backing in Backing.all {
-        <button
-          data-tip={backing.hint}
-          aria-pressed={@settings.backing == backing}
-          on.click={kitchen.adjust(it => it.backing = backing)}
-        >
-          {backing.label}
-        </button>
-      }
-    </div>
-  </div>
-  <div class="setting">
-    <span>"Backing shade"</span>
-    <div class="segmented" role="group" aria-label="Backing shade">
-      for shade in backing_shades {
-        <button
-          aria-label="{shade.label} backing"
-          aria-pressed={@settings.backing_shade == shade}
-          disabled={@settings.backing == :lace}
-          on.click={kitchen.adjust(it => it.backing_shade = shade)}
-        >
-          {shade.label}
-        </button>
-      }
-    </div>
-  </div>
-  <div class="setting">
-    <span>"Your pace"</span>
-    <div class="segmented" role="group" aria-label="Your pace">
-      for pace in Pace.all {
-        <button
-          data-tip="{pace.speed / 10} cm of line a second"
-          aria-pressed={@settings.pace == pace}
-          on.click={kitchen.adjust(it => it.pace = pace)}
-        >
-          {pace.label}
-        </button>
-      }
-    </div>
-  </div>
-  <div class="setting">
-    <span>"Line: {@settings.line_width} mm"</span>
-    <input
-      type="range"
-      aria-label="The width of your bottle's line"
-      min="3"
-      max="8"
-      value={@settings.line_width}
-      on.input={kitchen.adjust(it => it.line_width = value)}
-    />
-  </div>
 }
