@@ -76,6 +76,30 @@ test "a touch that the device interrupts isn't a press" {
   expect said(tab) == pour_dark
 }
 
+// Slides a finger toward the part of the guide that's out of view, and says whether that moved.
+fn scrolls_from(tab: BrowserTab, target: Str, window_height: Int) -> Bool {
+  land(tab, target)
+  guide = tab.bounding_box(css("main"))
+  has_more_below = guide.y + guide.height > F64(window_height + 1)
+  slide(tab, target, if has_more_below { -40.0 } else { 40.0 })
+  has_moved = tab.bounding_box(css("main")) != guide
+  tab.finger_up()
+  has_moved
+}
+
+test "in a window that's too small for the guide, a finger can scroll it only from the words" {
+  set_time_limit(120s)
+  (width, height) = each((300, 400), (460, 400), (700, 290))
+  tab = start_waiting(open_tab("/"))
+  tab.resize(width, height)
+  scrolled = [pan, "Poured", role(:timer)].map(target => {
+    wait(2s)
+    scrolls_from(tab, target, height)
+  })
+
+  expect scrolled == [false, false, true] and pour_number(tab) == "3 of 9"
+}
+
 test "a finger that's still down from one pour doesn't finish the next" {
   set_time_limit(120s)
   tab = start_waiting(open_dark_cross())

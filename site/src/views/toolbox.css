@@ -32,6 +32,7 @@
   .shades { order: -2 }
 }
 
+/* Under 360 pixels, the four shades only fit in a row with their labels below their swatches. */
 @media (width < 22.5rem) {
   .shades button { flex-direction: column; gap: 0.1rem; height: auto; padding-block: 0.3rem }
 }
